@@ -1,0 +1,63 @@
+// The steps that a section's hair can be given.
+import json { Json }
+import ./scalp { Spot }
+import ./weave { Weave }
+
+pub type Passes = Int where 1 <= it <= 80
+pub type Quarters = Int where 2 <= it <= 16
+pub type Slack = Int where 0 <= it <= 50
+pub type Drop = Int where 2 <= it <= 30
+
+// Slack and drops are in centimeters, and a coil is counted in quarter turns.
+pub type Step =
+  | gather(at: Spot)
+  | braid(weave: Weave, passes: Passes)
+  | french_braid(weave: Weave, to: Spot)
+  | coil(quarters: Quarters)
+  | pin(at: Spot, slack: Slack)
+  | tie(drop: Drop)
+
+pub Step is Json
+
+pub table Kind | label: Str     | hint: Str {
+  gather       | "Gather"       | "Comb the locks to one spot, and band them there"
+  braid        | "Braid"        | "Weave the next length of hair"
+  french_braid | "French braid" | "Braid along the scalp, taking in locks on the way"
+  coil         | "Coil"         | "Wind the hair, or its braid, into a bun"
+  pin          | "Pin"          | "Carry the hair, or its braid, to a spot and fix it there"
+  tie          | "Tie"          | "Add a band further down, which leaves a bubble"
+}
+
+pub fn Step.kind(self) -> Kind {
+  match self {
+    :gather(_) => :gather
+    :braid(_, _) => :braid
+    :french_braid(_, _) => :french_braid
+    :coil(_) => :coil
+    :pin(_, _) => :pin
+    :tie(_) => :tie
+  }
+}
+
+// Where on the scalp the step takes the hair, if it takes it anywhere.
+pub fn Step.spot(self) -> Spot? {
+  match self {
+    :gather(spot) | :french_braid(_, spot) | :pin(spot, _) => spot
+    else => none
+  }
+}
+
+pub fn Step.aimed_at(self, spot: Spot) -> Step {
+  match self {
+    :gather(_) => :gather(spot)
+    :french_braid(weave, _) => :french_braid(weave, spot)
+    :pin(_, slack) => :pin(spot, slack)
+    else => self
+  }
+}
+
+// A weave isn't mirrored, so that both sides keep the sequence that the artist stated.
+pub fn Step.mirrored(self) -> Step {
+  spot = @spot() else return self
+  @aimed_at(spot.mirrored())
+}

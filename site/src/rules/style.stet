@@ -1,0 +1,116 @@
+// A hairstyle: which section each lock grows from, how long it is, and each section's steps.
+import json { Json }
+import ./colors { Complexion, Dye }
+import ./scalp { lock_count }
+import ./steps { Step }
+
+pub const most_sections = 8
+pub const most_steps = 8
+pub const shortest = 5
+pub const longest = 150
+
+pub type Centimeters = Int where shortest <= it <= longest
+pub type Percent = Int where 0 <= it <= 100
+pub type Chain = List<Step> where it.size <= most_steps
+
+pub data Section { steps: Chain = [], is_tucked: Bool = false }
+pub data Lock { section: Size, length: Centimeters }
+
+pub data Style {
+  title: Text = "",
+  hair: Hair,
+  curl: Percent = 0,
+  gravity: Percent = 100,
+  dye: Dye = :copper,
+  complexion: Complexion = :fair,
+}
+
+// A lock names its one section, and that section always exists.
+pub type Hair { pub readonly locks: List<Lock>, pub readonly sections: List<Section> }
+  claim @locks.size == lock_count
+  claim 1 <= @sections.size <= most_sections
+  claim every lock in @locks { lock.section < @sections.size }
+
+pub Section is Json
+pub Lock is Json
+pub Hair is Json
+pub Style is Json
+
+pub fn Hair.new(length: Centimeters) -> Hair {
+  Hair { locks: List.filled(lock_count, Lock { section: 0, length }), sections: [Section {}] }
+}
+
+// The locks that grow from a section. A lock is in the list of its own section, and in no other.
+pub fn Hair.locks_of(self, section: Size) -> List<Int> {
+  claim every lock in 0..lock_count { result.has(lock) == (@locks[lock].section == section) }
+  claim every lock in result { 0 <= lock < lock_count }
+  claim every i in 1..result.size { result[i - 1] < result[i] }
+
+  var found = List<Int>()
+  for number, lock in @locks {
+    if lock.section == section { found.push(number) }
+  }
+
+  found
+}
+
+spec fn have_same_lengths(a: Hair, b: Hair) -> Bool {
+  every lock in 0..lock_count { a.locks[lock].length == b.locks[lock].length }
+}
+
+// Moves the chosen locks into a section, from wherever they were.
+pub fn Hair.brush(edit self, chosen: [Int], section: Size) {
+  require section < @sections.size
+  claim have_same_lengths(self, old self) and @sections == old @sections
+  claim every lock in 0..lock_count {
+    @locks[lock].section == if chosen.has(lock) { section } else { (old @locks)[lock].section }
+  }
+
+  @locks = List.filled_by(lock_count, number => {
+    lock = @locks[number]
+    if chosen.has(number) { Lock { ..lock, section } } else { lock }
+  })
+}
+
+// Makes the chosen locks a new last section. Returns false if there's no room for one.
+pub fn Hair.add_section(edit self, chosen: [Int], section: Section) -> Bool {
+  claim result == (old @sections.size < most_sections)
+  claim have_same_lengths(self, old self)
+  claim if result { @sections == old @sections + [section] } else { identical(self, old self) }
+
+  if @sections.size == most_sections { return false }
+  @sections.push(section)
+  @brush(chosen, @sections.size - 1)
+  true
+}
+
+// Removes a section. Its locks join the one before it, or the next if it's the first.
+pub fn Hair.remove_section(edit self, section: Size) {
+  require section < @sections.size and @sections.size > 1
+  claim have_same_lengths(self, old self)
+  claim @sections == (old @sections)[..section] + (old @sections)[section + 1..]
+
+  @locks = @locks.map(lock => {
+    moves_up = lock.section >= section and lock.section > 0
+    if moves_up { Lock { ..lock, section: lock.section - 1 } } else { lock }
+  })
+
+  _ = @sections.remove(section)
+}
+
+// Cuts or grows the locks of one section. Nothing else changes the length of a lock.
+pub fn Hair.set_length(edit self, section: Size, length: Centimeters) {
+  claim @sections == old @sections
+  claim every number, before in old @locks {
+    @locks[number] == if before.section == section { Lock { section, length } } else { before }
+  }
+
+  @locks = @locks.map(lock => if lock.section == section { Lock { section, length } } else { lock })
+}
+
+pub fn Hair.set_section(edit self, index: Size, section: Section) {
+  require index < @sections.size
+  claim @locks == old @locks and @sections[index] == section
+
+  @sections[index] = section
+}
