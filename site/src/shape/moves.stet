@@ -1,0 +1,278 @@
+// Turns a section's steps into moves, each with its shape and its cost, as if hair had no end.
+//
+// Gathered hair follows one line, its spine. Two marks advance along it: `laid` is how much of it
+// is fixed to the head, and `reach` is how much has been worked in any way. A braid adds to the
+// reach and hangs free, so a coil or a pin that comes next lays down the braid itself, and takes
+// more hair only once it has passed the braid's end.
+import math { tau }
+import ../rules/ledger { Bill }
+import ../rules/scalp { Place }
+import ../rules/steps { Step }
+import ../rules/weave { Weave }
+import ./body
+import ./path { Point }
+import ./strands { Pass }
+
+// The way that one lock takes over the scalp, from its root to the spine. `member` is the lock's
+// position in its section.
+pub data Run { member: Size, line: List<Point> }
+
+// A piece of the spine that's fixed to the head. With slack, only its ends are.
+pub data Leg { line: List<Point>, slack: F64 = 0.0 }
+
+// In a woven stretch, `slots` has the slot that each member starts the pass in.
+pub type Texture = smooth | bubble | woven(pass: Pass, slots: List<Int>)
+
+// What the hair looks like between two distances along the spine.
+pub data Stretch { from: F64, to: F64, texture: Texture }
+
+pub type Fastener = band(distance: F64) | pin(distance: F64)
+
+// A move `counts` if it's one of the passes or quarter turns that its step asked for.
+pub data Move {
+  step: Size,
+  counts: Bool = false,
+  runs: List<Run> = [],
+  leg: Leg? = none,
+  stretch: Stretch? = none,
+  fastener: Fastener? = none,
+}
+
+// The spine stands this far off the scalp where it's banded.
+const stem = 1.6
+
+pub fn bundle_radius(lock_count: Size) -> F64 { 0.35 + 0.135 * F64(lock_count).sqrt() }
+
+type Planner {
+  roots: List<Place>,
+  home: Place,
+  radius: F64,
+  moves: List<Move> = [],
+  step: Size = 0,
+  anchor: Place? = none,
+  lift: F64 = 0.0,
+  laid: F64 = 0.0,
+  reach: F64 = 0.0,
+}
+
+pub fn plan(locks: [Int], chain: [Step]) -> List<Move> {
+  if locks.is_empty() { return [] }
+  var planner = Planner {
+    roots: locks.map(scalp.root),
+    home: scalp.middle(locks),
+    radius: bundle_radius(locks.size),
+  }
+
+  for number, step in chain {
+    planner.step = number
+    match step {
+      :gather(spot) => planner.gather(spot.place())
+      :braid(weave, passes) => planner.braid(weave, passes)
+      :french_braid(weave, spot) => planner.french_braid(weave, spot.place())
+      :coil(quarters) => planner.coil(quarters)
+      :pin(spot, slack) => planner.pin(spot.place(), F64(slack))
+      :tie(drop) => planner.tie(F64(drop))
+    }
+  }
+
+  planner.moves
+}
+
+// A step that needs a bundle gathers loose hair in the middle of its section.
+fn Planner.bundle(edit self) -> Place {
+  if @anchor is none { @gather(copy @home) }
+  @anchor else panic("gathered hair has an anchor")
+}
+
+fn Planner.gather(edit self, place: Place) {
+  var runs = List<Run>(), line = List<Point>()
+  if @anchor is some(anchor) {
+    line = scalp_line(anchor, @lift, place, @radius)
+  } else {
+    @lift = 0.5
+    line = [body.on_scalp(place, @lift)]
+    for member, root in @roots { runs.push(Run { member, line: comb(root, place, @lift) }) }
+  }
+
+  @lift = if runs.is_empty() { @radius + stem } else { @lift + stem }
+  @anchor = place
+  line.push(body.on_scalp(place, @lift))
+  move = @lay(Leg { line })
+  @moves.push(Move { ..move, runs, fastener: :band(@laid - 0.4 * stem) })
+}
+
+fn Planner.braid(edit self, weave: Weave, passes: Size) {
+  _ = @bundle()
+  var slots = @first_slots(weave)
+  for number in 0..passes {
+    pass = Pass { weave, number, radius: @radius }
+    stretch = @extend(@reach + pass.pitch(), :woven(pass, slots))
+    @moves.push(Move { step: @step, counts: true, stretch })
+    slots = slots.map(slot => weave.track(number, slot).to)
+  }
+}
+
+// Loose hair is braided from the far end of its section. Gathered hair is braided from where it is.
+fn Planner.french_braid(edit self, weave: Weave, end: Place) {
+  lift = 0.5 + 0.55 * @radius
+  is_loose = @anchor is none
+  start = @anchor else @far_end(end)
+  line = scalp_line(start, if is_loose { lift } else { @lift }, end, lift)
+  total = path.length(line)
+  already_worked = min(@reach - @laid, total)
+  pitch = Pass { weave, number: 0, radius: @radius }.pitch()
+  passes = ((total - already_worked) / pitch).round().to_int_clamped(0, 1000)
+  if passes == 0 { return @gather(end) }
+  if already_worked > 0.0 {
+    @moves.push(@lay(Leg { line: path.slice(line, 0.0, already_worked) }))
+  }
+
+  joins = if is_loose { @joining_passes(start, end, passes) } else { [] }
+  each_pass = (total - already_worked) / F64(passes)
+  var slots = @first_slots(weave)
+  for number in 0..passes {
+    from = already_worked + each_pass * F64(number)
+    piece = path.slice(line, from, from + each_pass)
+    move = @lay(Leg { line: piece }, :woven(Pass { weave, number, radius: @radius }, slots))
+    var runs = List<Run>()
+    for member, pass in joins {
+      if pass != number { continue }
+      place = start.mix(end, F64(number) / F64(passes))
+      runs.push(Run { member, line: comb(@roots[member], place, 0.5) + [piece[0]] })
+    }
+
+    @moves.push(Move { ..move, counts: true, runs })
+    slots = slots.map(slot => weave.track(number, slot).to)
+  }
+
+  @anchor = end
+  @lift = lift
+}
+
+// The edge of the section that's opposite `end`, in line with its middle.
+fn Planner.far_end(self, end: Place) -> Place {
+  share = @roots.map(root => share_along(end, @home, root)).max() else 1.0
+  end.mix(@home, share).nearest_spot().place()
+}
+
+// The pass in which each member joins a French braid. The locks at its start join the first.
+fn Planner.joining_passes(self, start: Place, end: Place, passes: Int) -> List<Int> {
+  shares = @roots.map(root => share_along(start, end, root))
+  first = shares.min() else 0.0
+  shares.map(share => ((share - first) * 1.15 * F64(passes)).to_int_clamped(0, passes - 1))
+}
+
+// A coil starts with its widest turn, and climbs inward to make a dome.
+fn Planner.coil(edit self, quarters: Size) {
+  place = @bundle()
+  turns = F64(quarters) / 4.0
+  base = body.on_scalp(place, @lift)
+  axis = body.skull.outward(base)
+  side = path.across(axis, path.up)
+  other_side = axis.cross(side) * (if place.across < 0.0 { -1.0 } else { 1.0 })
+  for quarter in 0..quarters {
+    line = path.trace(8, share => {
+      turn = (F64(quarter) + share) / 4.0
+      done = turn / turns
+      width = @radius * (1.05 + 0.42 * turns) * path.ease(0.0, 0.25, turn) * (1.0 - done.powi(3))
+      round = side * (tau * turn).cos() + other_side * (tau * turn).sin()
+      base + round * width + axis * (@coil_height(turns) * done.powi(2))
+    })
+
+    @moves.push(Move { ..@lay(Leg { line }), counts: true })
+  }
+
+  @lift += @coil_height(turns)
+}
+
+fn Planner.coil_height(self, turns: F64) -> F64 { @radius * 0.8 * turns }
+
+fn Planner.pin(edit self, place: Place, slack: F64) {
+  lift = 0.5 + 0.8 * @radius
+  from = @bundle()
+  move = @lay(Leg { line: scalp_line(from, @lift, place, lift), slack })
+  @moves.push(Move { ..move, fastener: :pin(@laid) })
+  @anchor = place
+  @lift = lift
+}
+
+fn Planner.tie(edit self, drop: F64) {
+  _ = @bundle()
+  stretch = @extend(@reach + drop, :bubble)
+  @moves.push(Move { step: @step, stretch, fastener: :band(@reach) })
+}
+
+// Fixes the next piece of the spine to the head.
+fn Planner.lay(edit self, leg: Leg, texture: Texture = :smooth) -> Move {
+  @laid += path.length(leg.line) + leg.slack
+  Move { step: @step, leg, stretch: @extend(@laid, texture) }
+}
+
+// Works the hair as far as `to`, unless it has been worked that far already.
+fn Planner.extend(edit self, to: F64, texture: Texture) -> Stretch? {
+  if to <= @reach + 0.001 { return none }
+  Stretch { from: replace(edit @reach, to), to, texture }
+}
+
+// The locks are dealt into strands like cards.
+fn Planner.first_slots(self, weave: Weave) -> List<Int> {
+  List.filled_by(@roots.size, member => member % weave.strands())
+}
+
+// How far along the way from `from` to `to` a place lies, where `to` is 1.
+fn share_along(from: Place, to: Place, place: Place) -> F64 {
+  (across, back) = (to.across - from.across, to.back - from.back)
+  squared = across * across + back * back
+  if squared < 0.01 { return 1.0 }
+  ((place.across - from.across) * across + (place.back - from.back) * back) / squared
+}
+
+// Lines between places are straight on the scalp's grid, so they never cross the face or an ear.
+fn scalp_line(from: Place, from_lift: F64, to: Place, to_lift: F64) -> List<Point> {
+  path.trace(
+    24,
+    share => body.on_scalp(from.mix(to, share), from_lift + (to_lift - from_lift) * share),
+  )
+}
+
+// A lock that has further to go rides higher, over those that it passes.
+fn comb(root: Place, to: Place, end_lift: F64) -> List<Point> {
+  distance = (body.on_scalp(to) - body.on_scalp(root)).length()
+  path.trace((3.0 + distance * 0.7).to_int_clamped(3, 20), share => {
+    rise = 0.07 * distance * (2.0 * path.ease(-0.3, 0.3, share) - 1.0)
+    lift = rise * (1.0 - share.powi(4)) + end_lift * share
+    body.on_scalp(root.mix(to, share), lift)
+  })
+}
+
+// What each move takes from each member. A lock pays for a stretch only once it has joined.
+pub fn bills(moves: [Move], member_count: Size) -> List<Bill> {
+  var has_joined = List.filled(member_count, false), found = List<Bill>()
+  for move in moves {
+    var costs = List.filled(member_count, 0.0)
+    for run in move.runs {
+      has_joined[run.member] = true
+      costs[run.member] = path.length(run.line)
+    }
+
+    if move.stretch is some(stretch) {
+      for member, cost in stretch.costs(member_count) {
+        if has_joined[member] { costs[member] += cost }
+      }
+    }
+
+    found.push(Bill { step: move.step, costs: costs.map(millimeters) })
+  }
+
+  found
+}
+
+fn Stretch.costs(self, member_count: Size) -> List<F64> {
+  :woven(pass, slots) = @texture else return List.filled(member_count, @to - @from)
+  by_slot = List.filled_by(pass.weave.strands(), slot => pass.strand_length(slot, @to - @from))
+  slots.map(slot => by_slot[slot])
+}
+
+fn millimeters(centimeters: F64) -> Size {
+  Size((centimeters * 10.0).round().to_int(0, 1_000_000) else panic("a length is a small number"))
+}

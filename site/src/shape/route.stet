@@ -1,0 +1,71 @@
+// How far a section's hair gets through its steps. All that's drawn or listed comes from a Route.
+import ../rules/ledger { Bill }
+import ../rules/style { Hair }
+import ./moves { Move }
+
+// The least and the most that any lock of a section has, or spends, in millimeters.
+pub data Span { least: Int, most: Int }
+
+// The step that the hair ran out in. It made `done` of the passes or quarter turns that it
+// `wanted`, and locks of `needed` centimeters would have finished it.
+pub data Stop { step: Size, done: Size, wanted: Size, needed: Int }
+
+// `moves` has only those that were made. `lengths` and `left` are in millimeters, for each of
+// `locks`, and `spent` is for each step.
+pub data Route {
+  locks: List<Int>,
+  lengths: List<Size>,
+  moves: List<Move>,
+  spent: List<Span>,
+  left: List<Int>,
+  stop: Stop?,
+  is_tucked: Bool,
+}
+
+pub fn routes(hair: Hair) -> List<Route> {
+  List.filled_by(hair.sections.size, section => route(hair, section))
+}
+
+pub fn route(hair: Hair, index: Size) -> Route {
+  section = hair.sections[index]
+  locks = hair.locks_of(index)
+  lengths = locks.map(lock => Size(hair.locks[lock].length * 10))
+  planned = moves.plan(locks, section.steps)
+  bills = moves.bills(planned, locks.size)
+  account = ledger.spend(lengths, bills)
+  paid = bills[..account.made]
+  Route {
+    spent: List.filled_by(section.steps.size, step => cost(paid.filter(bill => bill.step == step))),
+    stop: account.unfinished_step.map(step => stop_at(step, planned, bills, account.made)),
+    is_tucked: section.is_tucked and account.unfinished_step is none,
+    moves: planned[..account.made],
+    left: account.left,
+    locks,
+    lengths,
+  }
+}
+
+fn stop_at(step: Size, planned: [Move], bills: [Bill], made: Size) -> Stop {
+  Stop {
+    step,
+    done: planned[..made].count(move => move.step == step and move.counts),
+    wanted: planned.count(move => move.step == step and move.counts),
+    needed: cost(bills.filter(bill => bill.step <= step)).most.ceil_div(10),
+  }
+}
+
+fn cost(bills: [Bill]) -> Span {
+  first = bills.first() else return span([])
+  span(List.filled_by(first.costs.size, member => bills.sum(bill => Int(bill.costs[member]))))
+}
+
+pub fn span(lengths: [Int]) -> Span {
+  Span { least: lengths.min() else 0, most: lengths.max() else 0 }
+}
+
+pub fn Route.radius(self) -> F64 { moves.bundle_radius(@locks.size) }
+
+// How many passes or quarter turns of a step were made.
+pub fn Route.count(self, step: Size) -> Size {
+  @moves.count(move => move.step == step and move.counts)
+}

@@ -1,0 +1,74 @@
+import ../rules/scalp { Spot }
+import ../rules/steps { Step }
+import ../rules/style { Centimeters, Chain, Section }
+import ../rules/weave { Pattern }
+
+const nape = Spot { across: 0, back: 90 }
+const crown = Spot { across: 0, back: 45 }
+const classic = Pattern.classic.weave()
+
+fn whole_head(length: Centimeters, steps: Chain) -> Route {
+  var hair = Hair(length)
+  hair.set_section(0, Section { steps, is_tucked: true })
+  route(hair, 0)
+}
+
+test "a gather takes more from a lock that grows further away" {
+  found = whole_head(60, [:gather(nape)])
+  (forehead, neck) = (600 - found.left[7], 600 - found.left[167])
+
+  // It's about 164 degrees from the first root to the band, at a radius of 10 cm, and then the
+  // stem.
+  expect 290 < forehead < 320
+  expect 20 < neck < 40
+}
+
+test "a tie takes its drop from every lock" {
+  expect whole_head(60, [:gather(nape), :tie(12)]).spent[1] == Span { least: 120, most: 120 }
+}
+
+test "slack adds just that much to a pin" {
+  taut = whole_head(90, [:gather(nape), :pin(crown, 0)]).spent[1].most
+  expect whole_head(90, [:gather(nape), :pin(crown, 20)]).spent[1].most == taut + 200
+}
+
+test "a coil winds up the braid before it, and takes no more hair until that's used" {
+  plain = whole_head(150, [:gather(crown), :coil(6)])
+  expect plain.spent[1].least > 200
+  braided = whole_head(150, [:gather(crown), :braid(classic, 24), :coil(6)])
+  expect braided.spent[2] == Span { least: 0, most: 0 } and braided.count(2) == 6
+}
+
+test "a braid that runs out stops at a whole pass, and nothing after it is done" {
+  found = whole_head(45, [:gather(nape), :braid(classic, 20), :pin(crown, 0)])
+  stop = found.stop else panic("the hair is too short")
+  expect stop.step == 1 and stop.wanted == 20 and 0 < stop.done < 20
+  expect found.moves.size == 1 + stop.done and found.spent[2].most == 0
+  expect not found.is_tucked
+}
+
+test "hair that can't reach its gather stays loose" {
+  found = whole_head(10, [:gather(nape), :tie(2)])
+  expect found.stop?.step == 0 and found.moves.is_empty()
+  expect found.left.all(left => left == 100)
+}
+
+test "a French braid takes in every lock once, from the front to the back" {
+  found = whole_head(90, [:french_braid(classic, nape)])
+  members = found.moves.flat_map(move => move.runs.map(run => Int(run.member)))
+  expect members.sorted() == found.locks
+  expect members.first() == 0 and members.last() == 191
+  expect found.moves.count(move => not move.runs.is_empty()) > 6
+}
+
+test "the length that a stop asks for is the least that finishes the step" (
+  steps: Chain,
+  length: Centimeters,
+) {
+  stop = whole_head(length, steps).stop else return
+  expect stop.needed > length
+  if Centimeters.of(stop.needed) is some(needed) {
+    expect (whole_head(needed, steps).stop?.step else 99) > stop.step
+    expect whole_head(needed - 1, steps).stop?.step == stop.step
+  }
+}
