@@ -26,6 +26,11 @@ pub type Texture = smooth | bubble | woven(pass: Pass, slots: List<Int>)
 // What the hair looks like between two distances along the spine.
 pub data Stretch { from: F64, to: F64, texture: Texture }
 
+// The distance along the spine that's this share of the way through.
+pub fn Stretch.distance(self, share: F64) -> F64 { @from + (@to - @from) * share }
+
+pub fn Stretch.continues_a_braid(self) -> Bool { @texture is :woven(pass, _) and pass.number > 0 }
+
 pub type Fastener = band(distance: F64) | pin(distance: F64)
 
 // A move `counts` if it's one of the passes or quarter turns that its step asked for.

@@ -52,3 +52,18 @@ pub fn slice(line: [Point], from: F64, to: F64) -> List<Point> {
 
   part
 }
+
+// Points along a line, each the same distance along it from the last.
+pub fn evenly_spaced(line: [Point], spacing: F64) -> List<Point> {
+  var spaced = line[..1].map(first => first), reached = 0.0
+  for i in 1..line.size {
+    gap = (line[i] - line[i - 1]).length()
+    while F64(spaced.size) * spacing < reached + gap {
+      spaced.push(line[i - 1].mix(line[i], (F64(spaced.size) * spacing - reached) / gap))
+    }
+
+    reached += gap
+  }
+
+  spaced
+}

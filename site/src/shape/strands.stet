@@ -62,3 +62,9 @@ pub fn Pass.strand_length(self, slot: Int, pitch: F64) -> F64 {
   course = @course(slot)
   path.length(path.trace(6, share => @offset(course, share) + path.up * (pitch * share)))
 }
+
+// A strand is as wide as its slot between passes, and swells while it moves across the braid.
+pub fn Pass.half_width(self, course: Course, share: F64) -> F64 {
+  swell = 0.42 * (course.to - course.from).abs()
+  @spacing() * 0.5 * (1.04 + swell * (pi * share).sin())
+}

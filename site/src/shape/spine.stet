@@ -1,0 +1,111 @@
+// The line that a section's gathered hair follows, as it lies in the air now.
+import math { pi, tau }
+import ./body
+import ./drape { Air, Growth }
+import ./moves { Leg }
+import ./path { Point, point, up }
+import ./route { Route }
+
+// `normal` comes out of the face of a braid.
+pub data Frame { at: Point, heading: Point, normal: Point }
+
+pub type Spine { frames: List<Frame> }
+
+// The frames are this far apart.
+const spacing = 0.5
+
+// The route has to have at least one move.
+pub fn Spine.new(route: Route, air: Air) -> Spine {
+  radius = route.radius()
+  var line = List<Point>(), reach = 0.0
+  for move in route.moves {
+    if move.leg is some(leg) { line.append(slackened(leg, radius, air)) }
+    if move.stretch is some(stretch) { reach = stretch.to }
+  }
+
+  // A little more is added than is needed, so that the last frame has a heading.
+  line.append(free_end(line, reach - path.length(line) + 2.0, radius, air))
+  Spine { frames: frames_along(path.evenly_spaced(line, spacing)) }
+}
+
+pub fn Spine.frame(self, distance: F64) -> Frame {
+  index = (distance / spacing).to_int_clamped(0, @frames.size - 2)
+  share = distance / spacing - F64(index)
+  (a, b) = (@frames[index], @frames[index + 1])
+  heading = a.heading.mix(b.heading, share).normalize() else a.heading
+  Frame { at: a.at.mix(b.at, share), heading, normal: path.across(heading, a.normal.mix(b.normal, share)) }
+}
+
+// To the right, for someone who faces the braid as it runs down.
+pub fn Frame.right(self) -> Point { @normal.cross(@heading) }
+
+fn free_end(laid: [Point], length: F64, radius: F64, air: Air) -> List<Point> {
+  start = laid[laid.size - 1]
+  heading = (start - laid[max(laid.size - 3, 0)]).normalize() else body.outward(start)
+  growth = Growth {
+    start,
+    heading,
+    length: max(length, 2.0),
+    margin: radius + 0.9,
+    seed: start,
+    shoulder: shoulder_for(start),
+  }
+
+  drape.grow(growth, Air { ..air, curl: 0.0 }).points
+}
+
+// A bundle that starts near an ear comes forward over the shoulder.
+pub fn shoulder_for(start: Point) -> F64 {
+  if start.z > -5.5 and start.x.abs() > 6.0 { 1.0 } else { -1.0 }
+}
+
+// A leg with slack bellies out between its ends, just far enough to use the slack up.
+fn slackened(leg: Leg, radius: F64, air: Air) -> List<Point> {
+  if leg.slack == 0.0 { return leg.line }
+  wanted = path.length(leg.line) + leg.slack
+  var low = 0.0, high = wanted
+  for _ in 0..14 {
+    depth = (low + high) / 2.0
+    if path.length(bellied(leg.line, depth, radius, air)) < wanted {
+      low = depth
+    } else {
+      high = depth
+    }
+  }
+
+  bellied(leg.line, low, radius, air)
+}
+
+fn bellied(line: [Point], depth: F64, radius: F64, air: Air) -> List<Point> {
+  (first, last) = (line[0], line[line.size - 1])
+  out = body.outward(line[line.size / 2])
+  drift = (1.0 - air.gravity) * 0.25 * (air.time * 0.7 + first.x).sin()
+  sag = (out * (1.25 - air.gravity) + up * (drift - 1.3 * air.gravity.powi(2))).normalize() else out
+
+  // The two sides bow apart, or a loop that came back to its start would lie on itself.
+  apart = path.across(sag, first - last + out.cross(up) * 2.0) * min(0.25 * depth, 2.0 * radius)
+  List.filled_by(line.size, i => {
+    share = F64(i) / F64(line.size - 1)
+    belly = (pi * share).sin()
+    moved = line[i] + sag * (depth * belly) + apart * (tau * share).sin()
+    body.clear_of_body(moved, min(radius + 0.5, 0.4 + depth * belly))
+  })
+}
+
+// Each normal is carried on from the last, and rolled a little to face away from the mannequin.
+fn frames_along(points: [Point]) -> List<Frame> {
+  var frames = List<Frame>(), normal = body.outward(points[0]) + up * 0.3
+  for i, at in points {
+    ahead = points[min(i + 2, points.size - 1)] - points[max(i - 2, 0)]
+    heading = ahead.normalize() else up
+    normal = path.across(heading, normal + facing(at) * 0.25)
+    frames.push(Frame { at, heading, normal })
+  }
+
+  frames
+}
+
+// On the cape a braid lies flat, to the front or the back.
+fn facing(at: Point) -> Point {
+  body.outward(point(at.x * path.ease(-24.0, -4.0, at.y), at.y, at.z))
+}
