@@ -2,5 +2,5 @@ import test_tabs { open_tab, role }
 
 test "the mannequin is drawn" with test_tabs {
   tab = open_tab("/")
-  expect tab.color_at(role(:img, "The mannequin"), 160.0, 120.0).r > 230
+  expect tab.color_at(role(:img, "Look 1"), 200.0, 175.0).r > 150
 }

@@ -54,11 +54,11 @@ const head_rings: List<Ring> = dome(skull)[..12] + rounded([
   ring(0.0, 7.6, 9.2, -9.2),
   ring(-2.0, 7.45, 8.65, -9.0),
   ring(-4.2, 7.15, 8.95, -8.2),
-  ring(-6.4, 6.45, 9.05, -6.7),
-  ring(-8.4, 5.35, 8.75, -2.6),
-  ring(-9.9, 4.0, 8.25, 0.6),
-  ring(-11.2, 2.5, 8.35, 3.4),
-  ring(-12.1, 1.1, 7.7, 5.4),
+  ring(-6.4, 6.6, 9.05, -6.4),
+  ring(-8.4, 5.7, 8.75, -1.8),
+  ring(-9.9, 4.45, 8.25, 0.2),
+  ring(-11.1, 2.9, 8.35, 3.0),
+  ring(-11.9, 1.3, 7.7, 5.2),
 ])
 
 const neck_rings: List<Ring> = rounded([
@@ -175,6 +175,12 @@ pub fn head(view: Camera, colors: Palette) -> List<Mark> {
 // The neck is drawn before the head, but from behind it has to cover the jaw.
 fn nape(view: Camera, colors: Palette) -> List<Mark> {
   if view.level.z > 0.2 { return [] }
-  points = neck_rings[..4].flat_map(it => it.points().filter(at => at.z < neck.middle.z + 0.3))
-  [:polygons([hull(view.project_all(points))], colors.skin_shade)]
+  under_skull = head_rings.filter(it => -8.0 < it.y < 0.0) + neck_rings[1..2]
+  backs = [under_skull, neck_rings[..4].map(it => it)].map(rings => {
+    hull(
+      view.project_all(rings.flat_map(it => it.points().filter(at => at.z < neck.middle.z + 0.1)))
+    )
+  })
+
+  [:polygons(backs, colors.skin_shade)]
 }

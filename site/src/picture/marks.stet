@@ -7,6 +7,7 @@ pub type Color = Text
 // around it and a shadow down its right side.
 pub type Mark =
   | line(dots: List<Dot>, color: Color, width: F64)
+  | lines(curves: List<List<Dot>>, color: Color, width: F64)
   | ribbon(left: List<Dot>, right: List<Dot>, color: Color)
   | polygons(pieces: List<List<Dot>>, color: Color)
   | disc(middle: Dot, radius: F64, color: Color)

@@ -7,7 +7,7 @@ pub type Finish = painted | inked
 const tone_count = 16
 
 // `tones` go from the deepest shadow to the brightest light.
-pub data HairColors { tones: List<Color>, shine: Color, ink: Color, roots: Color }
+pub data HairColors { tones: List<Color>, shine: Color, ink: Color }
 
 pub data Palette {
   ink: Color,
@@ -35,8 +35,8 @@ pub fn Palette.new(dye: Dye, complexion: Complexion, finish: Finish) -> Palette 
   Palette {
     ink: if is_inked { sheet_ink } else { "#3a2226" },
     skin: finish.color(hue, saturation, lightness),
-    skin_shade: finish.color(hue - 10, saturation - 14, lightness * 0.87),
-    blush: "hsl(4 75% {lightness * 0.75}% / {if is_inked { 0.1 } else { 0.16 }})",
+    skin_shade: finish.color(hue - 6, saturation - 10, lightness * 0.88),
+    blush: "hsl(4 75% {lightness * 0.75}% / 0.1)",
     upper_lip: finish.color(354, 48, lightness * 0.5 + 8.0),
     lower_lip: finish.color(358, 56, lightness * 0.58 + 11.0),
     eye_white: "#fdf8f0",
@@ -68,7 +68,6 @@ pub fn HairColors.new(hue: Int, saturation: Int, lightness: Int, finish: Finish)
     } else {
       finish.color(hue - 8, saturation, middle * 0.38)
     },
-    roots: finish.color(hue - 4, saturation, middle * 0.62),
   }
 }
 

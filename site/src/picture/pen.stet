@@ -23,9 +23,16 @@ fn paint_mark(pen: Pen, mark: Mark) {
   match mark {
     :line(dots, color, width) => {
       curve(pen, dots)
-      pen.stroke_style = color
-      pen.line_width = width
-      pen.stroke()
+      stroke(pen, color, width)
+    }
+    :lines(curves, color, width) => {
+      for dots in curves {
+        start = dots.first() else continue
+        pen.move_to(start.x, start.y)
+        curve(pen, dots)
+      }
+
+      stroke(pen, color, width)
     }
     :ribbon(left, right, color) => {
       curve(pen, left)
@@ -44,6 +51,12 @@ fn paint_mark(pen: Pen, mark: Mark) {
   }
 }
 
+fn stroke(pen: Pen, color: Str, width: F64) {
+  pen.stroke_style = color
+  pen.line_width = width
+  pen.stroke()
+}
+
 fn fill(pen: Pen, color: Str) {
   pen.fill_style = color
   pen.fill()
@@ -53,9 +66,7 @@ fn fill(pen: Pen, color: Str) {
 // part is the same shape again, moved toward the light.
 fn paint_solid(pen: Pen, solid: Shaded) {
   trace_polygons(pen, solid.pieces)
-  pen.stroke_style = solid.ink
-  pen.line_width = 2.0 * outline_width
-  pen.stroke()
+  stroke(pen, solid.ink, 2.0 * outline_width)
   fill(pen, solid.shade)
   if solid.light == solid.shade { return }
   pen.save()

@@ -114,3 +114,7 @@ pub fn Hair.set_section(edit self, index: Size, section: Section) {
 
   @sections[index] = section
 }
+
+pub fn Section.mirrored(self) -> Section {
+  Section { ..self, steps: @steps.map(step => step.mirrored()) }
+}

@@ -20,13 +20,13 @@ pub Weave is Json
 // What one strand does in one pass. Where two cross, the one with the higher level is on top.
 pub data Track { from: Int, to: Int, level: Int }
 
-pub table Pattern | label: Str     | left: List<Lay>       | right: List<Lay> {
-  classic         | "Three-strand" | [:over]               | [:over]
-  dutch           | "Dutch"        | [:under]              | [:under]
-  four            | "Four-strand"  | [:over]               | [:under, :over]
-  five            | "Five-strand"  | [:over, :under]       | [:over, :under]
-  fishtail        | "Fishtail"     | [:over, :over, :over] | [:over, :over, :over]
-  rope            | "Rope"         | [:over]               | []
+pub table Pattern | label: Str     | left: List<Lay> | right: List<Lay> {
+  classic         | "Three-strand" | [:over]         | [:over]
+  dutch           | "Dutch"        | [:under]        | [:under]
+  four            | "Four-strand"  | [:over]         | [:under, :over]
+  five            | "Five-strand"  | [:over, :under] | [:over, :under]
+  fishtail        | "Fishtail"     | [:over, :over]  | [:over, :over]
+  rope            | "Rope"         | [:over]         | []
 }
 
 pub fn Pattern.weave(self) -> Weave { Weave { left: @left, right: @right } }

@@ -16,7 +16,7 @@ test "three strands come home after six passes" {
 }
 
 test "a fishtail carries each outer strand to the middle" {
-  expect orders(Pattern.fishtail.weave(), 2) == ["BCDAEFG", "BCDGAEF"]
+  expect orders(Pattern.fishtail.weave(), 2) == ["BCADE", "BCEAD"]
 }
 
 test "a rope is always twisted from the left" {

@@ -15,8 +15,8 @@ pub const neck = Solid {
 }
 
 pub const cape = Solid {
-  middle: point(0.0, -29.0, -1.0),
-  radii: point(17.5, 12.0, 10.0),
+  middle: point(0.0, -30.0, -1.0),
+  radii: point(16.5, 13.0, 9.6),
   reaches_down: true,
 }
 
@@ -63,10 +63,11 @@ pub fn outward(at: Point) -> Point {
 // start lower down, which makes the temples.
 pub fn on_scalp(place: Place, lift: F64 = 0.0) -> Point {
   side = place.across / 50.0
-  hairline = 37.0 - 50.0 * side.abs().powi(3)
-  nape = 228.0 - 14.0 * side * side
-  lean = (side * 70.0).to_radians()
+  hairline = 36.0 - 38.0 * side.abs().powi(3)
+  nape = 230.0 - 16.0 * side * side
+  lean = (side * 73.0).to_radians()
   sweep = (hairline + (nape - hairline) * place.back / 100.0).to_radians()
-  direction = point(lean.sin(), lean.cos() * sweep.sin(), lean.cos() * sweep.cos())
+  height = lean.cos() * sweep.sin() - 0.24 * side.powi(4)
+  direction = point(lean.sin(), height, lean.cos() * sweep.cos()).normalize_or_zero()
   direction * (skull.radii + point(lift, lift, lift))
 }

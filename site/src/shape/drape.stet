@@ -60,16 +60,17 @@ pub fn grow(growth: Growth, air: Air) -> Tress {
 // The heading of the next step: bent by the air, and then turned aside by the mannequin.
 fn step(growth: Growth, air: Air, at: Point, heading: Point, walked: F64, stride: F64) -> Point {
   bent = (heading + bend(growth, air, at, walked) * stride).normalize() else heading
-  margin = (growth.margin + 1.6 * air.curl) * path.ease(-2.0, 6.0, walked)
+  volume = 1.6 * air.curl * path.ease(4.0, 30.0, growth.length)
+  margin = (growth.margin + volume) * path.ease(-2.0, 6.0, walked)
   (body.clear_of_body(at + bent * stride, margin) - at).normalize() else bent
 }
 
 // How much the hair's heading changes in a centimeter.
 fn bend(growth: Growth, air: Air, at: Point, walked: F64) -> Point {
   lightness = 1.0 - air.gravity
-  weight = 0.36 * air.gravity * air.gravity
+  weight = 0.36 * air.gravity.pow(1.6)
   var total =
-    up * -weight + growth.spread * (0.16 * path.ease(16.0, 0.0, walked) + 0.03 * lightness)
+    up * -weight + growth.spread * (0.11 * path.ease(16.0, 0.0, walked) + 0.012 * lightness)
   if growth.combed_to is some(goal) {
     hold = path.ease(goal.y, goal.y + 3.0, at.y) * path.ease(5.0 + 40.0 * air.gravity, 2.0, walked)
     total = total.mix((goal - at).normalize_or_zero() * 0.5, 0.9 * hold)
@@ -94,8 +95,8 @@ fn buoyancy(growth: Growth, air: Air, at: Point, walked: F64) -> Point {
     (wave * 0.71 + seed.x - seed.y).sin(),
   )
 
-  lift = body.outward(at) * 0.04 + point(0.0, 0.008, -0.022 * path.ease(-6.0, 6.0, at.z))
-  lift + current * (0.075 * (1.0 - air.gravity) * path.ease(2.0, 14.0, walked))
+  lift = body.outward(at) * 0.034 + point(0.0, 0.016, -0.022 * path.ease(-6.0, 6.0, at.z))
+  lift + current * (0.085 * (1.0 - air.gravity) * path.ease(2.0, 14.0, walked))
 }
 
 // Hair trails behind a turning head, and flies outward.
@@ -117,7 +118,8 @@ pub fn loose(root: Point, lock: Int, length: F64, side: F64) -> Growth {
     start: root,
     heading: (path.across(normal, goal - root) + normal * 0.3).normalize_or_zero(),
     length,
-    margin: 0.95 + root.y * 0.075 + 0.2 * jitter(lock, 0),
+    margin: (0.95 + root.y * 0.075 + 0.2 * jitter(lock, 0))
+      * (0.4 + 0.6 * path.ease(8.0, 40.0, length)),
     seed: root + point(jitter(lock, 1), jitter(lock, 2), 0.0) * 1.5,
     shoulder: if goal.z > 2.6 { 1.0 } else { -1.0 },
     combed_to: goal,

@@ -46,7 +46,7 @@ pub data Move {
 // The spine stands this far off the scalp where it's banded.
 const stem = 1.6
 
-pub fn bundle_radius(lock_count: Size) -> F64 { 0.35 + 0.135 * F64(lock_count).sqrt() }
+pub fn bundle_radius(lock_count: Size) -> F64 { 0.45 + 0.135 * F64(lock_count).sqrt() }
 
 type Planner {
   roots: List<Place>,
@@ -111,7 +111,7 @@ fn Planner.braid(edit self, weave: Weave, passes: Size) {
   var slots = @first_slots(weave)
   for number in 0..passes {
     pass = Pass { weave, number, radius: @radius }
-    stretch = @extend(@reach + pass.pitch(), :woven(pass, slots))
+    stretch = @extend(@reach + pass.pitch(), :woven(pass, copy slots))
     @moves.push(Move { step: @step, counts: true, stretch })
     slots = slots.map(slot => weave.track(number, slot).to)
   }
@@ -122,7 +122,7 @@ fn Planner.french_braid(edit self, weave: Weave, end: Place) {
   lift = 0.5 + 0.55 * @radius
   is_loose = @anchor is none
   start = @anchor else @far_end(end)
-  line = scalp_line(start, if is_loose { lift } else { @lift }, end, lift)
+  line = scalp_line(start, if is_loose { 0.5 } else { @lift }, end, lift)
   total = path.length(line)
   already_worked = min(@reach - @laid, total)
   pitch = Pass { weave, number: 0, radius: @radius }.pitch()
@@ -133,15 +133,17 @@ fn Planner.french_braid(edit self, weave: Weave, end: Place) {
   }
 
   joins = if is_loose { @joining_passes(start, end, passes) } else { [] }
+  opening = if is_loose { max(0.7 * F64(passes), 1.0) } else { 1.0 }
   each_pass = (total - already_worked) / F64(passes)
   var slots = @first_slots(weave)
   for number in 0..passes {
     from = already_worked + each_pass * F64(number)
     piece = path.slice(line, from, from + each_pass)
-    move = @lay(Leg { line: piece }, :woven(Pass { weave, number, radius: @radius }, slots))
+    pass = Pass { weave: copy weave, number, radius: @radius, opening }
+    move = @lay(Leg { line: piece }, :woven(pass, copy slots))
     var runs = List<Run>()
-    for member, pass in joins {
-      if pass != number { continue }
+    for member, joining in joins {
+      if joining != number { continue }
       place = start.mix(end, F64(number) / F64(passes))
       runs.push(Run { member, line: comb(@roots[member], place, 0.5) + [piece[0]] })
     }

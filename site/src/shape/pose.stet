@@ -14,7 +14,12 @@ import ./spine { Frame, Spine }
 import ./strands
 
 // `level` is from the weave: of two strands that cross, the higher is nearer the braid's face.
-pub data Strand { points: List<Point>, half_widths: List<F64>, level: Int = 0 }
+pub data Strand {
+  points: List<Point>,
+  half_widths: List<F64>,
+  level: Int = 0,
+  is_crossing: Bool = false,
+}
 
 // A short piece of the bundle, such as one pass of a braid. Its strands have a point for each of
 // its frames. `slots` has the strand that each member is in, and is empty if there's only one.
@@ -38,6 +43,10 @@ pub fn End.points(self) -> List<Point> {
   }
 }
 
+pub fn Slice.middle(self) -> Frame { @frames[@frames.size / 2] }
+
+pub fn Slice.is_woven(self) -> Bool { @strands.size > 1 }
+
 pub fn Slice.strand_of(self, member: Size) -> Int {
   if @slots.is_empty() { 0 } else { @slots[member] }
 }
@@ -59,8 +68,8 @@ pub fn Pose.new(route: Route, air: Air) -> Pose {
       }
     }
 
-    // A braid is tied off where it ends.
-    if stretches.last() is some(last) and last.texture is :woven(_, _) {
+    // A braid is tied off where it ends, unless that's tucked away.
+    if stretches.last() is some(last) and last.texture is :woven(_, _) and not route.is_tucked {
       pose.ornaments.push(ornament(:band(last.to), line, route.radius() * 0.8))
     }
   }
@@ -116,7 +125,7 @@ fn gathered_end(route: Route, member: Size, length: F64, last: Slice, air: Air) 
   start = frame.at + out * (radius * 0.35)
   growth = Growth {
     start,
-    heading: (frame.heading + out * 0.4).normalize_or_zero(),
+    heading: (frame.heading + out * 0.3).normalize_or_zero(),
     length,
     margin: 0.9 + radius * (1.0 + out.dot(body.outward(start))),
     seed: frame.at + out * 5.0 + path.up * jitter(member, 3),
@@ -173,7 +182,7 @@ fn girth(stretch: Stretch, share: F64) -> F64 {
   }
 }
 
-// The strands are pinched together where the braid starts and where it ends.
+// The strands are pinched together where the braid ends.
 fn woven_slice(
   stretch: Stretch,
   pass: strands.Pass,
@@ -183,11 +192,7 @@ fn woven_slice(
 ) -> Slice {
   shares = path.trace(6, share => share)
   frames = shares.map(share => line.frame(stretch.distance(share)))
-  pinches = shares.map(share => {
-    opening = if pass.number == 0 { path.ease(-1.0, 1.0, share) } else { 1.0 }
-    opening * (if is_last { path.ease(2.0, 0.0, share) } else { 1.0 })
-  })
-
+  pinches = shares.map(share => if is_last { path.ease(2.0, 0.0, share) } else { 1.0 })
   woven = List.filled_by(pass.weave.strands(), slot => {
     course = pass.course(slot)
     Strand {
@@ -200,6 +205,7 @@ fn woven_slice(
         i => pass.half_width(course, shares[i]) * pinches[i],
       ),
       level: pass.weave.track(pass.number, slot).level,
+      is_crossing: course.from != course.to,
     }
   })
 

@@ -63,7 +63,12 @@ test "the ends are about as long as the ledger says" (
 test "a lock that's used up by a bent braid isn't stretched to reach its end" {
   weave = Weave { left: [:over, :over], right: [:under] }
   section = Section { steps: [:pin(Spot { across: 0, back: 10 }, 0), :braid(weave, 17)] }
-  pose = Pose(routed(7, 74, section), Air { gravity: 0.0, swirl: 1.0 })
-  expect pose.locks.any(lock => lock.end is :spent(_))
-  for member in 0..pose.locks.size { expect measured(pose, member).is_near(74.0, 0.001) }
+  var spent_locks = 0
+  for length in 60..=75 {
+    pose = Pose(routed(7, length, section), Air { gravity: 0.0, swirl: 1.0 })
+    spent_locks += pose.locks.count(lock => lock.end is :spent(_))
+    for member in 0..pose.locks.size { expect measured(pose, member).is_near(F64(length), 0.001) }
+  }
+
+  expect spent_locks > 0
 }

@@ -1,5 +1,4 @@
 import ../rules/scalp { Spot }
-import ../rules/steps { Step }
 import ../rules/style { Centimeters, Chain, Section }
 import ../rules/weave { Pattern }
 

@@ -24,8 +24,9 @@ pub fn Spine.new(route: Route, air: Air) -> Spine {
   }
 
   // A little more is added than is needed, so that the last frame has a heading.
+  shoulder = shoulder_for(line[line.size - 1])
   line.append(free_end(line, reach - path.length(line) + 2.0, radius, air))
-  Spine { frames: frames_along(path.evenly_spaced(line, spacing)) }
+  Spine { frames: frames_along(path.evenly_spaced(line, spacing), shoulder) }
 }
 
 pub fn Spine.frame(self, distance: F64) -> Frame {
@@ -33,7 +34,11 @@ pub fn Spine.frame(self, distance: F64) -> Frame {
   share = distance / spacing - F64(index)
   (a, b) = (@frames[index], @frames[index + 1])
   heading = a.heading.mix(b.heading, share).normalize() else a.heading
-  Frame { at: a.at.mix(b.at, share), heading, normal: path.across(heading, a.normal.mix(b.normal, share)) }
+  Frame {
+    at: a.at.mix(b.at, share),
+    heading,
+    normal: path.across(heading, a.normal.mix(b.normal, share)),
+  }
 }
 
 // To the right, for someone who faces the braid as it runs down.
@@ -93,19 +98,19 @@ fn bellied(line: [Point], depth: F64, radius: F64, air: Air) -> List<Point> {
 }
 
 // Each normal is carried on from the last, and rolled a little to face away from the mannequin.
-fn frames_along(points: [Point]) -> List<Frame> {
+fn frames_along(points: [Point], shoulder: F64) -> List<Frame> {
   var frames = List<Frame>(), normal = body.outward(points[0]) + up * 0.3
   for i, at in points {
     ahead = points[min(i + 2, points.size - 1)] - points[max(i - 2, 0)]
     heading = ahead.normalize() else up
-    normal = path.across(heading, normal + facing(at) * 0.25)
+    normal = path.across(heading, normal + facing(at, shoulder) * 0.25)
     frames.push(Frame { at, heading, normal })
   }
 
   frames
 }
 
-// On the cape a braid lies flat, to the front or the back.
-fn facing(at: Point) -> Point {
-  body.outward(point(at.x * path.ease(-24.0, -4.0, at.y), at.y, at.z))
+// Below the head, a braid lies flat against the chest or the back.
+fn facing(at: Point, shoulder: F64) -> Point {
+  body.outward(at).mix(point(0.0, 0.0, shoulder), path.ease(-3.0, -12.0, at.y))
 }

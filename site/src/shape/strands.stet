@@ -3,19 +3,28 @@ import math { pi }
 import ../rules/weave { Weave }
 import ./path { Point, point }
 
-// One pass of a braid, made from a bundle of hair that has this radius.
-pub data Pass { weave: Weave, number: Size, radius: F64 }
+// One pass of a braid, made from a bundle of hair that has this radius. The braid starts narrow,
+// and takes `opening` passes to reach its full width.
+pub data Pass { weave: Weave, number: Size, radius: F64, opening: F64 = 1.0 }
+
+fn Pass.fullness(self, share: F64) -> F64 { path.ease(-@opening, @opening, F64(@number) + share) }
 
 // The width of one slot.
 pub fn Pass.spacing(self) -> F64 {
   strands = F64(@weave.strands())
-  @radius * min(1.1 * strands, 2.9) / strands
+  @radius * min(1.1 * strands, 2.7) / strands
 }
 
 // How far a pass takes the braid. One that crosses more strands needs more room.
 pub fn Pass.pitch(self) -> F64 {
   if @weave.right.is_empty() { return @spacing() * 1.7 }
-  @spacing() * (0.75 + 0.5 * F64(max(@weave.left.size, @weave.right.size)))
+  crossed = F64(max(@weave.left.size, @weave.right.size))
+  @spacing() * (1.25 + 0.5 * (crossed - 1.0))
+}
+
+// Whether each carried strand stays on one face of the braid, as in a fishtail.
+fn Pass.is_herringbone(self) -> Bool {
+  (@weave.left + @weave.right).all(lay => lay == @weave.left[0])
 }
 
 // The slots that one strand is in, from the start of the last pass to the end of the next.
@@ -54,7 +63,8 @@ pub fn Pass.offset(self, course: Course, share: F64) -> Point {
   twist = 3.0 * (from - to) + after - before
   slot = from + 0.5 * share * (to - before + share * (bend + share * twist))
   middle = F64(@weave.strands() - 1) / 2.0
-  point((slot - middle) * @spacing(), 0.0, height * 0.3 * @spacing() * (pi * share).sin())
+  point((slot - middle) * @spacing(), 0.0, height * 0.4 * @spacing() * (pi * share).sin())
+    * @fullness(share)
 }
 
 // How much hair the strand in `slot` uses, if the pass takes the braid `pitch` further.
@@ -65,6 +75,7 @@ pub fn Pass.strand_length(self, slot: Int, pitch: F64) -> F64 {
 
 // A strand is as wide as its slot between passes, and swells while it moves across the braid.
 pub fn Pass.half_width(self, course: Course, share: F64) -> F64 {
-  swell = 0.42 * (course.to - course.from).abs()
-  @spacing() * 0.5 * (1.04 + swell * (pi * share).sin())
+  slots = (course.to - course.from).abs()
+  swell = 0.42 * slots + (if @is_herringbone() { 0.75 * max(slots - 1.0, 0.0) } else { 0.0 })
+  @spacing() * @fullness(share) * 0.5 * (1.04 + swell * (pi * share).sin())
 }

@@ -1,0 +1,43 @@
+// Puts the mannequin and its hair together into one picture.
+import ../rules/style { Hair }
+import ../shape/drape { Air }
+import ../shape/pose { Pose }
+import ../shape/route { Route }
+import ./bundles
+import ./camera { Camera }
+import ./face
+import ./layers { Piece }
+import ./locks
+import ./mannequin
+import ./marks { Mark }
+import ./palette { HairColors, Palette }
+import ./roots
+
+pub fn poses(routes: [Route], air: Air) -> List<Pose> { routes.map(route => Pose(route, air)) }
+
+// `tints` has a color for each section, to be used in place of the hair's own.
+pub fn marks(
+  hair: Hair,
+  posed: [Pose],
+  view: Camera,
+  colors: Palette,
+  tints: [HairColors] = [],
+) -> List<Mark> {
+  shades = List.filled_by(posed.size, section => tints.get(section) else colors.hair)
+  var pieces = List<Piece>()
+  for section, pose in posed {
+    for lock in pose.locks { pieces.append(locks.pieces(lock, view, shades[section])) }
+    for slice in pose.slices { pieces.append(bundles.pieces(slice, view, shades[section])) }
+
+    for held in pose.ornaments { pieces.push(bundles.ornament(held, view, colors)) }
+  }
+
+  var drawn = layers.marks_in(:behind, pieces)
+  drawn.append(mannequin.trunk(view, colors))
+  drawn.append(layers.marks_in(:between, pieces))
+  drawn.append(mannequin.head(view, colors))
+  drawn.append(roots.marks(hair, view, shades, colors.skin_shade))
+  drawn.append(face.ears(view, colors, are_near: true))
+  drawn.append(layers.marks_in(:in_front, pieces))
+  drawn
+}

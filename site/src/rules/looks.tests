@@ -1,0 +1,7 @@
+import ../shape/route
+
+test "every look has enough hair for all of its steps" {
+  for look in all() {
+    for found in route.routes(look.hair) { expect (look.title, found.stop) == (look.title, none) }
+  }
+}
