@@ -2,16 +2,15 @@
 import browser
 import math { tau }
 import ./camera { Dot }
+import ./framing { Framing }
 import ./marks { Mark, Shaded, outline_width }
 
 pub type Pen = CanvasRenderingContext2D
 
-// `origin` is the pixel that the middle of the skull is drawn at, and `scale` is pixels to the
-// centimeter.
-pub fn paint(pen: Pen, picture: [Mark], origin: Dot, scale: F64) {
+pub fn paint(pen: Pen, picture: [Mark], framing: Framing) {
   pen.save()
-  pen.translate(origin.x, origin.y)
-  pen.scale(scale, scale)
+  pen.translate(framing.origin.x, framing.origin.y)
+  pen.scale(framing.scale, framing.scale)
   pen.line_cap = :round
   pen.line_join = :round
   for mark in picture { paint_mark(pen, mark) }

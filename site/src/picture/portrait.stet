@@ -1,5 +1,5 @@
 // Puts the mannequin and its hair together into one picture.
-import ../rules/style { Hair }
+import ../rules/style { Hair, Style }
 import ../shape/drape { Air }
 import ../shape/pose { Pose }
 import ../shape/route { Route }
@@ -12,6 +12,16 @@ import ./mannequin
 import ./marks { Mark }
 import ./palette { HairColors, Palette }
 import ./roots
+
+pub table Side | label: Str | turn: F64 {
+  front        | "Front"    | 0.0
+  side         | "Side"     | 90.0
+  back         | "Back"     | 180.0
+}
+
+pub fn still_air(style: Style) -> Air {
+  Air { gravity: F64(style.gravity) / 100.0, curl: F64(style.curl) / 100.0 }
+}
 
 pub fn poses(routes: [Route], air: Air) -> List<Pose> { routes.map(route => Pose(route, air)) }
 

@@ -1,0 +1,22 @@
+import test_tabs { BrowserTab, TestColor, css, open_blank_tab, wait }
+
+// With less motion, the head stands still and each change shows in the next frame.
+pub fn open_salon() -> BrowserTab {
+  tab = open_blank_tab()
+  tab.set_reduced_motion(true)
+  tab.visit("/")
+  tab.set_frame_rate(10)
+  wait(300ms)
+  tab
+}
+
+// The color of the stage at these shares of its width and height, once it has been painted.
+pub fn stage_color(tab: BrowserTab, across: F64, down: F64) -> TestColor {
+  wait(300ms)
+  box = tab.bounding_box(css("#head"))
+  tab.color_at(css("#head"), box.width * across, box.height * down)
+}
+
+pub fn is_fair_skin(color: TestColor) -> Bool { color.r > 225 and color.b > 150 and color.a == 255 }
+
+pub fn is_copper(color: TestColor) -> Bool { color.r > 2 * color.b and color.a == 255 }

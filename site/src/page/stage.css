@@ -1,0 +1,49 @@
+.stage {
+  position: relative;
+  overflow: hidden;
+  border-radius: 16px;
+  background:
+    radial-gradient(circle at 50% 40%, #fff6e6 0 min(33vh, 40%), #e9c48f 0 calc(min(33vh, 40%) + 3px), transparent 0),
+    repeating-linear-gradient(90deg, #f1d9c6 0 26px, #eed2bd 0 28px);
+  color-scheme: light;
+}
+
+/* The salon's wall gives way to the sky as the gravity falls. */
+.night {
+  position: absolute;
+  inset: 0;
+  background:
+    radial-gradient(circle at 50% 40%, #fdf3dc 0 min(33vh, 40%), transparent 0),
+    radial-gradient(circle, #fff 0 1px, transparent 2px) 13px 31px / 97px 113px,
+    radial-gradient(circle, #ffe9b8 0 1.5px, transparent 2.5px) 70px 5px / 173px 151px,
+    linear-gradient(#4a4f8c, #9a8bbd);
+  transition: opacity 0.8s;
+}
+
+canvas {
+  position: absolute;
+  inset: 0;
+  width: 100%;
+  height: 100%;
+  cursor: grab;
+  touch-action: none;
+  outline-offset: -3px;
+}
+
+canvas:active { cursor: grabbing }
+
+.views {
+  position: absolute;
+  bottom: 10px;
+  left: 50%;
+  display: flex;
+  gap: 2px;
+  padding: 3px;
+  border-radius: 12px;
+  background: #fffcf6ee;
+  box-shadow: 0 1px 6px #3a222633;
+  translate: -50%;
+}
+
+.views button { color: #3a2226 }
+.views button:is(:hover, [aria-pressed="true"]) { background: #ecdfcb }

@@ -1,0 +1,35 @@
+import test_tabs { css, open_tab, wait }
+import ../helpers { is_copper, is_fair_skin, open_salon, stage_color }
+
+with test_tabs
+
+test "the buttons show her face, and then the back of her head" {
+  tab = open_salon()
+  tab.click("Front")
+  expect is_fair_skin(stage_color(tab, 0.47, 0.42))
+  tab.click("Back")
+  expect is_copper(stage_color(tab, 0.47, 0.42))
+}
+
+test "a drag turns the head, and so do the arrow keys" {
+  tab = open_salon()
+  tab.click("Front")
+  wait(300ms)
+  tab.point_at(css("#head"), 50.0, 100.0)
+  tab.pointer_down()
+  tab.point_at(css("#head"), 410.0, 100.0)
+  tab.pointer_up()
+  expect is_copper(stage_color(tab, 0.47, 0.42))
+  for _ in 0..12 { tab.press_in(css("#head"), "left") }
+  expect is_fair_skin(stage_color(tab, 0.47, 0.42))
+}
+
+test "the head turns by itself until it's handled, even by a touch that's interrupted" {
+  tab = open_tab("/")
+  tab.set_frame_rate(4)
+  expect tab.attribute("Turn", "aria-pressed") == "true"
+  tab.finger_down(css("#head"), 50.0, 100.0)
+  tab.finger_move(css("#head"), 150.0, 100.0)
+  tab.cancel_touch()
+  expect tab.attribute("Turn", "aria-pressed") == "false"
+}
