@@ -3,7 +3,7 @@
   overflow: hidden;
   border-radius: 16px;
   background:
-    radial-gradient(circle at 50% 40%, #fff6e6 0 min(33vh, 40%), #e9c48f 0 calc(min(33vh, 40%) + 3px), transparent 0),
+    radial-gradient(circle at 50% 40%, #fff6e6 0 min(33vh, 40%), #e9c48f calc(min(33vh, 40%) + 1px) calc(min(33vh, 40%) + 3px), transparent calc(min(33vh, 40%) + 4px)),
     repeating-linear-gradient(90deg, #f1d9c6 0 26px, #eed2bd 0 28px);
   color-scheme: light;
 }
@@ -13,7 +13,7 @@
   position: absolute;
   inset: 0;
   background:
-    radial-gradient(circle at 50% 40%, #fdf3dc 0 min(33vh, 40%), transparent 0),
+    radial-gradient(circle at 50% 40%, #fdf3dc 0 min(33vh, 40%), transparent calc(min(33vh, 40%) + 4px)),
     radial-gradient(circle, #fff 0 1px, transparent 2px) 13px 31px / 97px 113px,
     radial-gradient(circle, #ffe9b8 0 1.5px, transparent 2.5px) 70px 5px / 173px 151px,
     linear-gradient(#4a4f8c, #9a8bbd);

@@ -58,10 +58,26 @@ fn Brush.tress(self, tress: Tress, half_width: F64, margin: F64?) -> List<Piece>
   points = tress.points
   ribs = @ribs(tress, half_width * (1.0 + 0.25 * jitter(@lock, 4)))
   light = ribbon.light(body.outward(points[points.size / 4]), @view)
-  parts(points.map(at => layer_at(at, @view))).map(((from, to, layer)) => {
+  kinds = points.map(at => layer_at(at, @view))
+  parts(kinds).map(((from, to, layer)) => {
     depth = points[from..to].sum(at => at.dot(@view.level)) / F64(to - from)
     nearness = if margin is some(lift) { nearness_when_loose(layer, depth, lift) } else { depth }
-    Piece { layer, nearness, marks: @marks(ribs[from..to], light) }
+    Piece { layer, nearness, marks: @marks(spliced(ribs, kinds, from, to, layer), light) }
+  })
+}
+
+// Where a lock changes layer, the nearer part narrows to a point, and the farther part runs on
+// underneath it. A square end would show against the other hair.
+fn spliced(ribs: [Rib], kinds: [Layer], from: Int, to: Int, layer: Layer) -> List<Rib> {
+  overlap = 4
+  start = if Int(kinds[from]) > Int(layer) { max(from - overlap, 0) } else { from }
+  end = if Int(kinds[to - 1]) > Int(layer) { min(to + overlap, ribs.size) } else { to }
+  List.filled_by(end - start, offset => {
+    i = start + offset
+    opening = if Int(kinds[from]) < Int(layer) { i - from } else { overlap }
+    closing = if Int(kinds[to - 1]) < Int(layer) { to - 1 - i } else { overlap }
+    width = F64(min(min(opening, closing), overlap)) / F64(overlap)
+    Rib { ..ribs[i], to_edge: ribs[i].to_edge * width }
   })
 }
 
@@ -92,10 +108,10 @@ fn Brush.ribs(self, tress: Tress, half_width: F64) -> List<Rib> {
 }
 
 fn Brush.marks(self, ribs: [Rib], light: F64) -> List<Mark> {
-  tone = 0.12 + 0.8 * light + 0.1 * jitter(@lock, 6)
+  tone = 0.24 + 0.68 * light + 0.1 * jitter(@lock, 6)
   side = jitter(@lock, 7)
   var drawn: List<Mark> = [ribbon.filled(ribs, @colors.tone(tone))]
-  drawn.append(ribbon.streaks(ribs, -1.0, 0.0, 0.95, @colors.tone(tone - 0.22)))
+  drawn.append(ribbon.streaks(ribs, -1.0, 0.0, 0.95, @colors.tone(tone - 0.17)))
   if light > 0.45 {
     drawn.append(ribbon.streaks(ribs, 1.0, 0.3 * side, 0.42, @colors.shine))
   }

@@ -44,7 +44,7 @@ pub fn first() -> Style {
   bun = Section { steps: [:gather(spot(25, 41)), :braid(classic, 17), :coil(8)], is_tucked: true }
   _ = hair.add_section(block((8, 16), (0, 6)), bun)
   _ = hair.add_section(block((0, 8), (0, 6)), bun.mirrored())
-  hair.set_length(0, 40)
+  hair.set_length(0, 34)
   add_fringe(edit hair)
   Style { title: "Two Moons", hair, curl: 35 }
 }
