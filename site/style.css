@@ -28,3 +28,5 @@ body { background: var(--paper) }
 .masthead h1 { margin: 0 auto 0 6px; font-size: 1.7rem; font-style: italic; font-weight: 600 }
 
 .studio { grid-area: studio; display: grid; grid-template-rows: minmax(0, 1fr) auto; gap: 12px }
+
+.panel { padding: 14px; border: 1px solid var(--border); border-radius: 16px; background: var(--panel) }

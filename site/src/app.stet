@@ -1,10 +1,56 @@
+import icons { Icon }
+import widgets/shortcuts
+import widgets/tooltips
+import ./page/atmosphere { Atmosphere }
+import ./page/salon
 import ./page/stage { Stage }
 
+type Shortcut = undo | redo
+
+const commands: List<shortcuts.Command<Shortcut>> = [
+  shortcuts.Command { id: :undo, label: "Undo", keys: "mod+z" },
+  shortcuts.Command { id: :redo, label: "Redo", keys: "mod+shift+z" },
+  shortcuts.Command { id: :redo, label: "Redo", keys: "mod+y" },
+]
+
+var listener = shortcuts.Listener()
+
+fn press(event: KeyEvent) {
+  match @listener.press(event, commands) {
+    some(:undo) => salon.go_back()
+    some(:redo) => salon.go_forward()
+    none => {}
+  }
+}
+
 view Page() {
-  <div class="salon">
-    <header class="masthead">
-      <h1>"The Braid Portrait Salon"</h1>
-    </header>
-    <main class="studio"><Stage/></main>
+  <div class="salon" on.keydown={press(event)}>
+    <Masthead/>
+    <main class="studio"><Stage/><Atmosphere/></main>
+    <tooltips.Tooltips/>
   </div>
+}
+
+view Masthead() {
+  <header class="masthead">
+    <h1>"The Braid Portrait Salon"</h1>
+    <button
+      class="ghost icon"
+      aria-label="Undo"
+      data-tip="Undo"
+      disabled={not salon.can_undo}
+      on.click={salon.go_back()}
+    >
+      <Icon name={icons.undo_2}/>
+    </button>
+    <button
+      class="ghost icon"
+      aria-label="Redo"
+      data-tip="Redo"
+      disabled={not salon.can_redo}
+      on.click={salon.go_forward()}
+    >
+      <Icon name={icons.redo_2}/>
+    </button>
+  </header>
 }

@@ -20,3 +20,7 @@ pub fn stage_color(tab: BrowserTab, across: F64, down: F64) -> TestColor {
 pub fn is_fair_skin(color: TestColor) -> Bool { color.r > 225 and color.b > 150 and color.a == 255 }
 
 pub fn is_copper(color: TestColor) -> Bool { color.r > 2 * color.b and color.a == 255 }
+
+pub fn reading(tab: BrowserTab, slider: Str) -> Text {
+  tab.attribute(slider, "aria-valuetext") else ""
+}

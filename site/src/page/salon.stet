@@ -1,8 +1,57 @@
-// The style that's being worked on.
+// The style that's being worked on, and its history. Every change is saved in the browser.
+import storage
+import extra/undo
 import ../rules/looks
+import ../rules/style { Style }
 import ../shape/route
 
-pub var style = looks.first()
+live saved = storage.slot("style", looks.first(), on.outside_change: take_outside_change())
 
-live hair = @style.hair
+pub var style = @saved.value
+var history = undo.History<Style>.new(max_steps: 200)
+
+// It's true from a gesture's first change until the gesture ends.
+var is_adjusting = false
+
+pub live hair = @style.hair
 pub live routes = route.routes(@hair)
+pub live can_undo = @history.can_undo()
+pub live can_redo = @history.can_redo()
+
+// Makes a change that Undo takes back by itself.
+pub fn change(make: fn(edit Style)) {
+  settle()
+  adjust(make)
+  settle()
+}
+
+// Makes one of the many changes of a drag or of typing. Undo takes them all back together, as far
+// as the last `settle`.
+pub fn adjust(make: fn(edit Style)) {
+  var next = @style
+  make(edit next)
+  if next == @style { return }
+  if not @is_adjusting { @history.record(@style) }
+  @is_adjusting = true
+  @style = next
+  @saved.set(@style)
+}
+
+pub fn settle() { @is_adjusting = false }
+
+pub fn go_back() {
+  settle()
+  if @history.undo(edit @style) { @saved.set(@style) }
+}
+
+pub fn go_forward() {
+  settle()
+  if @history.redo(edit @style) { @saved.set(@style) }
+}
+
+// Undo would otherwise erase the other tab's work.
+fn take_outside_change() {
+  settle()
+  @history.clear()
+  @style = @saved.value
+}

@@ -14,8 +14,10 @@
   inset: 0;
   background:
     radial-gradient(circle at 50% 40%, #fdf3dc 0 min(33vh, 40%), transparent calc(min(33vh, 40%) + 4px)),
-    radial-gradient(circle, #fff 0 1px, transparent 2px) 13px 31px / 97px 113px,
-    radial-gradient(circle, #ffe9b8 0 1.5px, transparent 2.5px) 70px 5px / 173px 151px,
+    radial-gradient(circle at 12% 71%, #fff 0 1px, transparent 2px) 0 0 / 211px 157px,
+    radial-gradient(circle at 63% 18%, #fff9 0 1px, transparent 2px) 0 0 / 139px 233px,
+    radial-gradient(circle at 88% 45%, #fffb 0 0.5px, transparent 1.5px) 0 0 / 167px 127px,
+    radial-gradient(circle at 21% 23%, #ffe9b8 0 1.5px, transparent 2.5px) 0 0 / 283px 271px,
     linear-gradient(#4a4f8c, #9a8bbd);
   transition: opacity 0.8s;
 }

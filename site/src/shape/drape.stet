@@ -95,7 +95,9 @@ fn buoyancy(growth: Growth, air: Air, at: Point, walked: F64) -> Point {
     (wave * 0.71 + seed.x - seed.y).sin(),
   )
 
-  lift = body.outward(at) * 0.034 + point(0.0, 0.016, -0.022 * path.ease(-6.0, 6.0, at.z))
+  away = body.outward(at) * point(1.3, 1.0, 0.7)
+    * (0.03 + 0.1 * (1.0 - air.gravity) * path.ease(14.0, 0.0, walked))
+  lift = away + point(0.0, 0.04 * (1.0 - air.gravity), -0.03 * path.ease(-2.0, 8.0, at.z))
   lift + current * (0.085 * (1.0 - air.gravity) * path.ease(2.0, 14.0, walked))
 }
 

@@ -1,0 +1,20 @@
+import ./salon
+
+// A slider for a part of the style. `reading` is its value in words.
+pub view Slider(label: Str, reading: Str, number: Int, least: Int, most: Int, on.slide: Int) {
+  <label class="slider">
+    <span>{label}</span>
+    <output aria-hidden="true">{reading}</output>
+    <input
+      type="range"
+      aria-label={label}
+      aria-valuetext={reading}
+      min={least}
+      max={most}
+      value={number}
+      on.input={on.slide(value.clamp(least, most))}
+      on.change={salon.settle()}
+      on.blur={salon.settle()}
+    />
+  </label>
+}
