@@ -30,3 +30,4 @@ body { background: var(--paper) }
 .studio { grid-area: studio; display: grid; grid-template-rows: minmax(0, 1fr) auto; gap: 12px }
 
 .panel { padding: 14px; border: 1px solid var(--border); border-radius: 16px; background: var(--panel) }
+.panel h2 { margin: 0; font-family: var(--font-heading); letter-spacing: 0; font-size: 1.25rem }

@@ -1,8 +1,11 @@
 import icons { Icon }
 import widgets/shortcuts
+import widgets/toasts
 import widgets/tooltips
 import ./page/atmosphere { Atmosphere }
+import ./page/chart
 import ./page/salon
+import ./page/sections { Sections }
 import ./page/stage { Stage }
 
 type Shortcut = undo | redo
@@ -16,6 +19,7 @@ const commands: List<shortcuts.Command<Shortcut>> = [
 var listener = shortcuts.Listener()
 
 fn press(event: KeyEvent) {
+  if event.key == "Escape" { chart.abandon() }
   match @listener.press(event, commands) {
     some(:undo) => salon.go_back()
     some(:redo) => salon.go_forward()
@@ -26,8 +30,10 @@ fn press(event: KeyEvent) {
 view Page() {
   <div class="salon" on.keydown={press(event)}>
     <Masthead/>
+    <Sections/>
     <main class="studio"><Stage/><Atmosphere/></main>
     <tooltips.Tooltips/>
+    <toasts.ToastList/>
   </div>
 }
 

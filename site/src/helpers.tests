@@ -24,3 +24,6 @@ pub fn is_copper(color: TestColor) -> Bool { color.r > 2 * color.b and color.a =
 pub fn reading(tab: BrowserTab, slider: Str) -> Text {
   tab.attribute(slider, "aria-valuetext") else ""
 }
+
+// Each row of the list of sections, such as "Front 20 locks · loose".
+pub fn section_rows(tab: BrowserTab) -> List<Text> { tab.texts(css(".sections .about")) }

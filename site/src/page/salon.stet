@@ -13,10 +13,16 @@ var history = undo.History<Style>.new(max_steps: 200)
 // It's true from a gesture's first change until the gesture ends.
 var is_adjusting = false
 
+var chosen_section: Size = 1
+
+// Undo may have taken the chosen section away.
+pub live section: Size = min(@chosen_section, @hair.sections.size - 1)
 pub live hair = @style.hair
 pub live routes = route.routes(@hair)
 pub live can_undo = @history.can_undo()
 pub live can_redo = @history.can_redo()
+
+pub fn choose(index: Size) { @chosen_section = index }
 
 // Makes a change that Undo takes back by itself.
 pub fn change(make: fn(edit Style)) {

@@ -9,6 +9,7 @@ import ../picture/portrait
 import ../rules/style { Style }
 import ../shape/drape { Air }
 import ../shape/pose { Pose }
+import ./chart
 import ./salon
 import ./turntable { Turntable }
 
@@ -31,7 +32,15 @@ live still_air = portrait.still_air(salon.style)
 live wanted_bounds = Bounds.around(portrait.poses(salon.routes, @still_air))
 
 // All that the canvas shows, which is painted again only when this changes.
-data Shot { style: Style, turn: F64, tilt: F64, air: Air, framing: Framing, size: (Int, Int) }
+data Shot {
+  style: Style,
+  turn: F64,
+  tilt: F64,
+  air: Air,
+  framing: Framing,
+  size: (Int, Int),
+  shows_sections: Bool,
+}
 
 fn animate(canvas: HTMLCanvasElement) {
   context = canvas.get_context("2d") else return
@@ -45,6 +54,7 @@ fn animate(canvas: HTMLCanvasElement) {
       turn: @table.turn,
       tilt: @table.tilt,
       air: @air,
+      shows_sections: chart.is_in_use,
       framing: bounds.fit(width, height, margin: 44.0),
       size: ((width * ratio).to_int_clamped(1, 8000), (height * ratio).to_int_clamped(1, 8000)),
     }
@@ -69,7 +79,8 @@ fn paint(context: pen.Pen, shot: Shot, ratio: F64) {
   }
 
   colors = Palette(shot.style.dye, shot.style.complexion, :painted)
-  picture = portrait.marks(shot.style.hair, @poses, @table.camera(), colors)
+  tints = if shot.shows_sections { palette.section_tints() } else { [] }
+  picture = portrait.marks(shot.style.hair, @poses, @table.camera(), colors, tints: tints)
   context.set_transform(ratio, 0, 0, ratio, 0, 0)
   context.clear_rect(0, 0, shot.size.0, shot.size.1)
   pen.paint(context, picture, shot.framing)

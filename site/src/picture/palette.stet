@@ -1,5 +1,5 @@
 // The colors of a picture. The stage is painted, and the sheet is ink with a thin wash.
-import ../rules/colors { Complexion, Dye }
+import ../rules/colors { Complexion, Dye, Tag }
 import ./marks { Color }
 
 pub type Finish = painted | inked
@@ -69,6 +69,10 @@ pub fn HairColors.new(hue: Int, saturation: Int, lightness: Int, finish: Finish)
       finish.color(hue - 8, saturation, middle * 0.38)
     },
   }
+}
+
+pub fn section_tints() -> List<HairColors> {
+  Tag.all.map(tag => HairColors(tag.hue, 52, 58, :painted))
 }
 
 // The tone for this much light, from 0 to 1.

@@ -22,3 +22,15 @@ pub table Complexion | label: Str | hue: Int | saturation: Int | lightness: Int 
 
 pub Dye is Json
 pub Complexion is Json
+
+// Each section is known by a letter and a color, which go by its position.
+pub table Tag | letter: Str | hue: Int {
+  a           | "A"         | 12
+  b           | "B"         | 178
+  c           | "C"         | 42
+  d           | "D"         | 262
+  e           | "E"         | 105
+  f           | "F"         | 330
+  g           | "G"         | 212
+  h           | "H"         | 68
+}

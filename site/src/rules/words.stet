@@ -1,5 +1,6 @@
 // How a style is put into words, on the page and on the sheet.
-import ./style { Percent }
+import ./colors { Tag }
+import ./style { Percent, Section }
 
 table curl_name(curl: Percent) -> Str {
   0..=9   => "straight"
@@ -22,4 +23,18 @@ pub fn curl(percent: Percent) -> Text { "{percent}%, {curl_name(percent)}" }
 
 pub fn gravity(percent: Percent) -> Text {
   if world(percent).is_empty() { "{percent}%" } else { "{percent}%, {world(percent)}" }
+}
+
+pub fn letter(section: Size) -> Str { Tag.all[section].letter }
+
+// Such as "gather, braid, coil".
+pub fn outline(section: Section) -> Text {
+  if section.steps.is_empty() { return "loose" }
+  section.steps.map(step => step.kind().label.lower_ascii().replace("french", "French")).join(", ")
+}
+
+// Lengths in millimeters, to the nearest centimeter, such as "12 cm" or "4–31 cm".
+pub fn centimeters(least: Int, most: Int) -> Text {
+  (low, high) = ((least + 5) / 10, (most + 5) / 10)
+  if low == high { "{low} cm" } else { "{low}–{high} cm" }
 }

@@ -1,0 +1,9 @@
+svg { display: block; width: 100%; max-width: 260px; margin-inline: auto; cursor: crosshair; touch-action: none; user-select: none }
+
+polygon { stroke: #ffffff38; stroke-width: 0.7 }
+text { fill: var(--muted-foreground); font-size: 11px; text-anchor: middle }
+line { stroke: #2b1d20; stroke-width: 2; stroke-dasharray: 5 4; stroke-linecap: round }
+
+.feature { fill: #f3d3bd; stroke: #c9a189 }
+.parting { fill: none; stroke: var(--panel); stroke-width: 3.5; stroke-linecap: round }
+.letter { fill: #2b1d20; font-size: 15px; font-weight: 700 }

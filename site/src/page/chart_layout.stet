@@ -1,0 +1,46 @@
+// Lays the scalp out flat, as if it were seen from above with her face toward the viewer.
+import ../picture/camera { Dot, dot }
+import ../rules/scalp { Place, lock_count }
+import ../rules/style { Hair }
+
+// The chart is a square of this size.
+pub const size = 260.0
+
+// A brush stroke takes the locks whose roots are this near it.
+const brush_radius = 11.0
+
+// The corners of the grid are drawn in, to make it the shape of a head.
+pub fn flatten(place: Place) -> Dot {
+  (x, y) = (place.across / 50.0, 1.0 - place.back / 50.0)
+  dot(
+    size / 2.0 + 106.0 * x * (1.0 - 0.45 * y * y).sqrt(),
+    126.0 + 110.0 * y * (1.0 - 0.45 * x * x).sqrt(),
+  )
+}
+
+pub const roots: List<Dot> = List.filled_by(lock_count, lock => flatten(scalp.root(lock)))
+
+// The locks that a stroke passes over.
+pub fn brushed(from: Dot, to: Dot) -> List<Int> {
+  List
+    .filled_by(lock_count, lock => Int(lock))
+    .filter(lock => distance(roots[lock], from, to) < brush_radius)
+}
+
+pub fn lock_at(at: Dot) -> Int? { brushed(at, at).min_by(lock => (roots[lock] - at).length()) }
+
+// The section that most of a stroke runs through.
+pub fn crossed_section(hair: Hair, from: Dot, to: Dot) -> Size? {
+  sections = brushed(from, to).map(lock => hair.locks[lock].section)
+  sections.max_by(section => sections.count(other => other == section))
+}
+
+pub fn is_left_of(lock: Int, from: Dot, to: Dot) -> Bool {
+  (to - from).cross(roots[lock] - from) < 0.0
+}
+
+fn distance(at: Dot, from: Dot, to: Dot) -> F64 {
+  stroke = to - from
+  share = if from == to { 0.0 } else { (at - from).dot(stroke) / stroke.length_squared() }
+  (at - from.mix(to, share.clamp(0.0, 1.0))).length()
+}

@@ -1,0 +1,98 @@
+import test_tabs { BrowserTab, css }
+import ../helpers { is_copper, open_salon, section_rows, stage_color }
+
+with test_tabs
+
+const first_rows: List<Text> = [
+  "Back 96 locks · loose",
+  "Left front 38 locks · gather, braid, coil",
+  "Right front 38 locks · gather, braid, coil",
+  "Front 20 locks · loose",
+]
+
+fn start_stroke(tab: BrowserTab, from: (F64, F64), to: (F64, F64)) {
+  tab.point_at(css("#chart"), from.0, from.1)
+  tab.pointer_down()
+  tab.point_at(css("#chart"), to.0, to.1)
+}
+
+fn stroke(tab: BrowserTab, from: (F64, F64), to: (F64, F64)) {
+  start_stroke(tab, from, to)
+  tab.pointer_up()
+}
+
+fn chosen(tab: BrowserTab) -> List<Text> {
+  tab.texts(css(".sections li [aria-pressed=true] .letter"))
+}
+
+test "a line parts the section that it's drawn across, and Undo joins it again" {
+  tab = open_salon()
+  expect section_rows(tab) == first_rows
+  stroke(tab, (130.0, 20.0), (130.0, 120.0))
+  expect section_rows(tab)
+    == ["Right back 48 locks · loose"] + first_rows[1..] + ["Left back 48 locks · loose"]
+  expect chosen(tab) == ["E"] and tab.texts(css("#chart .letter")) == ["A", "B", "C", "D", "E"]
+  tab.click("Undo")
+  expect section_rows(tab) == first_rows and chosen(tab) == ["D"]
+}
+
+test "a tap chooses a section, and a line that misses the scalp is explained" {
+  tab = open_salon()
+  stroke(tab, (130.0, 220.0), (132.0, 221.0))
+  expect chosen(tab) == ["D"]
+  stroke(tab, (2.0, 2.0), (30.0, 2.0))
+  expect tab.is_visible("That parting doesn't divide a section. Draw it right across one.")
+  expect section_rows(tab) == first_rows and tab.is_disabled("Undo")
+}
+
+test "a parting that's interrupted isn't made" {
+  tab = open_salon()
+  start_stroke(tab, (130.0, 20.0), (130.0, 120.0))
+  tab.press("escape")
+  tab.pointer_up()
+  tab.finger_down(css("#chart"), 130.0, 20.0)
+  tab.finger_move(css("#chart"), 130.0, 120.0)
+  tab.cancel_touch()
+  expect section_rows(tab) == first_rows and tab.count(css("#chart line")) == 0
+}
+
+test "a new section is brushed in from its neighbors, and one stroke is one step to undo" {
+  tab = open_salon()
+  tab.click("New")
+  tab.click("Brush in a new section")
+  expect section_rows(tab)[4] == "No hair 0 locks · loose"
+
+  // This goes down the two middle columns, and takes 12 locks from A, and 4 from each of the
+  // others.
+  start_stroke(tab, (130.0, 16.0), (130.0, 100.0))
+  tab.point_at(css("#chart"), 130.0, 240.0)
+  tab.pointer_up()
+  counts = section_rows(tab)
+    .map(row => row.words().list().first_where(word => word.to_int() is not none) else "")
+  expect counts == ["84", "34", "34", "16", "24"]
+  tab.click("Undo")
+  expect section_rows(tab) == first_rows + ["No hair 0 locks · loose"]
+}
+
+test "sections are removed down to the last, and made again from the menu" {
+  tab = open_salon()
+  for _ in 0..3 { tab.click("Remove") }
+  expect section_rows(tab) == ["Whole head 192 locks · loose"] and tab.is_disabled("Remove")
+  tab.click("Mirror")
+  expect tab.is_visible("This section is the same on both sides, so it's its own mirror image.")
+  tab.click("New")
+  tab.click("Part front from back")
+  tab.click("New")
+  tab.click("Part left from right")
+  expect section_rows(tab)
+    == ["Back 96 locks · loose", "Right front 48 locks · loose", "Left front 48 locks · loose"]
+}
+
+test "the head shows the sections' colors while the pointer is on the chart" {
+  tab = open_salon()
+  tab.click("Front")
+  expect is_copper(stage_color(tab, 0.5, 0.27))
+  tab.hover(css("#chart"))
+  fringe = stage_color(tab, 0.5, 0.27)
+  expect fringe.b > fringe.r and fringe.r > fringe.g
+}
