@@ -3,6 +3,7 @@ import widgets/shortcuts
 import widgets/toasts
 import widgets/tooltips
 import ./page/atmosphere { Atmosphere }
+import ./page/chain { Chain }
 import ./page/chart
 import ./page/salon
 import ./page/sections { Sections }
@@ -32,6 +33,7 @@ view Page() {
     <Masthead/>
     <Sections/>
     <main class="studio"><Stage/><Atmosphere/></main>
+    <Chain/>
     <tooltips.Tooltips/>
     <toasts.ToastList/>
   </div>

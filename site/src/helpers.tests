@@ -27,3 +27,8 @@ pub fn reading(tab: BrowserTab, slider: Str) -> Text {
 
 // Each row of the list of sections, such as "Front 20 locks · loose".
 pub fn section_rows(tab: BrowserTab) -> List<Text> { tab.texts(css(".sections .about")) }
+
+// Each row of the chosen section's chain, such as "2. Tie 8 cm 8 cm further down".
+pub fn step_rows(tab: BrowserTab) -> List<Text> { tab.texts(css(".chain .summary")) }
+
+pub fn stops(tab: BrowserTab) -> List<Text> { tab.texts(css(".stop p")) }

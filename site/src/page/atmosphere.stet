@@ -1,6 +1,6 @@
 // The controls for the whole head: curl, gravity and coloring.
 import ../rules/colors { Complexion, Dye }
-import ../rules/words
+import ./words
 import ./salon
 import ./slider { Slider }
 

@@ -2,7 +2,8 @@
 import storage
 import extra/undo
 import ../rules/looks
-import ../rules/style { Style }
+import ../rules/steps { Step }
+import ../rules/style { Section, Style }
 import ../shape/route
 
 live saved = storage.slot("style", looks.first(), on.outside_change: take_outside_change())
@@ -14,15 +15,46 @@ var history = undo.History<Style>.new(max_steps: 200)
 var is_adjusting = false
 
 var chosen_section: Size = 1
+var chosen_step: Size? = 1
 
-// Undo may have taken the chosen section away.
+// Undo may have taken the chosen section or step away.
 pub live section: Size = min(@chosen_section, @hair.sections.size - 1)
+pub live steps = @hair.sections[@section].steps
+
+pub live open_step: Size? = if @chosen_step is some(step) and step < @steps.size {
+  step
+} else {
+  none
+}
+
 pub live hair = @style.hair
 pub live routes = route.routes(@hair)
 pub live can_undo = @history.can_undo()
 pub live can_redo = @history.can_redo()
 
-pub fn choose(index: Size) { @chosen_section = index }
+pub fn choose(index: Size, step: Size? = none) {
+  @chosen_section = index
+  @chosen_step = step
+}
+
+// Adjusts the chosen section.
+pub fn adjust_section(make: fn(edit Section)) {
+  index = @section
+  var next = copy @hair.sections[index]
+  make(edit next)
+  adjust(it => it.hair.set_section(index, next))
+}
+
+pub fn change_section(make: fn(edit Section)) {
+  settle()
+  adjust_section(make)
+  settle()
+}
+
+pub fn adjust_open_step(step: Step) {
+  index = @open_step else return
+  adjust_section(it => it.steps[index] = copy step)
+}
 
 // Makes a change that Undo takes back by itself.
 pub fn change(make: fn(edit Style)) {

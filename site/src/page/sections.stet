@@ -7,7 +7,7 @@ import ../rules/colors { Tag }
 import ../rules/partings { Halving, Refusal }
 import ../rules/scalp
 import ../rules/style { Hair, Section }
-import ../rules/words
+import ./words
 import ../shape/route { Route }
 import ./chart { Chart, Tool }
 import ./chart_layout

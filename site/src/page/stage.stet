@@ -11,6 +11,7 @@ import ../shape/drape { Air }
 import ../shape/pose { Pose }
 import ./chart
 import ./salon
+import ./stops { Stops }
 import ./turntable { Turntable }
 
 const degrees_a_pixel = 0.5
@@ -138,6 +139,7 @@ pub view Stage() {
       on.pointercancel={cancel(event)}
       on.keydown={nudge(event)}
     ></canvas>
+    <Stops/>
     <div class="views" role="group" aria-label="Turn the head">
       for side in portrait.Side.all {
         <button class="ghost small" on.click={@table.seek(side.turn)}>{side.label}</button>

@@ -1,12 +1,19 @@
 // The steps that a section's hair can be given.
 import json { Json }
 import ./scalp { Spot }
-import ./weave { Weave }
+import ./weave { Pattern, Weave }
 
-pub type Passes = Int where 1 <= it <= 80
-pub type Quarters = Int where 2 <= it <= 16
-pub type Slack = Int where 0 <= it <= 50
-pub type Drop = Int where 2 <= it <= 30
+pub const most_passes = 80
+pub const least_quarters = 2
+pub const most_quarters = 16
+pub const most_slack = 50
+pub const least_drop = 2
+pub const most_drop = 30
+
+pub type Passes = Int where 1 <= it <= most_passes
+pub type Quarters = Int where least_quarters <= it <= most_quarters
+pub type Slack = Int where 0 <= it <= most_slack
+pub type Drop = Int where least_drop <= it <= most_drop
 
 // Slack and drops are in centimeters, and a coil is counted in quarter turns.
 pub type Step =
@@ -60,4 +67,25 @@ pub fn Step.aimed_at(self, spot: Spot) -> Step {
 pub fn Step.mirrored(self) -> Step {
   spot = @spot() else return self
   @aimed_at(spot.mirrored())
+}
+
+// A step to add to the chain of these locks, with settings that will show something at once.
+pub fn suggested(kind: Kind, locks: [Int], chain: [Step]) -> Step {
+  home = if locks.is_empty() {
+    Spot { across: 0, back: 50 }
+  } else {
+    scalp.middle(locks).nearest_spot()
+  }
+
+  last = chain.filter_map(step => step.spot()).last() else home
+  classic = Pattern.classic.weave()
+  match kind {
+    :gather => :gather(home)
+    :braid => :braid(classic, 12)
+    :french_braid => :french_braid(classic, Spot { ..home, back: min(home.back + 45, 95) })
+    :coil => :coil(6)
+    :pin =>
+      :pin(Spot { ..last, back: if last.back > 60 { last.back - 30 } else { last.back + 30 } }, 0)
+    :tie => :tie(8)
+  }
 }

@@ -33,7 +33,7 @@ pub fn Pattern.weave(self) -> Weave { Weave { left: @left, right: @right } }
 
 pub fn Weave.strands(self) -> Int { @left.size + @right.size + 1 }
 
-pub fn Weave.lays(self, side: Side) -> List<Lay> {
+pub fn Weave.lays(self, side: Side) -> read List<Lay> {
   if side == :left { @left } else { @right }
 }
 
@@ -100,7 +100,7 @@ pub proof fn does_nothing_else(weave: Weave, pass: Size, near: Size, far: Size) 
 
 // The same weave with one over changed to an under, or the reverse.
 pub fn Weave.flipped(self, side: Side, nth: Size) -> Weave {
-  var lays = @lays(side)
+  var lays = copy @lays(side)
   lays[nth] = if lays[nth] == :over { :under } else { :over }
   if side == :left {
     Weave { left: lays, right: @right }

@@ -64,8 +64,3 @@ pub fn span(lengths: [Int]) -> Span {
 }
 
 pub fn Route.radius(self) -> F64 { moves.bundle_radius(@locks.size) }
-
-// How many passes or quarter turns of a step were made.
-pub fn Route.count(self, step: Size) -> Size {
-  @moves.count(move => move.step == step and move.counts)
-}

@@ -35,7 +35,7 @@ test "a coil winds up the braid before it, and takes no more hair until that's u
   plain = whole_head(150, [:gather(crown), :coil(6)])
   expect plain.spent[1].least > 200
   braided = whole_head(150, [:gather(crown), :braid(classic, 24), :coil(6)])
-  expect braided.spent[2] == Span { least: 0, most: 0 } and braided.count(2) == 6
+  expect braided.spent[2] == Span { least: 0, most: 0 } and braided.stop is none
 }
 
 test "a braid that runs out stops at a whole pass, and nothing after it is done" {

@@ -1,0 +1,119 @@
+import test_tabs { BrowserTab, css }
+import ../helpers { open_salon, reading, section_rows, step_rows, stops }
+
+with test_tabs
+
+// The back of the head, in 50 cm of hair. Its locks are from 1 to 13 cm from its middle, and the
+// band's stem adds 2 cm.
+fn ponytail() -> BrowserTab {
+  tab = open_salon()
+  tab.click("Section A")
+  tab.type("Hair length", "50")
+  tab.click("Add Gather")
+  tab
+}
+
+fn names(tab: BrowserTab) -> List<Text> { tab.texts(css(".chain .summary b")) }
+
+test "each step lists the hair that it uses, and the rest is left at the end" {
+  tab = ponytail()
+  tab.click("Add Tie")
+  tab.type("Drop", "20")
+  expect step_rows(tab) == ["1. Gather 3–15 cm at the back", "2. Tie 20 cm 20 cm further down"]
+  expect tab.is_visible("15–27 cm left free")
+  tab.click("Tuck in the ends")
+  expect tab.is_visible("15–27 cm tucked in")
+  expect section_rows(tab)[0] == "Back 96 locks · gather, tie" and stops(tab).is_empty()
+}
+
+test "hair that's too short stops the chain, names the step, and can be grown" {
+  tab = ponytail()
+  for drop in ["20", "30", "2"] {
+    tab.click("Add Tie")
+    tab.type("Drop", drop)
+  }
+
+  expect stops(tab) == ["Section A could not finish step 3, Tie. The hair is too short for it."]
+  expect tab.texts(css(".outcome")) == ["3–15 cm", "20 cm", "ran out", "not reached"]
+  expect tab.is_visible("15–27 cm left free")
+  tab.click(css(".stop button"))
+  expect reading(tab, "Hair length") == "66 cm"
+  expect stops(tab) == ["Section A could not finish step 4, Tie. The hair is too short for it."]
+  tab.click("Grow to 68 cm in section A")
+  expect stops(tab).is_empty()
+}
+
+test "a braid and a coil say how far they got" {
+  tab = open_salon()
+
+  // The gather leaves the farthest lock 26 cm, and a pass of this braid takes about 1.9 cm.
+  tab.type("Hair length", "40")
+  expect stops(tab)
+    == ["Section B could not finish step 2, Braid. The hair ran out after 13 of 17 passes."]
+  tab.click("Remove step 2")
+  tab.click("Edit step 2")
+  tab.type("Turns", "16")
+
+  // This coil's turns are 3.5 cm from its middle, so 22 cm round.
+  expect stops(tab)
+    == ["Section B could not finish step 2, Coil. The hair ran out after 1 of 4 turns."]
+}
+
+test "a step that no hair could finish has no offer to grow" {
+  tab = ponytail()
+  tab.click("Add Braid")
+  tab.type("Passes", "80")
+  expect tab.has_text(css(".stop"), "hair only grows to 150")
+    and tab.count(css(".stop button")) == 0
+}
+
+test "a flipped crossing changes the stated sequence, and the diagram" {
+  tab = open_salon()
+  top_thread = css(".weave .thread:last-child")
+  tab.click("left crossing 1: over")
+  expect step_rows(tab)[1].ends_with("17 passes: left under, right over")
+  expect tab.value("Pattern") == "own"
+
+  // In the last pass from the left, the strand from the middle slot now goes over the outer one.
+  expect tab.attribute(top_thread, "d") == "M15 40C15 50 0 50 0 60"
+  tab.click("right crossing 1: over")
+  expect tab.value("Pattern") == "dutch"
+  tab.type("Pattern", "Four-strand")
+  expect tab.attribute(css(".weave svg"), "aria-label") == "4 strands: left over, right under over"
+}
+
+test "the open step stays open as steps are moved and removed" {
+  tab = open_salon()
+  tab.drag(css(".steps li:nth-child(3) button:not(.plain, .ghost)"), css(".steps li:nth-child(1)"))
+  expect names(tab) == ["1. Coil", "2. Gather", "3. Braid"]
+  expect tab.texts(css(".editor b")) == ["3. Braid."]
+  tab.click("Remove step 1")
+  expect tab.texts(css(".editor b")) == ["2. Braid."]
+  tab.click("Remove step 2")
+  expect names(tab) == ["1. Gather"] and tab.count(css(".editor")) == 0
+}
+
+test "a chain is full at eight steps, and Undo closes a step that it takes away" {
+  tab = open_salon()
+  for _ in 0..5 { tab.click("Add Tie") }
+  expect tab.is_disabled("Add Pin") and names(tab).size == 8
+  tab.click("Undo")
+  expect tab.is_enabled("Add Pin") and tab.count(css(".editor")) == 0
+}
+
+test "Mirror carries a change to the other side" {
+  tab = open_salon()
+  tab.click("Remove step 3")
+  tab.click("Mirror")
+  expect section_rows(tab)[2] == "Right front 38 locks · gather, braid"
+  expect step_rows(tab)[0] == "1. Gather 3–14 cm at the right crown"
+}
+
+test "locks that change section keep their length" {
+  tab = open_salon()
+  tab.click("Section D")
+  tab.click("Remove")
+  expect reading(tab, "Hair length") == "7–62 cm"
+  expect stops(tab) == ["Section C could not finish step 1, Gather. The hair is too short for it."]
+  expect tab.texts(css(".stop button")) == ["Grow to 62 cm"]
+}

@@ -1,0 +1,84 @@
+// The settings of the step that's open.
+import ../rules/scalp { Spot }
+import ../rules/steps { Step }
+import ./salon
+import ./slider { Slider }
+import ./weave_editor { WeaveEditor }
+import ./words
+
+// A click is a whole change, which Undo takes back by itself.
+fn set(step: Step) {
+  salon.settle()
+  salon.adjust_open_step(step)
+  salon.settle()
+}
+
+pub view Editor(number: Size, step: Step) {
+  <section class="editor" aria-label="Step {number}">
+    <p><b>"{number}. {step.kind().label}."</b> " {step.kind().hint}."</p>
+    match step {
+      :gather(_) => {}
+      :braid(weave, passes) => {
+        <WeaveEditor weave={weave} on.pick={set(:braid(value, passes))}/>
+        <Slider
+          label="Passes"
+          reading={words.passes(passes)}
+          number={passes}
+          least={1}
+          most={steps.most_passes}
+          on.slide={salon.adjust_open_step(:braid(weave, value))}
+        />
+      }
+      :french_braid(weave, to) => <WeaveEditor
+        weave={weave}
+        on.pick={set(:french_braid(value, to))}
+      />
+      :coil(quarters) => <Slider
+        label="Turns"
+        reading={words.turns(quarters)}
+        number={quarters}
+        least={steps.least_quarters}
+        most={steps.most_quarters}
+        on.slide={salon.adjust_open_step(:coil(value))}
+      />
+      :pin(at, slack) => <Slider
+        label="Slack"
+        reading={if slack == 0 { "none" } else { "a loop of {slack} cm" }}
+        number={slack}
+        least={0}
+        most={steps.most_slack}
+        on.slide={salon.adjust_open_step(:pin(at, value))}
+      />
+      :tie(drop) => <Slider
+        label="Drop"
+        reading="{drop} cm"
+        number={drop}
+        least={steps.least_drop}
+        most={steps.most_drop}
+        on.slide={salon.adjust_open_step(:tie(value))}
+      />
+    }
+    if step.spot() is some(spot) {
+      <SpotEditor spot={spot} on.move={salon.adjust_open_step(step.aimed_at(value))}/>
+    }
+  </section>
+}
+
+view SpotEditor(spot: Spot, on.move: Spot) {
+  <Slider
+    label="Across"
+    reading={words.across(spot)}
+    number={spot.across}
+    least={-50}
+    most={50}
+    on.slide={on.move(Spot { ..spot, across: value })}
+  />
+  <Slider
+    label="Hairline to nape"
+    reading={words.back(spot)}
+    number={spot.back}
+    least={0}
+    most={100}
+    on.slide={on.move(Spot { ..spot, back: value })}
+  />
+}

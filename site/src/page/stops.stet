@@ -1,0 +1,35 @@
+// Says which step each section could not finish, and offers the hair that would finish it.
+import icons { Icon }
+import ../rules/style { Centimeters }
+import ../shape/route { Route, Stop }
+import ./salon
+import ./words
+
+// Growing evens a section up to its longest lock at least, so that no lock is cut.
+fn grown_length(found: Route, stop: Stop) -> Centimeters? {
+  Centimeters.of(max(stop.needed, (found.lengths.max() else 0) / 10))
+}
+
+pub view Stops() {
+  <div class="stops" role="status">
+    for index, found in salon.routes key index {
+      stop = found.stop else continue
+      section = salon.hair.sections.get(index) else continue
+      <div class="stop">
+        <Icon name={icons.scissors}/>
+        <p><b>"Section {words.letter(index)}"</b> " {words.stop(section, stop)}"</p>
+        if grown_length(found, stop) is some(length) {
+          <button
+            class="small"
+            aria-label="Grow to {length} cm in section {words.letter(index)}"
+            on.click={salon.change(it => it.hair.set_length(index, length))}
+          >
+            "Grow to {length} cm"
+          </button>
+        } else {
+          <small>"It needs {stop.needed} cm, and hair only grows to {style.longest}."</small>
+        }
+      </div>
+    }
+  </div>
+}

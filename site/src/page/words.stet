@@ -1,0 +1,124 @@
+// How a style is put into words, on the page and on the sheet.
+import ../rules/colors { Tag }
+import ../rules/scalp { Spot }
+import ../rules/steps { Step }
+import ../rules/style { Percent, Section }
+import ../shape/route { Route, Span, Stop }
+
+table curl_name(curl: Percent) -> Str {
+  0..=9   => "straight"
+  10..=44 => "waves"
+  45..=74 => "curls"
+  else    => "ringlets"
+}
+
+table world(gravity: Percent) -> Str {
+  100     => "Earth"
+  88..=93 => "Venus"
+  35..=41 => "Mars"
+  14..=19 => "the Moon"
+  5..=8   => "Pluto"
+  0       => "weightless"
+  else    => ""
+}
+
+pub fn curl(percent: Percent) -> Text { "{percent}%, {curl_name(percent)}" }
+
+pub fn gravity(percent: Percent) -> Text {
+  if world(percent).is_empty() { "{percent}%" } else { "{percent}%, {world(percent)}" }
+}
+
+pub fn letter(section: Size) -> Str { Tag.all[section].letter }
+
+// Such as "gather, braid, coil".
+pub fn outline(section: Section) -> Text {
+  if section.steps.is_empty() { return "loose" }
+  section.steps.map(step => step.kind().label.lower_ascii().replace("french", "French")).join(", ")
+}
+
+// Lengths in millimeters, to the nearest centimeter, such as "12 cm" or "4–31 cm".
+pub fn centimeters(span: Span) -> Text {
+  (low, high) = ((span.least + 5) / 10, (span.most + 5) / 10)
+  if low == high { "{low} cm" } else { "{low}–{high} cm" }
+}
+
+pub fn length(found: Route) -> Text { centimeters(route.span(found.lengths.map(it => Int(it)))) }
+
+pub fn across(spot: Spot) -> Text {
+  if spot.across == 0 { return "middle" }
+  "{spot.across.abs() * 2}% to her {if spot.across > 0 { "left" } else { "right" }}"
+}
+
+table level(back: scalp.Back) -> Str {
+  0..=14  => "hairline"
+  15..=34 => "top"
+  35..=54 => "crown"
+  55..=79 => "back"
+  else    => "nape"
+}
+
+pub fn back(spot: Spot) -> Text { "{spot.back}%, {level(spot.back)}" }
+
+// Such as "the crown" or "the left nape".
+fn place(spot: Spot) -> Text {
+  side = if spot.across > 0 { "left" } else { "right" }
+  if spot.across.abs() > 40 and 25 < spot.back < 80 { return "the {side} ear" }
+  if spot.across.abs() > 12 { "the {side} {level(spot.back)}" } else { "the {level(spot.back)}" }
+}
+
+fn quarters(count: Size) -> Text {
+  fraction = ["", "¼", "½", "¾"][count % 4]
+  if 0 < count < 4 { fraction } else { "{count / 4}{fraction}" }
+}
+
+pub fn turns(count: Size) -> Text {
+  "{quarters(count)} {if count > 4 { "turns" } else { "turn" }}"
+}
+
+pub fn passes(count: Size) -> Text { count.with_noun("pass", "passes") }
+
+// What a step was asked to do, to follow its name.
+pub fn settings(step: Step) -> Text {
+  match step {
+    :gather(spot) => "at {place(spot)}"
+    :braid(weave, count) => "{passes(count)}: {weave.sequence()}"
+    :french_braid(weave, spot) => "to {place(spot)}: {weave.sequence()}"
+    :coil(count) => turns(count)
+    :pin(spot, 0) => "at {place(spot)}"
+    :pin(spot, slack) => "at {place(spot)}, with {slack} cm of slack"
+    :tie(drop) => "{drop} cm further down"
+  }
+}
+
+// How much hair a step took, or why it didn't.
+pub fn outcome(found: Route, step: Size) -> Text {
+  if found.stop is some(stop) and stop.step <= step {
+    return if stop.step == step { "ran out" } else { "not reached" }
+  }
+
+  if found.spent[step].most == 0 { "none extra" } else { centimeters(found.spent[step]) }
+}
+
+// Such as "could not finish step 2, Braid. The hair ran out after 9 of 17 passes."
+pub fn stop(section: Section, stopped: Stop) -> Text {
+  step = section.steps[stopped.step]
+  progress = if stopped.done == 0 {
+    "is too short for it"
+  } else if step is :coil(_) {
+    "ran out after {quarters(stopped.done)} of {turns(stopped.wanted)}"
+  } else {
+    "ran out after {stopped.done} of {passes(stopped.wanted)}"
+  }
+
+  "could not finish step {stopped.step + 1}, {step.kind().label}. The hair {progress}."
+}
+
+// What becomes of the hair that no step used.
+pub fn ends(found: Route) -> Text {
+  left = centimeters(route.span(found.left))
+  if found.is_tucked and not found.moves.is_empty() {
+    "{left} tucked in"
+  } else {
+    "{left} left free"
+  }
+}
