@@ -65,6 +65,7 @@ pub view Editor(number: Size, step: Step) {
 }
 
 view SpotEditor(spot: Spot, on.move: Spot) {
+  <p>"Drag the ring on the head, or use the sliders."</p>
   <Slider
     label="Across"
     reading={words.across(spot)}

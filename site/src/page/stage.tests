@@ -1,5 +1,5 @@
 import test_tabs { css, open_tab, wait }
-import ../helpers { is_copper, is_fair_skin, open_salon, stage_color }
+import ../helpers { is_copper, is_fair_skin, open_salon, reading, stage_color }
 
 with test_tabs
 
@@ -32,4 +32,26 @@ test "the head turns by itself until it's handled, even by a touch that's interr
   tab.finger_move(css("#head"), 150.0, 100.0)
   tab.cancel_touch()
   expect tab.attribute("Turn", "aria-pressed") == "false"
+}
+
+test "a step's ring is turned into view, and one drag of it is one step to undo" {
+  tab = open_salon()
+  tab.click("Close up")
+  tab.click("Section A")
+  tab.click("Add Gather")
+  wait(300ms)
+
+  // The spot is at the back of the skull, nearly level with its middle, and so mid-stage.
+  box = tab.bounding_box(css("#head"))
+  tab.point_at(css("#head"), box.width / 2.0, box.height / 2.0 - 10.0)
+  tab.pointer_down()
+  for pixels in [30.0, 70.0] {
+    tab.point_at(css("#head"), box.width / 2.0 + pixels, box.height / 2.0 + pixels)
+  }
+
+  tab.pointer_up()
+  expect reading(tab, "Across").ends_with("to her right")
+    and reading(tab, "Hairline to nape").ends_with("nape")
+  tab.click("Undo")
+  expect (reading(tab, "Across"), reading(tab, "Hairline to nape")) == ("middle", "75%, back")
 }

@@ -11,6 +11,8 @@ pub data Framing { origin: Dot, scale: F64 }
 
 const head_and_shoulders = Bounds { top: 13.0, bottom: -27.0, reach: 17.0 }
 
+pub const close_up = Bounds { top: 16.0, bottom: -17.0, reach: 16.0 }
+
 // These hold all of the hair from any side, so the picture doesn't zoom while the head turns.
 pub fn Bounds.around(poses: [Pose]) -> Bounds {
   var bounds = head_and_shoulders
