@@ -7,6 +7,7 @@ import ./page/chain { Chain }
 import ./page/chart
 import ./page/salon
 import ./page/sections { Sections }
+import ./page/sheet_dialog { SheetDialog }
 import ./page/stage { Stage }
 
 type Shortcut = undo | redo
@@ -40,6 +41,8 @@ view Page() {
 }
 
 view Masthead() {
+  var is_inking = false
+
   <header class="masthead">
     <h1>"The Braid Portrait Salon"</h1>
     <button
@@ -60,5 +63,9 @@ view Masthead() {
     >
       <Icon name={icons.redo_2}/>
     </button>
+    <button class="primary" on.click={@is_inking = true}>
+      <Icon name={icons.pen_tool}/>"Ink a sheet"
+    </button>
   </header>
+  if @is_inking { <SheetDialog on.close={@is_inking = false}/> }
 }

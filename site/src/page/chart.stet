@@ -102,19 +102,11 @@ pub view Chart(tool: Tool) {
     }
     <path class="parting" d={@partings}/>
     for section, route in salon.routes key section {
-      if route.locks.is_empty() { continue }
-      at = label_position(route.locks)
+      at = chart_layout.label_position(route.locks) else continue
       <text class="letter" x={at.x} y={at.y + 5.0}>{Tag.all[section].letter}</text>
     }
     if tool == :part and @stroke is some(held) {
       <line x1={held.from.x} y1={held.from.y} x2={held.to.x} y2={held.to.y}/>
     }
   </svg>
-}
-
-// A section's middle may be outside it, and then its letter goes on the nearest of its locks.
-fn label_position(locks: [Int]) -> Dot {
-  middle = flatten(scalp.middle(locks))
-  if chart_layout.lock_at(middle) is some(lock) and locks.has(lock) { return middle }
-  locks.map(lock => chart_layout.roots[lock]).min_by(root => (root - middle).length()) else middle
 }

@@ -29,6 +29,14 @@ pub fn brushed(from: Dot, to: Dot) -> List<Int> {
 
 pub fn lock_at(at: Dot) -> Int? { brushed(at, at).min_by(lock => (roots[lock] - at).length()) }
 
+// A section's middle may be outside it, and then its letter goes on the nearest of its locks.
+pub fn label_position(locks: [Int]) -> Dot? {
+  if locks.is_empty() { return none }
+  middle = flatten(scalp.middle(locks))
+  if lock_at(middle) is some(lock) and locks.has(lock) { return middle }
+  locks.map(lock => roots[lock]).min_by(root => (root - middle).length())
+}
+
 // The section that most of a stroke runs through.
 pub fn crossed_section(hair: Hair, from: Dot, to: Dot) -> Size? {
   sections = brushed(from, to).map(lock => hair.locks[lock].section)

@@ -18,7 +18,7 @@ import ./stops { Stops }
 var is_close_up = false
 var shown = Framing { origin: dot(0.0, 0.0), scale: 1.0 }
 
-pub live air = steering.table.air
+live air = steering.table.air
 live poses = portrait.poses(salon.routes, @air)
 live still_air = portrait.still_air(salon.style)
 live whole_style = Bounds.around(portrait.poses(salon.routes, @still_air))

@@ -2,7 +2,7 @@
 import ../rules/colors { Tag }
 import ../rules/scalp { Spot }
 import ../rules/steps { Step }
-import ../rules/style { Percent, Section }
+import ../rules/style { Percent, Section, Style }
 import ../shape/route { Route, Span, Stop }
 
 table curl_name(curl: Percent) -> Str {
@@ -121,4 +121,19 @@ pub fn ends(found: Route) -> Text {
   } else {
     "{left} left free"
   }
+}
+
+pub fn title(style: Style) -> Text {
+  if style.title.is_blank() { "Untitled" } else { style.title.trim() }
+}
+
+// Such as "two-moons.png".
+pub fn file_name(style: Style) -> Text {
+  var name = ""
+  for letter in style.title.lower_ascii().chars {
+    is_safe = letter is 'a'..='z' | '0'..='9' or Int(letter) > 191
+    name.push_char(if is_safe { letter } else { ' ' })
+  }
+
+  if name.is_blank() { "portrait.png" } else { "{name.words().list().join("-")}.png" }
 }

@@ -46,7 +46,7 @@ pub fn marks(
   drawn.append(mannequin.trunk(view, colors))
   drawn.append(layers.marks_in(:between, pieces))
   drawn.append(mannequin.head(view, colors))
-  drawn.append(roots.marks(hair, view, shades, colors.skin_shade))
+  drawn.append(roots.marks(hair, view, shades, colors.parting))
   drawn.append(face.ears(view, colors, are_near: true))
   drawn.append(layers.marks_in(:in_front, pieces))
   drawn

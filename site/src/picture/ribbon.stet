@@ -8,8 +8,6 @@ import ./palette { HairColors }
 // in the shade to 1 where it catches the light.
 pub data Rib { middle: Dot, to_edge: Dot, gloss: F64 }
 
-pub const ink_width = 0.075
-
 // A line along the ribbon, where `side` goes from -1 at its right edge to 1 at its left.
 pub fn along(ribs: [Rib], side: F64) -> List<Dot> {
   ribs.map(rib => rib.middle + rib.to_edge * side)
@@ -20,11 +18,11 @@ pub fn filled(ribs: [Rib], color: Color) -> Mark {
 }
 
 pub fn edge(ribs: [Rib], side: F64, colors: HairColors, weight: F64 = 1.0) -> Mark {
-  :line(along(ribs, side), colors.ink, ink_width * weight)
+  :line(along(ribs, side), colors.ink, colors.ink_width * weight)
 }
 
 pub fn lines(ribs: [Rib], sides: [F64], colors: HairColors, weight: F64) -> Mark {
-  :lines(sides.map(side => along(ribs, side)), colors.ink, ink_width * weight)
+  :lines(sides.map(side => along(ribs, side)), colors.ink, colors.ink_width * weight)
 }
 
 // A stripe of the ribbon, around the line at `side`.

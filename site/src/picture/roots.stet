@@ -51,14 +51,13 @@ fn parted_edges(hair: Hair, column: Int, row: Int) -> List<Place> {
 
 fn is_on_grid(column: Int, row: Int) -> Bool { 0 <= column < columns and 0 <= row < rows }
 
-const cells: List<List<Point>> = List.filled_by(scalp.lock_count, lock => {
-  cell(lock).map(corner => body.on_scalp(corner, 0.15))
-})
+const cells: List<List<Point>> =
+  List.filled_by(scalp.lock_count, lock => { cell(lock).map(corner => body.on_scalp(corner)) })
 
 fn shows(at: Point, view: Camera) -> Bool { view.facing(body.skull.outward(at)) > 0.0 }
 
 // `colors` has the colors of each section.
-pub fn marks(hair: Hair, view: Camera, colors: [HairColors], skin: Color) -> List<Mark> {
+pub fn marks(hair: Hair, view: Camera, colors: [HairColors], parting: Color) -> List<Mark> {
   var drawn = List<Mark>()
   for section, shades in colors {
     seen = hair.locks_of(section).filter(lock => cells[lock].any(corner => shows(corner, view)))
@@ -66,8 +65,8 @@ pub fn marks(hair: Hair, view: Camera, colors: [HairColors], skin: Color) -> Lis
   }
 
   for (from, to) in partings(hair) {
-    line = [body.on_scalp(from, 0.15), body.on_scalp(to, 0.15)]
-    if line.all(at => shows(at, view)) { drawn.push(:line(view.project_all(line), skin, 0.22)) }
+    line = [body.on_scalp(from), body.on_scalp(to)]
+    if line.all(at => shows(at, view)) { drawn.push(:line(view.project_all(line), parting, 0.2)) }
   }
 
   drawn

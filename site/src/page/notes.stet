@@ -1,0 +1,56 @@
+// The words that go under the views on a sheet: how to make each section.
+import ../rules/scalp
+import ../rules/style { Hair }
+import ../shape/route { Route }
+import ./words
+
+pub type Voice = heading | plain | warning
+
+pub data Line { text: Text, voice: Voice = :plain }
+
+// A column of the sheet holds this many characters.
+const line_length = 42
+
+// A block of lines for each section that has any hair.
+pub fn blocks(hair: Hair, routes: [Route]) -> List<List<Line>> {
+  var found = List<List<Line>>()
+  for index, route in routes {
+    if not route.locks.is_empty() { found.push(block(hair, index, route).flat_map(wrapped)) }
+  }
+
+  found
+}
+
+fn block(hair: Hair, index: Size, route: Route) -> List<Line> {
+  section = hair.sections[index]
+  var lines: List<Line> = [
+    Line { text: "{words.letter(index)} · {scalp.region_name(route.locks)}", voice: :heading },
+    Line { text: "{route.locks.size.with_noun("lock", "locks")} of {words.length(route)}" },
+  ]
+
+  for number, step in section.steps {
+    text =
+      "{number + 1}. {step.kind().label}, {words.settings(step)} ({words.outcome(route, number)})"
+    lines.push(Line { text })
+  }
+
+  if route.stop is some(stop) {
+    lines.push(Line { text: "This section {words.stop(section, stop)}", voice: :warning })
+  }
+
+  lines
+    + [Line { text: if section.steps.is_empty() { "Loose" } else { "Ends: {words.ends(route)}" } }]
+}
+
+fn wrapped(line: Line) -> List<Line> {
+  var lines = List<Line>(), text = ""
+  for word in line.text.words() {
+    if text.char_count() + 1 + word.char_count() > line_length {
+      lines.push(Line { text: replace(edit text, "   "), voice: line.voice })
+    }
+
+    text.add(if text.is_empty() { word } else { " {word}" })
+  }
+
+  lines + [Line { text, voice: line.voice }]
+}

@@ -1,0 +1,153 @@
+// Inks a sheet: the style from the front, the side and the back, with its notes underneath.
+import browser
+import ../picture/camera { Camera, dot }
+import ../picture/framing { Bounds, Framing }
+import ../picture/marks { Mark }
+import ../picture/palette { Finish, Palette, paper, sheet_ink }
+import ../picture/pen { Pen }
+import ../picture/portrait { Side }
+import ../picture/roots
+import ../rules/scalp
+import ../rules/style { Hair, Style }
+import ../shape/drape { Air }
+import ../shape/pose { Pose }
+import ../shape/route
+import ./chart_layout { flatten }
+import ./notes { Line }
+import ./words
+
+// These are all in pixels.
+const width = 2400.0
+const margin = 100.0
+const view_width = (width - 2.0 * margin) / 3.0
+const views_top = 250.0
+const views_height = 900.0
+const notes_top = views_top + views_height + 130.0
+const key_width = 320.0
+const column_width = (width - 2.0 * margin - key_width) / 4.0
+const line_height = 32.0
+
+const serif = `"Iowan Old Style", "Palatino Linotype", Palatino, Georgia, serif`
+const pencil = "#8f8170"
+
+// The levels that an artist checks from one view to the next, in centimeters.
+const guides: List<(Text, F64)> = [("crown", 9.0), ("eyes", -2.2), ("chin", -11.9)]
+
+pub fn draw(canvas: HTMLCanvasElement, style: Style, air: Air, finish: Finish) {
+  routes = route.routes(style.hair)
+  blocks = notes.blocks(style.hair, routes)
+  height = notes_top + max(blocks.chunks(4).list().sum(row => row_height(row)), 290.0) + 50.0
+  canvas.width = width
+  canvas.height = height
+  context = canvas.get_context("2d") else return
+  context.fill_style = paper
+  context.fill_rect(0, 0, width, height)
+  context.stroke_style = sheet_ink
+  context.line_width = 3
+  context.stroke_rect(40, 40, width - 80.0, height - 80.0)
+
+  draw_heading(context, style)
+  draw_views(context, style, portrait.poses(routes, air), finish)
+  draw_key(context, style.hair)
+  draw_notes(context, blocks)
+}
+
+fn write(
+  context: Pen,
+  text: Str,
+  x: F64,
+  y: F64,
+  font: Str,
+  color: Str = sheet_ink,
+  align: CanvasTextAlign = :left,
+  room: F64 = width,
+) {
+  context.font = "{font} {serif}"
+  context.fill_style = color
+  context.text_align = align
+  context.fill_text(text, x, y, max_width: room)
+}
+
+fn rule(context: Pen, y: F64, thickness: F64, color: Str) {
+  context.fill_style = color
+  context.fill_rect(margin, y, width - 2.0 * margin, thickness)
+}
+
+fn draw_heading(context: Pen, style: Style) {
+  write(context, words.title(style), margin, 170.0, "italic 600 84px", room: 1400.0)
+  write(context, "The Braid Portrait Salon", width - margin, 128.0, "italic 34px", align: :right)
+  settings = "Curl {words.curl(style.curl)} · Gravity {words.gravity(style.gravity)}"
+  write(context, settings, width - margin, 172.0, "28px", align: :right)
+  rule(context, 205.0, 2.0, sheet_ink)
+}
+
+// The three views share one scale, so that heights can be read straight across.
+fn draw_views(context: Pen, style: Style, poses: [Pose], finish: Finish) {
+  fitted = Bounds.around(poses).fit(view_width - 20.0, views_height)
+  level = views_top + fitted.origin.y
+  for (name, height) in guides {
+    y = level - height * fitted.scale
+    rule(context, y, 1.5, "#cdbfa6")
+    write(context, name, margin, y - 8.0, "italic 22px", color: pencil)
+  }
+
+  colors = Palette(style.dye, style.complexion, finish)
+  bottom = views_top + views_height
+  for i, side in Side.all {
+    middle = margin + view_width * (F64(i) + 0.5)
+    context.save()
+    context.begin_path()
+    context.rect(0, 0, width, bottom)
+    context.clip()
+    picture = portrait.marks(style.hair, poses, Camera(side.turn), colors)
+    pen.paint(context, picture, Framing { origin: dot(middle, level), scale: fitted.scale })
+    context.restore()
+    write(context, side.label, middle, bottom + 52.0, "italic 36px", align: :center)
+  }
+
+  rule(context, bottom, 3.0, sheet_ink)
+}
+
+// A small chart of the scalp shows which section is which.
+fn draw_key(context: Pen, hair: Hair) {
+  corner = dot(margin - 10.0, notes_top - 40.0)
+  cells = List.filled_by(scalp.lock_count, lock => roots.cell(lock).map(flatten))
+  partings =
+    roots.partings(hair).map(((from, to)) => List.filled_by(2, end => flatten([from, to][end])))
+  chart: List<Mark> = [:polygons(cells, "#e6dcc6"), :lines(partings, sheet_ink, 2.0)]
+  pen.paint(context, chart, Framing { origin: corner, scale: 1.0 })
+  for section in 0..hair.sections.size {
+    at = corner + (chart_layout.label_position(hair.locks_of(section)) else continue)
+    write(context, words.letter(section), at.x, at.y + 8.0, "600 22px", align: :center)
+  }
+
+  write(
+    context,
+    "forehead",
+    corner.x + 130.0,
+    corner.y + 262.0,
+    "italic 20px",
+    color: pencil,
+    align: :center,
+  )
+}
+
+fn row_height(row: [List<Line>]) -> F64 {
+  F64(row.map(block => block.size).max() else 0) * line_height + 36.0
+}
+
+fn draw_notes(context: Pen, blocks: [List<Line>]) {
+  var top = notes_top
+  for row in blocks.chunks(4) {
+    for column, block in row {
+      for number, line in block {
+        (x, y) = (margin + key_width + F64(column) * column_width, top + F64(number) * line_height)
+        font = if line.voice == :heading { "600 27px" } else { "23px" }
+        color = if line.voice == :warning { "#a23a26" } else { sheet_ink }
+        write(context, line.text, x, y, font, color: color, room: column_width - 16.0)
+      }
+    }
+
+    top += row_height(row)
+  }
+}

@@ -1,0 +1,69 @@
+// Shows the inked sheet, and saves it.
+import browser
+import icons { Icon }
+import widgets/dialog
+import widgets/toasts
+import ../picture/portrait
+import ../shape/drape { Air }
+import ./salon
+import ./sheet
+import ./steering
+import ./words
+
+var has_wash = true
+
+pub view SheetDialog(on.close) {
+  // Floating hair is caught as it was when the sheet was asked for.
+  var moment = steering.table.air.time
+
+  fn ink() -> HTMLCanvasElement {
+    canvas = document.element("canvas#sheet")
+    air = Air { ..portrait.still_air(salon.style), time: @moment }
+    sheet.draw(canvas, salon.style, air, if @has_wash { :washed } else { :inked })
+    canvas
+  }
+
+  task keep_inked {
+    restart on salon.style, @has_wash
+
+    await next_draw()
+    _ = ink()
+  }
+
+  fn save() {
+    canvas = ink()
+    name = words.file_name(salon.style)
+    picture = await canvas.blob("image/png") else {
+      toasts.show("This browser couldn't make the picture.", kind: :error)
+      return
+    }
+
+    Files.download(File([picture], name, type: "image/png"))
+    toasts.show("Saved as {name}.", kind: :success)
+  }
+
+  <dialog.Dialog class="portrait" aria-label="Portrait sheet" on.close={on.close()}>
+    <header>
+      <input
+        aria-label="Name of the style"
+        placeholder="Name this style"
+        maxlength="40"
+        value={salon.style.title}
+        on.input={salon.adjust(it => it.title = copy value)}
+        on.change={salon.settle()}
+      />
+      <label><input type="checkbox" role="switch" checked={edit @has_wash}/>"Color wash"</label>
+      <button class="primary" autofocus on.click={await save()}>
+        <Icon name={icons.download}/>"Save sheet"
+      </button>
+      <button class="ghost icon" aria-label="Close" on.click={on.close()}>
+        <Icon name={icons.x}/>
+      </button>
+    </header>
+    <canvas
+      id="sheet"
+      role="img"
+      aria-label="{words.title(salon.style)}, from the front, the side and the back"
+    ></canvas>
+  </dialog.Dialog>
+}
