@@ -5,6 +5,7 @@ import widgets/tooltips
 import ./page/atmosphere { Atmosphere }
 import ./page/chain { Chain }
 import ./page/chart
+import ./page/lookbook { Lookbook }
 import ./page/salon
 import ./page/sections { Sections }
 import ./page/sheet_dialog { SheetDialog }
@@ -41,6 +42,7 @@ view Page() {
 }
 
 view Masthead() {
+  var is_browsing = false
   var is_inking = false
 
   <header class="masthead">
@@ -63,9 +65,11 @@ view Masthead() {
     >
       <Icon name={icons.redo_2}/>
     </button>
+    <button on.click={@is_browsing = true}><Icon name={icons.book_open}/>"Lookbook"</button>
     <button class="primary" on.click={@is_inking = true}>
       <Icon name={icons.pen_tool}/>"Ink a sheet"
     </button>
   </header>
+  if @is_browsing { <Lookbook on.close={@is_browsing = false}/> }
   if @is_inking { <SheetDialog on.close={@is_inking = false}/> }
 }

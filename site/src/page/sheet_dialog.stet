@@ -5,6 +5,7 @@ import widgets/dialog
 import widgets/toasts
 import ../picture/portrait
 import ../shape/drape { Air }
+import ./lookbook
 import ./salon
 import ./sheet
 import ./steering
@@ -26,20 +27,22 @@ pub view SheetDialog(on.close) {
   task keep_inked {
     restart on salon.style, @has_wash
 
-    await next_draw()
+    // The sheet is large, so it waits for a pause in the typing.
+    await sleep(100ms)
     _ = ink()
   }
 
   fn save() {
     canvas = ink()
     name = words.file_name(salon.style)
+    lookbook.keep(salon.style)
     picture = await canvas.blob("image/png") else {
       toasts.show("This browser couldn't make the picture.", kind: :error)
       return
     }
 
     Files.download(File([picture], name, type: "image/png"))
-    toasts.show("Saved as {name}.", kind: :success)
+    toasts.show("Saved as {name}, and kept in the lookbook.", kind: :success)
   }
 
   <dialog.Dialog class="portrait" aria-label="Portrait sheet" on.close={on.close()}>

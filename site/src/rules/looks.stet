@@ -84,7 +84,7 @@ fn fishtail() -> Style {
 fn bubbles() -> Style {
   var hair = both_sides(58, Section { steps: [:gather(spot(30, 50)), :tie(10), :tie(9), :tie(8)] })
   add_fringe(edit hair)
-  Style { title: "Bubblegum", hair, dye: :rose, complexion: :warm, curl: 30, gravity: 38 }
+  Style { title: "Bubblegum", hair, dye: :rose, complexion: :warm, curl: 30, gravity: 70 }
 }
 
 fn loops() -> Style {
@@ -118,7 +118,7 @@ fn siren() -> Style {
 }
 
 pub fn blank() -> Style {
-  Style { title: "Untitled", hair: Hair(60), dye: :chestnut, complexion: :warm }
+  Style { title: "Loose Hair", hair: Hair(60), dye: :chestnut, complexion: :warm }
 }
 
 pub fn all() -> List<Style> {
