@@ -33,8 +33,8 @@ fn press(event: KeyEvent) {
 view Page() {
   <div class="salon" on.keydown={press(event)}>
     <Masthead/>
-    <Sections/>
     <main class="studio"><Stage/><Atmosphere/></main>
+    <Sections/>
     <Chain/>
     <tooltips.Tooltips/>
     <toasts.ToastList/>
@@ -65,7 +65,9 @@ view Masthead() {
     >
       <Icon name={icons.redo_2}/>
     </button>
-    <button on.click={@is_browsing = true}><Icon name={icons.book_open}/>"Lookbook"</button>
+    <button class="browse" on.click={@is_browsing = true}>
+      <Icon name={icons.book_open}/>"Lookbook"
+    </button>
     <button class="primary" on.click={@is_inking = true}>
       <Icon name={icons.pen_tool}/>"Ink a sheet"
     </button>

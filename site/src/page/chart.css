@@ -1,6 +1,6 @@
 svg { display: block; width: 100%; max-width: 260px; margin-inline: auto; cursor: crosshair; touch-action: none; user-select: none }
 
-polygon { stroke: #ffffff38; stroke-width: 0.7 }
+polygon { stroke: #fbf3e2; stroke-width: 0.4 }
 text { fill: var(--muted-foreground); font-size: 11px; text-anchor: middle }
 line { stroke: #2b1d20; stroke-width: 2; stroke-dasharray: 5 4; stroke-linecap: round }
 

@@ -49,3 +49,7 @@ canvas:active { cursor: grabbing }
 
 .views button { color: #3a2226 }
 .views button:is(:hover, [aria-pressed="true"]) { background: #ecdfcb }
+
+@media (max-width: 699px) {
+  .stage { position: sticky; top: 0; z-index: 1; height: 46dvh; box-shadow: 0 0 0 10px var(--paper) }
+}

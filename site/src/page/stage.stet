@@ -42,7 +42,7 @@ fn animate(canvas: HTMLCanvasElement) {
   loop {
     (width, height) = (F64(canvas.client_width), F64(canvas.client_height))
     ratio = min(window.device_pixel_ratio, 2.0)
-    @shown = bounds.fit(width, height, margin: 44.0)
+    @shown = bounds.fit(width, height, margin: min(44.0, 0.06 * height))
     shot = current_shot(
       (width * ratio).to_int_clamped(1, 8000),
       (height * ratio).to_int_clamped(1, 8000),
