@@ -29,7 +29,13 @@ fn open(index: Size) { salon.choose(salon.section, step: index) }
 fn add(kind: Kind) {
   step = steps.suggested(kind, @found.locks, salon.steps)
   longer = style.Chain.of(salon.steps + [step]) else return
-  salon.change_section(it => it.steps = copy longer)
+  salon.change_section(it => {
+    it.steps = copy longer
+
+    // Loose ends would spill over a new bun and hide it.
+    if kind == :coil { it.is_tucked = true }
+  })
+
   open(longer.size - 1)
 }
 

@@ -117,3 +117,11 @@ test "locks that change section keep their length" {
   expect stops(tab) == ["Section C could not finish step 1, Gather. The hair is too short for it."]
   expect tab.texts(css(".stop button")) == ["Grow to 62 cm"]
 }
+
+test "a new coil tucks in its ends, and they can be let out again" {
+  tab = ponytail()
+  tab.click("Add Coil")
+  expect tab.is_checked("Tuck in the ends") and tab.has_text(css(".ends"), "tucked in")
+  tab.click("Tuck in the ends")
+  expect tab.has_text(css(".ends"), "left free")
+}

@@ -1,12 +1,9 @@
-// Draws gathered hair: braids, coils, and the bands and pins that hold them.
-import math { pi }
-import ../shape/path { Point }
-import ../shape/pose { Ornament, Slice, Strand }
-import ../shape/spine { Frame }
-import ./camera { Camera, Dot, dot }
+// Draws gathered hair: braids, coils and bubbles.
+import ../shape/bundle { Slice, Strand }
+import ./camera { Camera }
 import ./layers { Piece, layer_at }
 import ./marks { Color, Mark, outline_width }
-import ./palette { HairColors, Palette }
+import ./palette { HairColors }
 import ./ribbon { Rib }
 
 // Each strand has a round core, which is drawn a little further back than the strand. Neighboring
@@ -103,42 +100,4 @@ fn inked(shape: [Rib], hairs: [F64], colors: HairColors) -> List<Mark> {
     ribbon.lines(shape, hairs, colors, weight: 0.45),
     ribbon.lines(shape, [-1.0, 1.0], colors, weight: 1.15),
   ]
-}
-
-pub fn ornament(held: Ornament, view: Camera, colors: Palette) -> Piece {
-  match held {
-    :band(frame, radius) => band(frame, radius, view, colors)
-    :pin(frame, radius) => pin(frame, radius, view, colors)
-  }
-}
-
-// Only the half of a band that faces the viewer is drawn.
-fn band(frame: Frame, radius: F64, view: Camera, colors: Palette) -> Piece {
-  near = path.across(frame.heading, view.toward)
-  side = frame.heading.cross(near)
-  arc = view.project_all(path.trace(8, share => {
-    frame.at + (side * (pi * share).cos() + near * (pi * share).sin()) * radius
-  }))
-
-  thickness = 0.35 + 0.25 * radius
-  Piece {
-    layer: layer_at(frame.at, view),
-    nearness: frame.at.dot(view.level) + 0.3 + radius * near.dot(view.level),
-    marks: [:line(arc, colors.ink, thickness + 0.2), :line(arc, colors.gold, thickness)],
-  }
-}
-
-// A pin is a row of pearls across the bundle.
-fn pin(frame: Frame, radius: F64, view: Camera, colors: Palette) -> Piece {
-  top = frame.at + frame.normal * radius
-  pearls = [(-0.75, 0.36), (0.75, 0.36), (0.0, 0.5)].flat_map(((offset, size)) => {
-    middle = view.project(top + frame.right() * offset)
-    [Mark.disc(middle, size + 0.09, colors.ink), Mark.disc(middle, size, colors.trim)]
-  })
-
-  Piece {
-    layer: layer_at(top, view),
-    nearness: top.dot(view.level) + 0.8 * view.facing(frame.normal),
-    marks: pearls,
-  }
 }

@@ -15,7 +15,7 @@ pub fn pieces(lock: Lock, view: Camera, colors: HairColors) -> List<Piece> {
     :loose(tress, margin) => brush.tress(tress, half_width: 1.1, margin: margin)
     :tail(tress) => brush.tress(tress, half_width: 0.75, margin: none)
 
-    // These are out of sight, inside the bundle.
+    // These are out of sight, inside a knot or a strand.
     :tucked(_) | :spent(_) => []
   }
 

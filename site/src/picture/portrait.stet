@@ -10,6 +10,7 @@ import ./layers { Piece }
 import ./locks
 import ./mannequin
 import ./marks { Mark }
+import ./ornaments
 import ./palette { HairColors, Palette }
 import ./roots
 
@@ -39,7 +40,9 @@ pub fn marks(
     for lock in pose.locks { pieces.append(locks.pieces(lock, view, shades[section])) }
     for slice in pose.slices { pieces.append(bundles.pieces(slice, view, shades[section])) }
 
-    for held in pose.ornaments { pieces.push(bundles.ornament(held, view, colors)) }
+    for held in pose.ornaments {
+      pieces.push(ornaments.piece(held, view, colors, shades[section]))
+    }
   }
 
   var drawn = layers.marks_in(:behind, pieces)

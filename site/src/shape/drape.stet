@@ -32,8 +32,8 @@ pub data Tress { points: List<Point>, headings: List<Point> }
 
 // The result is exactly as long as `growth.length`, measured along its curls.
 pub fn grow(growth: Growth, air: Air) -> Tress {
-  wavelength = 15.0 - 9.5 * air.curl
-  stride = min(wavelength / 6.0, min(1.8, growth.length / 4.0))
+  wavelength = 15.0 - 8.2 * air.curl
+  stride = min(wavelength / 7.0, min(1.8, growth.length / 4.0))
   phase = growth.seed.dot(point(0.5, 0.35, 0.3))
   var tress = Tress { points: [growth.start], headings: [growth.heading] }
   var at = growth.start, heading = growth.heading, side = path.across(heading, up)
@@ -45,7 +45,7 @@ pub fn grow(growth: Growth, air: Air) -> Tress {
     side = path.across(heading, side)
 
     angle = phase + tau * walked / wavelength
-    radius = 1.35 * air.curl.sqrt() * path.ease(1.0, 13.0 - 7.0 * air.curl, walked)
+    radius = 1.45 * air.curl.sqrt() * path.ease(1.0, 13.0 - 7.0 * air.curl, walked)
     next = at + (side * angle.cos() + heading.cross(side) * angle.sin()) * radius
     last = tress.points[tress.points.size - 1]
     gap = (next - last).length()
@@ -74,6 +74,9 @@ fn bend(growth: Growth, air: Air, at: Point, walked: F64) -> Point {
   if growth.combed_to is some(goal) {
     hold = path.ease(goal.y, goal.y + 3.0, at.y) * path.ease(5.0 + 40.0 * air.gravity, 2.0, walked)
     total = total.mix((goal - at).normalize_or_zero() * 0.5, 0.9 * hold)
+  } else {
+    // A bundle on top of the head is thrown back, away from the face.
+    total.z -= 0.7 * weight * path.ease(2.0, 8.0, at.y) * path.ease(-11.0, -5.0, at.z)
   }
 
   // Hair is led to one side of the shoulders before it lands, or it would slide down the arms.

@@ -3,27 +3,15 @@
 // A gathered lock goes over the scalp by its run, through one strand of each slice, and out into
 // its free end. That end gets whatever length the rest has left, so the lock's length never
 // changes.
-import math { pi, tau }
+import math { tau }
 import ../rules/scalp
 import ./body
+import ./bundle { Slice }
 import ./drape { Air, Growth, Tress, jitter }
 import ./moves { Fastener, Stretch }
 import ./path { Point }
 import ./route { Route }
 import ./spine { Frame, Spine }
-import ./strands
-
-// `level` is from the weave: of two strands that cross, the higher is nearer the braid's face.
-pub data Strand {
-  points: List<Point>,
-  half_widths: List<F64>,
-  level: Int = 0,
-  is_crossing: Bool = false,
-}
-
-// A short piece of the bundle, such as one pass of a braid. Its strands have a point for each of
-// its frames. `slots` has the strand that each member is in, and is empty if there's only one.
-pub data Slice { frames: List<Frame>, strands: List<Strand>, slots: List<Int> = [] }
 
 // The ledger measures a braid as if it were straight. Round a bend, a lock that only just had
 // enough may give out a little `early`, among the other locks of its strand.
@@ -32,7 +20,7 @@ pub type End = loose(Tress, margin: F64) | tail(Tress) | tucked(Tress) | spent(e
 // A lock that was never gathered has no run, and is all end.
 pub data Lock { number: Int, run: List<Point>, first_slice: Size, end: End }
 
-pub type Ornament = band(Frame, radius: F64) | pin(Frame, radius: F64)
+pub type Ornament = band(Frame, radius: F64) | pin(Frame, radius: F64) | knot(Frame, radius: F64)
 
 pub data Pose { locks: List<Lock>, slices: List<Slice>, ornaments: List<Ornament> }
 
@@ -43,24 +31,19 @@ pub fn End.points(self) -> List<Point> {
   }
 }
 
-pub fn Slice.middle(self) -> Frame { @frames[@frames.size / 2] }
-
-pub fn Slice.is_woven(self) -> Bool { @strands.size > 1 }
-
-pub fn Slice.strand_of(self, member: Size) -> Int {
-  if @slots.is_empty() { 0 } else { @slots[member] }
-}
-
 pub fn Pose.new(route: Route, air: Air) -> Pose {
   var pose = Pose { locks: [], slices: [], ornaments: [] }
-  var runs = List.filled(route.locks.size, (List<Point>(), Size(0)))
+  var joins = List.filled(route.locks.size, Join {})
   if not route.moves.is_empty() {
     line = Spine(route, air)
     stretches = route.moves.filter_map(move => move.stretch)
     for move in route.moves {
-      for run in move.runs { runs[run.member] = (run.line, pose.slices.size) }
+      for run in move.runs {
+        joins[run.member] = Join { run: copy run.line, slice: pose.slices.size }
+      }
+
       if move.stretch is some(stretch) {
-        pose.slices.append(slices(stretch, stretches, line, route.radius()))
+        pose.slices.append(bundle.slices(stretch, stretches, line, route.radius()))
       }
 
       if move.fastener is some(fastener) {
@@ -68,31 +51,43 @@ pub fn Pose.new(route: Route, air: Air) -> Pose {
       }
     }
 
-    // A braid is tied off where it ends, unless that's tucked away.
-    if stretches.last() is some(last) and last.texture is :woven(_, _) and not route.is_tucked {
-      pose.ornaments.push(ornament(:band(last.to), line, route.radius() * 0.8))
+    if finishing(route, stretches[stretches.size - 1], line) is some(last) {
+      pose.ornaments.push(last)
     }
   }
 
-  lengths = pose.slices.map(slice => slice.strands.map(strand => path.length(strand.points)))
+  pose.locks = locks(route, joins, pose.slices, air)
+  pose
+}
+
+// How a lock reaches the bundle, and the slice that it enters there.
+data Join { run: List<Point> = [], slice: Size = 0 }
+
+// Tucked ends make a knot. Otherwise, a braid is tied off where it ends.
+fn finishing(route: Route, last: Stretch, line: Spine) -> Ornament? {
+  if route.is_tucked { return :knot(line.frame(last.to), knot_radius(route)) }
+  if last.texture is :woven(_, _) {
+    ornament(:band(last.to), line, route.radius() * 0.8)
+  } else {
+    none
+  }
+}
+
+fn locks(route: Route, joins: [Join], slices: [Slice], air: Air) -> List<Lock> {
+  strand_lengths = slices.map(slice => slice.strands.map(strand => path.length(strand.points)))
   side = parted_side(route.locks)
-  for member, (run, first_slice) in runs {
-    number = route.locks[member]
-    var left = F64(route.lengths[member]) / 10.0 - path.length(run)
-    end = if run.is_empty() {
+  List.filled_by(joins.size, member => {
+    (number, join) = (route.locks[member], joins[member])
+    var left = F64(route.lengths[member]) / 10.0 - path.length(join.run)
+    end = if join.run.is_empty() {
       loose_end(number, left, side, air)
     } else {
-      for i in first_slice..pose.slices.size {
-        left -= lengths[i][pose.slices[i].strand_of(member)]
-      }
-
-      gathered_end(route, member, left, pose.slices[pose.slices.size - 1], air)
+      for i in join.slice..slices.size { left -= strand_lengths[i][slices[i].strand_of(member)] }
+      gathered_end(route, member, left, slices[slices.size - 1], air)
     }
 
-    pose.locks.push(Lock { number, run, first_slice, end })
-  }
-
-  pose
+    Lock { number, run: join.run, first_slice: join.slice, end }
+  })
 }
 
 // Loose hair falls away from its parting, so a section on one side is all combed to that side.
@@ -119,7 +114,7 @@ fn gathered_end(route: Route, member: Size, length: F64, last: Slice, air: Air) 
   out = (frame.right() * angle.cos() + frame.normal * angle.sin()) * from_middle
   radius = route.radius()
   if route.is_tucked {
-    return :tucked(wound(frame, radius * 0.55 * (0.6 + 0.4 * from_middle), angle, length))
+    return :tucked(wound(frame, knot_radius(route) * (0.5 + 0.4 * from_middle), angle, length))
   }
 
   start = frame.at + out * (radius * 0.35)
@@ -140,7 +135,13 @@ fn gathered_end(route: Route, member: Size, length: F64, last: Slice, air: Air) 
   :tail(drape.grow(growth, air))
 }
 
-// A tucked end is wound round and round inside the end of its bundle.
+// The more hair is tucked in, the larger a knot it makes.
+fn knot_radius(route: Route) -> F64 {
+  average = F64(route.left.sum()) / F64(10 * route.left.size)
+  max((0.14 * route.radius().powi(2) * average).cbrt(), 0.6 * route.radius())
+}
+
+// A tucked end is wound round and round, inside the knot at the end of its bundle.
 fn wound(frame: Frame, radius: F64, start: F64, length: F64) -> Tress {
   turns = length / (6.0 * radius)
   circle = path.trace((turns * 6.0).ceil().to_int_clamped(1, 100_000), share => {
@@ -157,57 +158,4 @@ fn ornament(fastener: Fastener, line: Spine, radius: F64) -> Ornament {
     :band(distance) => :band(line.frame(distance), radius * 0.85)
     :pin(distance) => :pin(line.frame(distance), radius)
   }
-}
-
-fn slices(stretch: Stretch, all: [Stretch], line: Spine, radius: F64) -> List<Slice> {
-  if stretch.texture is :woven(pass, slots) {
-    is_last = not all.any(next => next.from == stretch.to and next.continues_a_braid())
-    return [woven_slice(stretch, pass, slots, is_last, line)]
-  }
-
-  count = ((stretch.to - stretch.from) / 2.0).ceil().to_int_clamped(1, 1000)
-  List.filled_by(count, i => {
-    shares = path.trace(3, share => (F64(i) + share) / F64(count))
-    frames = shares.map(share => line.frame(stretch.distance(share)))
-    half_widths = shares.map(share => radius * girth(stretch, share))
-    Slice { strands: [Strand { points: frames.map(frame => frame.at), half_widths }], frames }
-  })
-}
-
-fn girth(stretch: Stretch, share: F64) -> F64 {
-  if stretch.texture is :bubble {
-    0.75 + min(0.09 * (stretch.to - stretch.from), 0.95) * (pi * share).sin().abs().pow(0.7)
-  } else {
-    0.75 + 0.25 * path.ease(1.0, 4.0, stretch.distance(share))
-  }
-}
-
-// The strands are pinched together where the braid ends.
-fn woven_slice(
-  stretch: Stretch,
-  pass: strands.Pass,
-  slots: [Int],
-  is_last: Bool,
-  line: Spine,
-) -> Slice {
-  shares = path.trace(6, share => share)
-  frames = shares.map(share => line.frame(stretch.distance(share)))
-  pinches = shares.map(share => if is_last { path.ease(2.0, 0.0, share) } else { 1.0 })
-  woven = List.filled_by(pass.weave.strands(), slot => {
-    course = pass.course(slot)
-    Strand {
-      points: List.filled_by(shares.size, i => {
-        offset = pass.offset(course, shares[i]) * pinches[i]
-        frames[i].at + frames[i].right() * offset.x + frames[i].normal * offset.z
-      }),
-      half_widths: List.filled_by(
-        shares.size,
-        i => pass.half_width(course, shares[i]) * pinches[i],
-      ),
-      level: pass.weave.track(pass.number, slot).level,
-      is_crossing: course.from != course.to,
-    }
-  })
-
-  Slice { frames, strands: woven, slots }
 }

@@ -1,3 +1,4 @@
+import math { pi }
 import ../rules/scalp { Spot }
 import ../rules/style { Centimeters, Chain, Hair, Percent, Section }
 import ../rules/weave { Weave }

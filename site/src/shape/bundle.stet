@@ -1,0 +1,80 @@
+// Cuts a section's gathered hair into short slices, and places each one's strands around the spine.
+import math { pi }
+import ./moves { Stretch }
+import ./path { Point }
+import ./spine { Frame, Spine }
+import ./strands
+
+// `level` is from the weave: of two strands that cross, the higher is nearer the braid's face.
+pub data Strand {
+  points: List<Point>,
+  half_widths: List<F64>,
+  level: Int = 0,
+  is_crossing: Bool = false,
+}
+
+// A short piece of the bundle, such as one pass of a braid. Its strands have a point for each of
+// its frames. `slots` has the strand that each member is in, and is empty if there's only one.
+pub data Slice { frames: List<Frame>, strands: List<Strand>, slots: List<Int> = [] }
+
+pub fn Slice.middle(self) -> Frame { @frames[@frames.size / 2] }
+
+pub fn Slice.is_woven(self) -> Bool { @strands.size > 1 }
+
+pub fn Slice.strand_of(self, member: Size) -> Int {
+  if @slots.is_empty() { 0 } else { @slots[member] }
+}
+
+// `all` has every stretch of the bundle.
+pub fn slices(stretch: Stretch, all: [Stretch], line: Spine, radius: F64) -> List<Slice> {
+  if stretch.texture is :woven(pass, slots) {
+    is_last = not all.any(next => next.from == stretch.to and next.continues_a_braid())
+    return [woven_slice(stretch, pass, slots, is_last, line)]
+  }
+
+  count = ((stretch.to - stretch.from) / 2.0).ceil().to_int_clamped(1, 1000)
+  List.filled_by(count, i => {
+    shares = path.trace(3, share => (F64(i) + share) / F64(count))
+    frames = shares.map(share => line.frame(stretch.distance(share)))
+    half_widths = shares.map(share => radius * girth(stretch, share))
+    Slice { strands: [Strand { points: frames.map(frame => frame.at), half_widths }], frames }
+  })
+}
+
+fn girth(stretch: Stretch, share: F64) -> F64 {
+  if stretch.texture is :bubble {
+    0.75 + min(0.09 * (stretch.to - stretch.from), 0.95) * (pi * share).sin().abs().pow(0.7)
+  } else {
+    0.75 + 0.25 * path.ease(1.0, 4.0, stretch.distance(share))
+  }
+}
+
+// The strands are pinched together where the braid ends.
+fn woven_slice(
+  stretch: Stretch,
+  pass: strands.Pass,
+  slots: [Int],
+  is_last: Bool,
+  line: Spine,
+) -> Slice {
+  shares = path.trace(6, share => share)
+  frames = shares.map(share => line.frame(stretch.distance(share)))
+  pinches = shares.map(share => if is_last { path.ease(2.0, 0.0, share) } else { 1.0 })
+  woven = List.filled_by(pass.weave.strands(), slot => {
+    course = pass.course(slot)
+    Strand {
+      points: List.filled_by(shares.size, i => {
+        offset = pass.offset(course, shares[i]) * pinches[i]
+        frames[i].at + frames[i].right() * offset.x + frames[i].normal * offset.z
+      }),
+      half_widths: List.filled_by(
+        shares.size,
+        i => pass.half_width(course, shares[i]) * pinches[i],
+      ),
+      level: pass.weave.track(pass.number, slot).level,
+      is_crossing: course.from != course.to,
+    }
+  })
+
+  Slice { frames, strands: woven, slots }
+}
