@@ -49,14 +49,14 @@ test "a braid and a coil say how far they got" {
   // The gather leaves the farthest lock 26 cm, and a pass of this braid takes about 1.9 cm.
   tab.type("Hair length", "40")
   expect stops(tab)
-    == ["Section B could not finish step 2, Braid. The hair ran out after 13 of 17 passes."]
+    == ["Section B could not finish step 2, Braid. The first locks ran out after 13 of 17 passes."]
   tab.click("Remove step 2")
   tab.click("Edit step 2")
   tab.type("Turns", "16")
 
   // This coil's turns are 3.5 cm from its middle, so 22 cm round.
   expect stops(tab)
-    == ["Section B could not finish step 2, Coil. The hair ran out after 1 of 4 turns."]
+    == ["Section B could not finish step 2, Coil. The first locks ran out after 1 of 4 turns."]
 }
 
 test "a step that no hair could finish has no offer to grow" {

@@ -27,7 +27,12 @@ pub fn brushed(from: Dot, to: Dot) -> List<Int> {
     .filter(lock => distance(roots[lock], from, to) < brush_radius)
 }
 
-pub fn lock_at(at: Dot) -> Int? { brushed(at, at).min_by(lock => (roots[lock] - at).length()) }
+// The lock whose cell is at a point. No part of a cell is more than 13 from its root.
+pub fn lock_at(at: Dot) -> Int? {
+  near =
+    List.filled_by(lock_count, lock => Int(lock)).filter(lock => (roots[lock] - at).length() < 13.0)
+  near.min_by(lock => (roots[lock] - at).length())
+}
 
 // A section's middle may be outside it, and then its letter goes on the nearest of its locks.
 pub fn label_position(locks: [Int]) -> Dot? {

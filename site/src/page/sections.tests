@@ -40,6 +40,10 @@ test "a tap chooses a section, and a line that misses the scalp is explained" {
   tab = open_salon()
   stroke(tab, (130.0, 220.0), (132.0, 221.0))
   expect chosen(tab) == ["D"]
+
+  // This is the corner between four cells.
+  stroke(tab, (130.0, 107.6), (130.0, 107.6))
+  expect chosen(tab) == ["A"]
   stroke(tab, (2.0, 2.0), (30.0, 2.0))
   expect tab.is_visible("That parting doesn't divide a section. Draw it right across one.")
   expect section_rows(tab) == first_rows and tab.is_disabled("Undo")

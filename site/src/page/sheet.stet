@@ -2,6 +2,7 @@
 import browser
 import ../picture/camera { Camera, dot }
 import ../picture/framing { Bounds, Framing }
+import ../picture/mannequin
 import ../picture/marks { Mark }
 import ../picture/palette { Finish, Palette, paper, sheet_ink }
 import ../picture/pen { Pen }
@@ -83,8 +84,13 @@ fn draw_heading(context: Pen, style: Style) {
 
 // The three views share one scale, so that heights can be read straight across.
 fn draw_views(context: Pen, style: Style, poses: [Pose], finish: Finish) {
-  fitted = Bounds.around(poses).fit(view_width - 20.0, views_height)
-  level = views_top + fitted.origin.y
+  bounds = Bounds.around(poses)
+  fitted = bounds.fit(view_width - 20.0, views_height)
+  bottom = views_top + views_height
+
+  // A mannequin that's shown whole stands on the bottom line, unless its hair hangs lower still.
+  standing = bottom + min(mannequin.foot, bounds.bottom) * fitted.scale
+  level = max(views_top + fitted.origin.y, standing)
   for (name, height) in guides {
     y = level - height * fitted.scale
     rule(context, y, 1.5, "#cdbfa6")
@@ -92,7 +98,6 @@ fn draw_views(context: Pen, style: Style, poses: [Pose], finish: Finish) {
   }
 
   colors = Palette(style.dye, style.complexion, finish)
-  bottom = views_top + views_height
   for i, side in Side.all {
     middle = margin + view_width * (F64(i) + 0.5)
     context.save()

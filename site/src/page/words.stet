@@ -99,18 +99,18 @@ pub fn outcome(found: Route, step: Size) -> Text {
   if found.spent[step].most == 0 { "none extra" } else { centimeters(found.spent[step]) }
 }
 
-// Such as "could not finish step 2, Braid. The hair ran out after 9 of 17 passes."
+// Such as "could not finish step 2, Braid. The first locks ran out after 9 of 17 passes."
 pub fn stop(section: Section, stopped: Stop) -> Text {
   step = section.steps[stopped.step]
   progress = if stopped.done == 0 {
-    "is too short for it"
+    "The hair is too short for it"
   } else if step is :coil(_) {
-    "ran out after {quarters(stopped.done)} of {turns(stopped.wanted)}"
+    "The first locks ran out after {quarters(stopped.done)} of {turns(stopped.wanted)}"
   } else {
-    "ran out after {stopped.done} of {passes(stopped.wanted)}"
+    "The first locks ran out after {stopped.done} of {passes(stopped.wanted)}"
   }
 
-  "could not finish step {stopped.step + 1}, {step.kind().label}. The hair {progress}."
+  "could not finish step {stopped.step + 1}, {step.kind().label}. {progress}."
 }
 
 // What becomes of the hair that no step used.

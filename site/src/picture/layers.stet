@@ -28,6 +28,9 @@ pub fn nearness_on_skull(layer: Layer, lift: F64) -> F64 {
   if layer == :behind { 1000.0 - lift } else { lift - 1000.0 }
 }
 
+// An ear covers the hair that's combed flat behind it, and is covered by any that hangs.
+pub const nearness_of_ears = -500.0
+
 // Loose hair lies under any bundle that rests on it, unless it has floated well clear.
 pub fn nearness_when_loose(layer: Layer, depth: F64, lift: F64) -> F64 {
   depth + (7.0 * lift - 24.0) * (if layer == :behind { -1.0 } else { 1.0 })

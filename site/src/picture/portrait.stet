@@ -35,7 +35,10 @@ pub fn marks(
   tints: [HairColors] = [],
 ) -> List<Mark> {
   shades = List.filled_by(posed.size, section => tints.get(section) else colors.hair)
-  var pieces = List<Piece>()
+  ears = face.ears(view, colors, are_near: true)
+  var pieces: List<Piece> = [
+    Piece { layer: :in_front, nearness: layers.nearness_of_ears, marks: ears },
+  ]
   for section, pose in posed {
     for lock in pose.locks { pieces.append(locks.pieces(lock, view, shades[section])) }
     for slice in pose.slices { pieces.append(bundles.pieces(slice, view, shades[section])) }
@@ -50,7 +53,7 @@ pub fn marks(
   drawn.append(layers.marks_in(:between, pieces))
   drawn.append(mannequin.head(view, colors))
   drawn.append(roots.marks(hair, view, shades, colors.parting))
-  drawn.append(face.ears(view, colors, are_near: true))
+
   drawn.append(layers.marks_in(:in_front, pieces))
   drawn
 }

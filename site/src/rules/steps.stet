@@ -79,13 +79,18 @@ pub fn suggested(kind: Kind, locks: [Int], chain: [Step]) -> Step {
 
   last = chain.filter_map(step => step.spot()).last() else home
   classic = Pattern.classic.weave()
+
+  // A pin after a coil goes at the foot of the bun.
+  reach = if chain.last()?.kind() == some(:coil) { 16 } else { 30 }
   match kind {
     :gather => :gather(home)
     :braid => :braid(classic, 12)
     :french_braid => :french_braid(classic, Spot { ..home, back: min(home.back + 45, 95) })
     :coil => :coil(6)
-    :pin =>
-      :pin(Spot { ..last, back: if last.back > 60 { last.back - 30 } else { last.back + 30 } }, 0)
+    :pin => :pin(
+      Spot { ..last, back: if last.back > 60 { last.back - reach } else { last.back + reach } },
+      0,
+    )
     :tie => :tie(8)
   }
 }
