@@ -36,7 +36,20 @@ pub fn nearness_when_loose(layer: Layer, depth: F64, lift: F64) -> F64 {
   depth + (7.0 * lift - 24.0) * (if layer == :behind { -1.0 } else { 1.0 })
 }
 
-pub fn marks_in(layer: Layer, pieces: [Piece]) -> List<Mark> {
-  order = List.filled_by(pieces.size, i => i).filter(i => pieces[i].layer == layer)
-  order.sorted_by(i => pieces[i].nearness).flat_map(i => pieces[i].marks)
+// The marks of each layer, in the order that they're painted.
+pub data Stack { behind: List<Mark> = [], between: List<Mark> = [], in_front: List<Mark> = [] }
+
+pub fn Stack.of(take pieces: List<Piece>) -> Stack {
+  var stack = Stack {}
+  pieces.sort_by(piece => piece.nearness)
+  for piece in take pieces {
+    Piece { layer, marks, .. } = take piece
+    match layer {
+      :behind => stack.behind.append(marks)
+      :between => stack.between.append(marks)
+      :in_front => stack.in_front.append(marks)
+    }
+  }
+
+  stack
 }

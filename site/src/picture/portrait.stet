@@ -6,7 +6,7 @@ import ../shape/route { Route }
 import ./bundles
 import ./camera { Camera }
 import ./face
-import ./layers { Piece }
+import ./layers { Piece, Stack }
 import ./locks
 import ./mannequin
 import ./marks { Mark }
@@ -48,12 +48,13 @@ pub fn marks(
     }
   }
 
-  var drawn = layers.marks_in(:behind, pieces)
+  Stack { behind, between, in_front } = Stack.of(pieces)
+  var drawn = behind
   drawn.append(mannequin.trunk(view, colors))
-  drawn.append(layers.marks_in(:between, pieces))
+  drawn.append(between)
   drawn.append(mannequin.head(view, colors))
   drawn.append(roots.marks(hair, view, shades, colors.parting))
 
-  drawn.append(layers.marks_in(:in_front, pieces))
+  drawn.append(in_front)
   drawn
 }
