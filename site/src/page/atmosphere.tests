@@ -1,4 +1,4 @@
-import test_tabs { css, open_tab, wait }
+import test_tabs { BrowserTab, wait }
 import ../helpers { is_copper, open_salon, reading, stage_color }
 
 with test_tabs
@@ -52,4 +52,21 @@ test "a damaged save gives way to the first look" {
   tab.store(:local, "style", `{"hair":{"locks":[],"sections":[]}}`)
   tab.reload()
   expect reading(tab, "Curl") == "35%, waves"
+}
+
+// How many of a row of points, across the back of her head, have hair on them.
+fn breadth(tab: BrowserTab) -> Int {
+  List
+    .filled_by(15, i => stage_color(tab, 0.12 + 0.0125 * F64(i), 0.55))
+    .count(color => color.a == 255)
+}
+
+test "curl makes loose hair fuller" {
+  tab = open_salon()
+  tab.click("Back")
+  tab.click("Close up")
+  tab.type("Curl", "0")
+  straight = breadth(tab)
+  tab.type("Curl", "100")
+  expect breadth(tab) >= straight + 3
 }

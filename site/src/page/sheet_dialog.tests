@@ -50,3 +50,18 @@ test "a style with no name is still saved" {
   tab.press("escape")
   expect tab.count(css("#sheet")) == 0
 }
+
+test "the sheet has the gravity that's on the stage" {
+  tab = open_salon()
+  tab.click("Ink a sheet")
+  expect not has_hair_beside_her(tab)
+  tab.click("Close")
+  tab.type("Gravity", "0")
+  tab.click("Ink a sheet")
+  expect has_hair_beside_her(tab)
+}
+
+// This is well out to the side of the front view, above the shoulder.
+fn has_hair_beside_her(tab: BrowserTab) -> Bool {
+  [700.0, 720.0, 740.0].any(y => is_hair(sheet_color(tab, 230.0, y)))
+}
