@@ -125,3 +125,11 @@ test "a new coil tucks in its ends, and they can be let out again" {
   tab.click("Tuck in the ends")
   expect tab.has_text(css(".ends"), "left free")
 }
+
+test "Grow lengthens the section that stopped, whichever is chosen" {
+  tab = open_salon()
+  tab.type("Hair length", "40")
+  tab.click("Section D")
+  tab.click("Grow to 46 cm in section B")
+  expect stops(tab).is_empty() and reading(tab, "Hair length") == "7 cm"
+}
