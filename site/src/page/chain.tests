@@ -133,3 +133,27 @@ test "Grow lengthens the section that stopped, whichever is chosen" {
   tab.click("Grow to 46 cm in section B")
   expect stops(tab).is_empty() and reading(tab, "Hair length") == "7 cm"
 }
+
+fn open_look(title: Str) -> BrowserTab {
+  tab = open_salon()
+  tab.click("Lookbook")
+  tab.click(title)
+  tab.click("Section A")
+  tab
+}
+
+// The braid is longer than the way to the nape, which leaves the French braid no room.
+fn crowded_french_braid() -> BrowserTab {
+  tab = open_look("Loose Hair")
+  tab.type("Hair length", "100")
+  tab.click("Add Braid")
+  tab.click("Add French braid")
+  tab.type("Pattern", "Five-strand")
+  tab
+}
+
+test "a French braid that has no room states no sequence" {
+  tab = crowded_french_braid()
+  expect step_rows(tab)[1] == "2. French braid none extra to the nape: not woven"
+  expect tab.is_visible("37–57 cm left free")
+}
