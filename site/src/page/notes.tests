@@ -1,5 +1,10 @@
 import ../rules/scalp { Spot }
-import ../rules/style { Section }
+import ../rules/steps { Step }
+import ../rules/style { Centimeters, Chain, Section }
+import ../rules/weave { Pattern }
+import ../shape/bundle { Slice }
+import ../shape/drape { Air }
+import ../shape/pose { Pose }
 
 test "the notes give each step, and say where the hair ran out" {
   var hair = Hair(30)
@@ -21,4 +26,70 @@ test "the notes give each step, and say where the hair ran out" {
     "    The hair is too short for it.",
     "Ends: 15–27 cm left free",
   ]
+}
+
+// Section B has the first few locks of each row, so that bundles of many sizes are tried.
+fn styled(width: u8, length: Centimeters, steps: Chain) -> Hair {
+  var hair = Hair(length)
+  locks = hair.locks_of(0).filter(lock => lock % scalp.columns <= width % scalp.columns)
+  _ = hair.add_section(locks, Section { steps })
+  hair
+}
+
+// Reads a pass from the strands that are handed to the painter, such as "right under over".
+fn read_pass(slice: Slice) -> Text {
+  crossing = slice.strands.filter(strand => strand.is_crossing)
+  (side, inward) = if crossing[0].level == 0 {
+    ("left", crossing)
+  } else {
+    ("right", crossing.reversed())
+  }
+
+  side + inward[1..].map(strand => if strand.level < 0 { " over" } else { " under" }).join("")
+}
+
+// The passes that someone would make from a step's line, who knows that the sides take turns.
+fn passes_told(line: Str, found: Route) -> List<Text> {
+  (step, outcome) = line.cut_text(" (")
+  sequence = step.cut_text(": ").1 else return []
+  if not sequence.starts_with("left") or outcome == "not reached)" { return [] }
+  stated = step.words().list().filter_map(word => word.to_int()).first()
+    else panic("this has a sequence, but no number of passes: {line}")
+  expect stated > 0
+  sides = sequence.split_text(", ")
+  count = if outcome == "ran out)" { Int(found.stop?.done else 0) } else { stated }
+  List.filled_by(count, pass => Text(sides[pass % sides.size]))
+}
+
+fn expect_true_notes(hair: Hair) {
+  found = route.route(hair, 1)
+  told = block(hair, 1, found).flat_map(line => passes_told(line.text, found))
+  expect told == Pose(found, Air {}).slices.filter(slice => slice.is_woven()).map(read_pass)
+}
+
+test "the hair has just the passes that the notes tell of" (
+  width: u8,
+  length: Centimeters,
+  steps: Chain,
+) {
+  expect_true_notes(styled(width, length, steps))
+}
+
+// Generated steps seldom come close to a French braid's least room, so this walks up to it.
+test "the notes stay true as a French braid's ring nears the work before it" {
+  start = Spot { across: -40, back: 40 }
+  rope = Pattern.rope.weave()
+  before = each<List<Step>>(
+    [],
+    [:gather(start)],
+    [:gather(start), :tie(4)],
+    [:gather(start), :braid(rope, 3)],
+    [:french_braid(rope, start)],
+  )
+
+  weave = each(Pattern.classic, Pattern.five).weave()
+  for back in 30..=70 by 2 {
+    french = Step.french_braid(weave, Spot { ..start, back })
+    expect_true_notes(styled(2, 60, before + [french, :braid(rope, 1)]))
+  }
 }
