@@ -49,6 +49,17 @@ neighbors, and the sides take turns. Left and right are as you face the braid.
 - Tested: the curves and the order of painting agree with that. The test reads the sequence back from
   the picture of a hanging braid.
 
+**The page and the sheet say what was really woven.** A French braid has as many passes as fit between
+its ring and the end of the work before it. It's listed with that number, which is the number that it
+would have had if the hair runs out in it or before it.
+
+So a French braid needs room. If the steps before it reach about as far as its ring, or the ring is
+where it starts, not one pass fits. The hair is only carried to the ring and banded there, and the
+step is listed as "not woven", with no sequence.
+
+- Tested: every finished step that states a sequence is in the posed hair, in that sequence and for
+  just that many passes.
+
 **When the hair is too short, the style stops and names the step.** A section stops as soon as any one
 of its locks runs out. A braid keeps its whole passes and a coil its whole quarter turns, later steps
 aren't done, and the ends hang free. Other sections carry on.

@@ -135,7 +135,7 @@ view StepRow(row: Row) {
       <span id="step-{row.index}" class="summary">
         <b>"{row.index + 1}. {row.step.kind().label}"</b> " "
         <span class="outcome">{words.outcome(@found, row.index)}</span> " "
-        <small>{words.settings(row.step)}</small>
+        <small>{words.settings(@found, row.index, row.step)}</small>
       </span>
     </button>
     <button

@@ -157,3 +157,30 @@ test "a French braid that has no room states no sequence" {
   expect step_rows(tab)[1] == "2. French braid none extra to the nape: not woven"
   expect tab.is_visible("37–57 cm left free")
 }
+
+test "a French braid gives its passes, even if the hair runs out in it" {
+  tab = open_look("Loose Hair")
+  tab.click("Add French braid")
+  expect step_rows(tab) == ["1. French braid 5–52 cm 12 passes to the nape: left over, right over"]
+  expect stops(tab).is_empty()
+  tab.type("Hair length", "32")
+  expect step_rows(tab) == ["1. French braid ran out 12 passes to the nape: left over, right over"]
+  expect stops(tab) == [
+    "Section A could not finish step 1, French braid. The first locks ran out after 6 of 12 passes.",
+  ]
+}
+
+test "a French braid that isn't reached is listed as it would have been" {
+  tab = crowded_french_braid()
+  tab.type("Hair length", "60")
+  expect step_rows(tab)[1] == "2. French braid not reached to the nape: not woven"
+  expect stops(tab)
+    == ["Section A could not finish step 1, Braid. The first locks ran out after 11 of 12 passes."]
+  tab.click("Remove step 1")
+  tab.click("Remove step 1")
+  tab.click("Add Gather")
+  tab.click("Add French braid")
+  tab.type("Hair length", "5")
+  expect step_rows(tab)[1]
+    == "2. French braid not reached 6 passes to the nape: left over, right over"
+}

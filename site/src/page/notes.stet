@@ -29,8 +29,8 @@ fn block(hair: Hair, index: Size, route: Route) -> List<Line> {
   ]
 
   for number, step in section.steps {
-    text =
-      "{number + 1}. {step.kind().label}, {words.settings(step)} ({words.outcome(route, number)})"
+    settings = words.settings(route, number, step)
+    text = "{number + 1}. {step.kind().label}, {settings} ({words.outcome(route, number)})"
     lines.push(Line { text })
   }
 

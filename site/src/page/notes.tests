@@ -49,12 +49,12 @@ fn read_pass(slice: Slice) -> Text {
 }
 
 // The passes that someone would make from a step's line, who knows that the sides take turns.
-fn passes_told(line: Str, found: Route) -> List<Text> {
-  (step, outcome) = line.cut_text(" (")
+fn passes_told(line: Line, found: Route) -> List<Text> {
+  (step, outcome) = line.text.cut_text(" (")
   sequence = step.cut_text(": ").1 else return []
   if not sequence.starts_with("left") or outcome == "not reached)" { return [] }
   stated = step.words().list().filter_map(word => word.to_int()).first()
-    else panic("this has a sequence, but no number of passes: {line}")
+    else panic("this has a sequence, but no number of passes: {line.text}")
   expect stated > 0
   sides = sequence.split_text(", ")
   count = if outcome == "ran out)" { Int(found.stop?.done else 0) } else { stated }
@@ -63,7 +63,7 @@ fn passes_told(line: Str, found: Route) -> List<Text> {
 
 fn expect_true_notes(hair: Hair) {
   found = route.route(hair, 1)
-  told = block(hair, 1, found).flat_map(line => passes_told(line.text, found))
+  told = block(hair, 1, found).flat_map(line => passes_told(line, found))
   expect told == Pose(found, Air {}).slices.filter(slice => slice.is_woven()).map(read_pass)
 }
 

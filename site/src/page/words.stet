@@ -77,12 +77,15 @@ pub fn turns(count: Size) -> Text {
 
 pub fn passes(count: Size) -> Text { count.with_noun("pass", "passes") }
 
-// What a step was asked to do, to follow its name.
-pub fn settings(step: Step) -> Text {
+// What a step does, to follow its name. A French braid has as many passes as there's room for, so
+// only its route knows how many those are.
+pub fn settings(found: Route, index: Size, step: Step) -> Text {
+  wanted = found.wanted[index]
   match step {
     :gather(spot) => "at {place(spot)}"
     :braid(weave, count) => "{passes(count)}: {weave.sequence()}"
-    :french_braid(weave, spot) => "to {place(spot)}: {weave.sequence()}"
+    :french_braid(_, spot) if wanted == 0 => "to {place(spot)}: not woven"
+    :french_braid(weave, spot) => "{passes(wanted)} to {place(spot)}: {weave.sequence()}"
     :coil(count) => turns(count)
     :pin(spot, 0) => "at {place(spot)}"
     :pin(spot, slack) => "at {place(spot)}, with {slack} cm of slack"

@@ -11,11 +11,13 @@ pub data Span { least: Int, most: Int }
 pub data Stop { step: Size, done: Size, wanted: Size, needed: Int }
 
 // `moves` has only those that were made. `lengths` and `left` are in millimeters, for each of
-// `locks`, and `spent` is for each step.
+// `locks`. `wanted` and `spent` are for each step, and `wanted` counts the passes or quarter turns
+// that it would make if the hair had no end.
 pub data Route {
   locks: List<Int>,
   lengths: List<Size>,
   moves: List<Move>,
+  wanted: List<Size>,
   spent: List<Span>,
   left: List<Int>,
   stop: Stop?,
@@ -35,6 +37,7 @@ pub fn route(hair: Hair, index: Size) -> Route {
   account = ledger.spend(lengths, bills)
   paid = bills[..account.made]
   Route {
+    wanted: List.filled_by(section.steps.size, step => counted(planned, step)),
     spent: List.filled_by(section.steps.size, step => cost(paid.filter(bill => bill.step == step))),
     stop: account.unfinished_step.map(step => stop_at(step, planned, bills, account.made)),
     is_tucked: section.is_tucked and account.unfinished_step is none,
@@ -48,10 +51,14 @@ pub fn route(hair: Hair, index: Size) -> Route {
 fn stop_at(step: Size, planned: [Move], bills: [Bill], made: Size) -> Stop {
   Stop {
     step,
-    done: planned[..made].count(move => move.step == step and move.counts),
-    wanted: planned.count(move => move.step == step and move.counts),
+    done: counted(planned[..made], step),
+    wanted: counted(planned, step),
     needed: cost(bills.filter(bill => bill.step <= step)).most.ceil_div(10),
   }
+}
+
+fn counted(among: [Move], step: Size) -> Size {
+  among.count(move => move.step == step and move.counts)
 }
 
 fn cost(bills: [Bill]) -> Span {
