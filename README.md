@@ -53,12 +53,15 @@ neighbors, and the sides take turns. Left and right are as you face the braid.
 its ring and the end of the work before it. It's listed with that number, which is the number that it
 would have had if the hair runs out in it or before it.
 
-So a French braid needs room. If the steps before it reach about as far as its ring, or the ring is
-where it starts, not one pass fits. The hair is only carried to the ring and banded there, and the
-step is listed as "not woven", with no sequence.
+So a French braid needs room, and may have none if the steps before it reach its ring, or the ring is
+where it starts. If not one pass fits, the hair is only carried to the ring and banded there, and the
+step is listed as "not woven", with no sequence. If its section gets through that step, the page and
+the sheet also warn of it. Longer hair wouldn't help, so there's no Grow button, and later steps are
+still done.
 
 - Tested: every finished step that states a sequence is in the posed hair, in that sequence and for
-  just that many passes.
+  just that many passes. The page and the sheet have the same words for each step, and the same
+  warnings.
 
 **When the hair is too short, the style stops and names the step.** A section stops as soon as any one
 of its locks runs out. A braid keeps its whole passes and a coil its whole quarter turns, later steps

@@ -152,10 +152,52 @@ fn crowded_french_braid() -> BrowserTab {
   tab
 }
 
-test "a French braid that has no room states no sequence" {
+fn no_room(step: Int) -> Text {
+  "Section A has no room to weave step {step}, French braid. "
+    + "Move its ring further along, or shorten the steps before it."
+}
+
+test "a French braid that has no room states no sequence, and warns without stopping" {
   tab = crowded_french_braid()
   expect step_rows(tab)[1] == "2. French braid none extra to the nape: not woven"
   expect tab.is_visible("37–57 cm left free")
+  expect stops(tab) == [no_room(2)] and tab.count(css(".stop button")) == 0
+  tab.click("Add Tie")
+  expect step_rows(tab)[2] == "3. Tie 8 cm 8 cm further down"
+  expect tab.is_visible("29–49 cm left free") and stops(tab) == [no_room(2)]
+}
+
+test "the warning comes and goes as the ring is moved" {
+  tab = open_look("Loose Hair")
+  tab.click("Add Gather")
+  tab.click("Add French braid")
+  settings = css(".steps li:nth-child(2) small")
+  expect tab.texts(settings) == ["6 passes to the nape: left over, right over"]
+  tab.type("Hairline to nape", "54")
+  expect tab.texts(settings) == ["1 pass to the crown: left over, right over"]
+  expect stops(tab).is_empty()
+  tab.type("Hairline to nape", "53")
+  expect tab.texts(settings) == ["to the crown: not woven"] and stops(tab) == [no_room(2)]
+  tab.type("Hairline to nape", "95")
+  expect stops(tab).is_empty()
+}
+
+test "only the section that has no room is warned, once for each such step" {
+  tab = open_look("Boxer Braids")
+  tab.click("Add French braid")
+  expect step_rows(tab)[0].ends_with(" 13 passes to the left nape: left under, right under")
+  expect step_rows(tab)[2] == "3. French braid none extra to the left nape: not woven"
+  expect stops(tab) == [no_room(3)]
+  tab.click("Add French braid")
+  tab.click("Add Tie")
+  tab.type("Drop", "30")
+  tab.click("Section B")
+  expect stops(tab) == [
+    "Section A could not finish step 5, Tie. The hair is too short for it.",
+    no_room(3),
+    no_room(4),
+  ]
+  expect tab.count(css(".stop button")) == 1
 }
 
 test "a French braid gives its passes, even if the hair runs out in it" {

@@ -34,6 +34,10 @@ fn block(hair: Hair, index: Size, route: Route) -> List<Line> {
     lines.push(Line { text })
   }
 
+  for step in route.unwoven {
+    lines.push(Line { text: "This section {words.no_room(step)}", voice: :warning })
+  }
+
   if route.stop is some(stop) {
     lines.push(Line { text: "This section {words.stop(section, stop)}", voice: :warning })
   }

@@ -1,6 +1,9 @@
+import json
+import test_tabs { css }
+import ../helpers { open_salon, stops }
 import ../rules/scalp { Spot }
 import ../rules/steps { Step }
-import ../rules/style { Centimeters, Chain, Section }
+import ../rules/style { Centimeters, Chain, Section, Style }
 import ../rules/weave { Pattern }
 import ../shape/bundle { Slice }
 import ../shape/drape { Air }
@@ -25,6 +28,18 @@ test "the notes give each step, and say where the hair ran out" {
     "This section could not finish step 2, Tie.",
     "    The hair is too short for it.",
     "Ends: 15–27 cm left free",
+  ]
+}
+
+test "the notes warn of a French braid that has no room, and leave out its sequence" {
+  var hair = Hair(100)
+  french = Step.french_braid(Pattern.five.weave(), Spot { across: 0, back: 95 })
+  hair.set_section(0, Section { steps: [:braid(Pattern.classic.weave(), 12), french] })
+  expect block(hair, 0, route.route(hair, 0))[2..] == [
+    Line { text: "1. Braid, 12 passes: left over, right over (44–63 cm)" },
+    Line { text: "2. French braid, to the nape: not woven (none extra)" },
+    Line { text: "This section has no room to weave step 2, French braid.", voice: :warning },
+    Line { text: "Ends: 37–57 cm left free" },
   ]
 }
 
@@ -63,8 +78,21 @@ fn passes_told(line: Line, found: Route) -> List<Text> {
 
 fn expect_true_notes(hair: Hair) {
   found = route.route(hair, 1)
-  told = block(hair, 1, found).flat_map(line => passes_told(line, found))
+  lines = block(hair, 1, found)
+  told = lines.flat_map(line => passes_told(line, found))
   expect told == Pose(found, Air {}).slices.filter(slice => slice.is_woven()).map(read_pass)
+
+  // A finished step has a length or "none extra" for its outcome.
+  unwoven = lines.filter(line => {
+    line.text.contains("not woven")
+      and [" cm)", "(none extra)"].any(end => line.text.ends_with(end))
+  })
+
+  warnings = unwoven.map(line => {
+    "This section has no room to weave step {line.text.cut('.').0}, French braid."
+  })
+
+  expect lines.map(line => line.text).filter(text => text.contains("no room")) == warnings
 }
 
 test "the hair has just the passes that the notes tell of" (
@@ -92,4 +120,37 @@ test "the notes stay true as a French braid's ring nears the work before it" {
     french = Step.french_braid(weave, Spot { ..start, back })
     expect_true_notes(styled(2, 60, before + [french, :braid(rope, 1)]))
   }
+}
+
+test "the page and the sheet agree on every step and every warning" with test_tabs {
+  set_time_limit(120s)
+  (crown, nape) = (Spot { across: 0, back: 45 }, Spot { across: 0, back: 95 })
+  five = Pattern.five.weave()
+  steps: Chain = [
+    :french_braid(five, crown),
+    :french_braid(five, crown),
+    :braid(Pattern.rope.weave(), 2),
+    :french_braid(five, nape),
+    :tie(20),
+    :french_braid(five, Spot { ..nape, back: 80 }),
+    :coil(6),
+    :pin(crown, 5),
+  ]
+
+  // The page opens at section B. As the hair grows, the stop moves down the chain and then goes.
+  tab = open_salon()
+  for length in 5..=125 by 10 {
+    hair = styled(15, length, steps)
+    lines = block(hair, 1, route.route(hair, 1))
+    tab.store(:local, "style", json.encode(Style { hair }))
+    names = tab.texts(css(".summary b"))
+    (settings, outcomes) = (tab.texts(css(".summary small")), tab.texts(css(".outcome")))
+    expect List.filled_by(names.size, i => "{names[i]}, {settings[i]} ({outcomes[i]})")
+      == lines[2..2 + steps.size].map(line => line.text)
+    warnings = lines.filter(line => line.voice == :warning)
+    expect stops(tab).map(text => Text(text.cut_text(" Move its ring").0)).sorted()
+      == warnings.map(line => line.text.replace("This section", "Section B")).sorted()
+  }
+
+  expect stops(tab).size == 2 and tab.count(css(".stop button")) == 0
 }

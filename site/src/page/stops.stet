@@ -1,4 +1,5 @@
-// Says which step each section could not finish, and offers the hair that would finish it.
+// Says which step each section could not finish, and offers the hair that would finish it. It
+// also warns of each French braid that had no room, which more hair wouldn't help.
 import icons { Icon }
 import ../rules/style { Centimeters }
 import ../shape/route { Route, Stop }
@@ -30,6 +31,19 @@ pub view Stops() {
           <small>"It needs {stop.needed} cm, and hair only grows to {style.longest}."</small>
         }
       </div>
+    }
+
+    // These come last, so that they never push a stop out of sight.
+    for index, found in salon.routes key index {
+      for step in found.unwoven {
+        <div class="stop">
+          <Icon name={icons.triangle_alert}/>
+          <p>
+            <b>"Section {words.letter(index)}"</b>
+            " {words.no_room(step)} Move its ring further along, or shorten the steps before it."
+          </p>
+        </div>
+      }
     }
   </div>
 }

@@ -116,6 +116,8 @@ pub fn stop(section: Section, stopped: Stop) -> Text {
   "could not finish step {stopped.step + 1}, {step.kind().label}. {progress}."
 }
 
+pub fn no_room(step: Size) -> Text { "has no room to weave step {step + 1}, French braid." }
+
 // What becomes of the hair that no step used.
 pub fn ends(found: Route) -> Text {
   left = centimeters(route.span(found.left))

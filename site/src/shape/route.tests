@@ -71,3 +71,16 @@ test "the length that a stop asks for is the least that finishes the step" (
     expect whole_head(needed - 1, steps).stop?.step == stop.step
   }
 }
+
+test "a French braid whose ring is where it starts is unwoven, once the hair gets through it" {
+  steps: Chain = [:french_braid(classic, Spot { across: 0, back: 50 })]
+  expect whole_head(60, steps).unwoven == [0]
+  short = whole_head(5, steps)
+  expect short.stop?.step == 0 and short.unwoven.is_empty()
+}
+
+test "a section with no locks has nothing unwoven" {
+  var hair = Hair(60)
+  expect hair.add_section([], Section { steps: [:french_braid(classic, nape)] })
+  expect route(hair, 1).unwoven.is_empty()
+}
