@@ -37,6 +37,8 @@ pub Hair is Json
 pub Style is Json
 
 pub fn Hair.new(length: Centimeters) -> Hair {
+  claim result.locks.all(lock => lock.length == length) and result.sections == [Section {}]
+
   Hair { locks: List.filled(lock_count, Lock { section: 0, length }), sections: [Section {}] }
 }
 
@@ -77,6 +79,11 @@ pub fn Hair.add_section(edit self, chosen: [Int], section: Section) -> Bool {
   claim result == (old @sections.size < most_sections)
   claim have_same_lengths(self, old self)
   claim if result { @sections == old @sections + [section] } else { identical(self, old self) }
+  claim if result {
+    every lock, before in old @locks {
+      @locks[lock].section == if chosen.has(lock) { old @sections.size } else { before.section }
+    }
+  }
 
   if @sections.size == most_sections { return false }
   @sections.push(section)
@@ -89,6 +96,21 @@ pub fn Hair.remove_section(edit self, section: Size) {
   require section < @sections.size and @sections.size > 1
   claim have_same_lengths(self, old self)
   claim @sections == (old @sections)[..section] + (old @sections)[section + 1..]
+  claim every lock, before in old @locks {
+    @locks[lock].section
+      == if before.section == section {
+        max(section - 1, 0)
+      } else if before.section > section {
+        before.section - 1
+      } else {
+        before.section
+      }
+  }
+
+  // The later sections get new numbers, but no lock of theirs ends up with another's steps.
+  claim every lock, before in old @locks {
+    before.section == section or @sections[@locks[lock].section] == (old @sections)[before.section]
+  }
 
   @locks = @locks.map(lock => {
     moves_up = lock.section >= section and lock.section > 0
@@ -111,6 +133,8 @@ pub fn Hair.set_length(edit self, section: Size, length: Centimeters) {
 pub fn Hair.set_section(edit self, index: Size, section: Section) {
   require index < @sections.size
   claim @locks == old @locks and @sections[index] == section
+  claim @sections.size == old @sections.size
+  claim every other, before in old @sections { other == index or @sections[other] == before }
 
   @sections[index] = section
 }
