@@ -28,3 +28,13 @@ test "mirroring twice updates the first image" {
   expect mirror(edit hair, 1) == 2 and sizes(hair) == [186, 3, 3]
   expect hair.sections[2].steps == [:gather(Spot { across: 30, back: 10 })]
 }
+
+test "mirroring onto a section that's already there neither cuts nor grows it" {
+  var hair = Hair(60)
+  part(edit hair, 0, lock => lock < 3)
+  part(edit hair, 0, lock => lock == 15)
+  hair.set_length(1, 10)
+  hair.set_length(2, 90)
+  expect mirror(edit hair, 1) == 2 and hair.locks_of(2) == [13, 14, 15]
+  expect hair.locks[13..16].map(lock => Int(lock.length)) == [60, 60, 90]
+}

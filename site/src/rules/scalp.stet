@@ -21,7 +21,11 @@ pub data Place { across: F64, back: F64 }
 
 pub fn Spot.place(self) -> Place { Place { across: F64(@across), back: F64(@back) } }
 
-pub fn Spot.mirrored(self) -> Spot { Spot { across: -@across, back: @back } }
+pub fn Spot.mirrored(self) -> Spot {
+  claim result.across + @across == 0 and result.back == @back
+
+  Spot { across: -@across, back: @back }
+}
 
 pub fn Place.nearest_spot(self) -> Spot {
   Spot {
@@ -47,7 +51,13 @@ pub fn root(lock: Int) -> Place {
 }
 
 // The lock in the same place on the other side of the head.
-pub fn opposite(lock: Int) -> Int { lock - lock % columns + (columns - 1 - lock % columns) }
+pub fn opposite(lock: Int) -> Int {
+  require 0 <= lock < lock_count
+  claim 0 <= result < lock_count and result / columns == lock / columns
+  claim result % columns + lock % columns == columns - 1
+
+  lock - lock % columns + (columns - 1 - lock % columns)
+}
 
 pub fn middle(locks: [Int]) -> Place {
   require not locks.is_empty()

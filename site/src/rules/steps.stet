@@ -65,6 +65,13 @@ pub fn Step.aimed_at(self, spot: Spot) -> Step {
 
 // A weave isn't mirrored, so that both sides keep the sequence that the artist stated.
 pub fn Step.mirrored(self) -> Step {
+  claim result == match self {
+    :gather(at) => :gather(at.mirrored())
+    :french_braid(weave, to) => :french_braid(weave, to.mirrored())
+    :pin(at, slack) => :pin(at.mirrored(), slack)
+    :braid(_, _) | :coil(_) | :tie(_) => self
+  }
+
   spot = @spot() else return self
   @aimed_at(spot.mirrored())
 }

@@ -56,7 +56,7 @@ pub fn Hair.locks_of(self, section: Size) -> List<Int> {
   found
 }
 
-spec fn have_same_lengths(a: Hair, b: Hair) -> Bool {
+pub spec fn have_same_lengths(a: Hair, b: Hair) -> Bool {
   every lock in 0..lock_count { a.locks[lock].length == b.locks[lock].length }
 }
 
@@ -140,5 +140,8 @@ pub fn Hair.set_section(edit self, index: Size, section: Section) {
 }
 
 pub fn Section.mirrored(self) -> Section {
+  claim result == Section { ..self, steps: result.steps } and result.steps.size == @steps.size
+  claim every index, step in @steps { result.steps[index] == step.mirrored() }
+
   Section { ..self, steps: @steps.map(step => step.mirrored()) }
 }
