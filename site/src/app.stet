@@ -3,13 +3,20 @@ import widgets/shortcuts
 import widgets/toasts
 import widgets/tooltips
 import ./page/atmosphere { Atmosphere }
-import ./page/chain { Chain }
+import ./page/chain { Chain, LengthSlider }
 import ./page/chart
 import ./page/lookbook { Lookbook }
 import ./page/salon
 import ./page/sections { Sections }
 import ./page/sheet_dialog { SheetDialog }
 import ./page/stage { Stage }
+import ./page/stops { GrowButton }
+import ./rules/looks
+import ./rules/style { Hair }
+
+// Only the length slider and the Grow button cut or grow hair. A look brings hair of its own.
+claim never uses Hair.set_length except [LengthSlider, GrowButton, looks.first, looks.all]
+claim never uses Hair.new except [looks.first, looks.all]
 
 type Shortcut = undo | redo
 

@@ -70,14 +70,7 @@ pub view Chain() {
         "This section has no locks. Choose Brush, and drag over the chart to give it some."
       </p>
     } else {
-      <Slider
-        label="Hair length"
-        reading={words.length(@found)}
-        number={(@found.lengths.max() else 0) / 10}
-        least={style.shortest}
-        most={style.longest}
-        on.slide={salon.adjust(it => it.hair.set_length(section, value))}
-      />
+      <LengthSlider section={section}/>
       <Steps/>
       <AddStep/>
       if salon.open_step is some(index) and salon.steps.get(index) is some(step) {
@@ -85,6 +78,17 @@ pub view Chain() {
       }
     }
   </section>
+}
+
+pub view LengthSlider(section: Size) {
+  <Slider
+    label="Hair length"
+    reading={words.length(@found)}
+    number={(@found.lengths.max() else 0) / 10}
+    least={style.shortest}
+    most={style.longest}
+    on.slide={salon.adjust(it => it.hair.set_length(section, value))}
+  />
 }
 
 view Steps() {

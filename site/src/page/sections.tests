@@ -1,5 +1,7 @@
+import json
 import test_tabs { BrowserTab, css }
 import ../helpers { is_copper, open_salon, section_rows, stage_color }
+import ../rules/style { Style }
 
 with test_tabs
 
@@ -99,4 +101,32 @@ test "the head shows the sections' colors while the pointer is on the chart" {
   tab.hover(css("#chart"))
   fringe = stage_color(tab, 0.5, 0.27)
   expect fringe.b > fringe.r and fringe.r > fringe.g
+}
+
+fn saved_lengths(tab: BrowserTab) -> List<Int> {
+  saved = json.try_decode<Style>(tab.stored(:local, "style") else "") else panic("a style is saved")
+  saved.hair.locks.map(lock => Int(lock.length))
+}
+
+test "no way of dividing the scalp cuts or grows a lock" {
+  tab = open_salon()
+  tab.type("Hair length", "90")
+  lengths = saved_lengths(tab)
+  expect Set.of(lengths).size == 4
+
+  // B is mirrored onto C, which is shorter. Each later change mixes locks of different lengths.
+  tab.click("Mirror")
+  expect chosen(tab) == ["C"] and saved_lengths(tab) == lengths
+  tab.click("Section D")
+  tab.click("Remove")
+  expect section_rows(tab).size == 3 and saved_lengths(tab) == lengths
+  tab.click("New")
+  tab.click("Part front from back")
+  expect section_rows(tab).size == 4 and saved_lengths(tab) == lengths
+  stroke(tab, (130.0, 20.0), (130.0, 120.0))
+  expect section_rows(tab).size == 5 and saved_lengths(tab) == lengths
+  rows = section_rows(tab)
+  tab.click("Brush")
+  stroke(tab, (130.0, 16.0), (130.0, 240.0))
+  expect section_rows(tab) != rows and saved_lengths(tab) == lengths
 }

@@ -20,13 +20,7 @@ pub view Stops() {
         <Icon name={icons.scissors}/>
         <p><b>"Section {words.letter(index)}"</b> " {words.stop(section, stop)}"</p>
         if grown_length(found, stop) is some(length) {
-          <button
-            class="small"
-            aria-label="Grow to {length} cm in section {words.letter(index)}"
-            on.click={salon.change(it => it.hair.set_length(index, length))}
-          >
-            "Grow to {length} cm"
-          </button>
+          <GrowButton section={index} length={length}/>
         } else {
           <small>"It needs {stop.needed} cm, and hair only grows to {style.longest}."</small>
         }
@@ -46,4 +40,14 @@ pub view Stops() {
       }
     }
   </div>
+}
+
+pub view GrowButton(section: Size, length: Centimeters) {
+  <button
+    class="small"
+    aria-label="Grow to {length} cm in section {words.letter(section)}"
+    on.click={salon.change(it => it.hair.set_length(section, length))}
+  >
+    "Grow to {length} cm"
+  </button>
 }
