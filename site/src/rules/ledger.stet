@@ -9,7 +9,7 @@ pub data Bill { step: Size, costs: List<Size> }
 // The first `made` moves were paid for, and `left` is what remains of each lock.
 pub data Account { made: Size, left: List<Int>, unfinished_step: Size? }
 
-spec fn total(bills: [Bill], lock: Int) -> Int { bills.sum(bill => Int(bill.costs[lock])) }
+pub spec fn total(bills: [Bill], lock: Int) -> Int { bills.sum(bill => Int(bill.costs[lock])) }
 
 pub fn spend(lengths: [Size], bills: [Bill]) -> Account {
   require bills.all(bill => bill.costs.size == lengths.size)

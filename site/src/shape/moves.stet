@@ -7,7 +7,7 @@
 import math { tau }
 import ../rules/ledger { Bill }
 import ../rules/scalp { Place }
-import ../rules/steps { Step }
+import ../rules/steps { Passes, Quarters, Step }
 import ../rules/weave { Weave }
 import ./body
 import ./path { Point }
@@ -59,8 +59,29 @@ type Planner {
   laid: F64 = 0.0,
   reach: F64 = 0.0,
 }
+  claim are_in_order(@moves) and @moves.all(move => move.step <= @step)
+  claim every earlier in 0..@step { @moves.any(move => move.step == earlier) }
 
+// The planner is still at this step, and has made a move for it.
+spec fn Planner.has_begun(self, step: Size) -> Bool {
+  @step == step and @moves.size > 0 and @moves[@moves.size - 1].step == step
+}
+
+pub spec fn are_in_order(moves: [Move]) -> Bool {
+  every later in 0..moves.size {
+    every earlier in 0..later { moves[earlier].step <= moves[later].step }
+  }
+}
+
+// The moves go through the chain in order, and leave no step out.
 pub fn plan(locks: [Int], chain: [Step]) -> List<Move> {
+  claim are_in_order(result) and result.all(move => move.step < chain.size)
+  claim if locks.is_empty() {
+    result.is_empty()
+  } else {
+    every step in 0..chain.size { result.any(move => move.step == step) }
+  }
+
   if locks.is_empty() { return [] }
   var planner = Planner {
     roots: locks.map(scalp.root),
@@ -69,6 +90,8 @@ pub fn plan(locks: [Int], chain: [Step]) -> List<Move> {
   }
 
   for number, step in chain {
+    invariant if number == 0 { planner.moves.is_empty() } else { planner.has_begun(number - 1) }
+
     planner.step = number
     match step {
       :gather(spot) => planner.gather(spot.place())
@@ -90,6 +113,8 @@ fn Planner.bundle(edit self) -> Place {
 }
 
 fn Planner.gather(edit self, place: Place) {
+  claim @has_begun(old @step)
+
   var runs = List<Run>(), line = List<Point>()
   if @anchor is some(anchor) {
     line = scalp_line(anchor, @lift, place, @radius)
@@ -106,7 +131,9 @@ fn Planner.gather(edit self, place: Place) {
   @moves.push(Move { ..move, runs, fastener: :band(@laid - 0.4 * stem) })
 }
 
-fn Planner.braid(edit self, weave: Weave, passes: Size) {
+fn Planner.braid(edit self, weave: Weave, passes: Passes) {
+  claim @has_begun(old @step)
+
   _ = @bundle()
   var slots = @first_slots(weave)
   for number in 0..passes {
@@ -119,6 +146,8 @@ fn Planner.braid(edit self, weave: Weave, passes: Size) {
 
 // Loose hair is braided from the far end of its section. Gathered hair is braided from where it is.
 fn Planner.french_braid(edit self, weave: Weave, end: Place) {
+  claim @has_begun(old @step)
+
   lift = 0.5 + 0.55 * @radius
   is_loose = @anchor is none
   start = @anchor else @far_end(end)
@@ -170,7 +199,9 @@ fn Planner.joining_passes(self, start: Place, end: Place, passes: Int) -> List<I
 }
 
 // A coil starts with its widest turn, and climbs inward to make a dome.
-fn Planner.coil(edit self, quarters: Size) {
+fn Planner.coil(edit self, quarters: Quarters) {
+  claim @has_begun(old @step)
+
   place = @bundle()
   turns = F64(quarters) / 4.0
   base = body.on_scalp(place, @lift)
@@ -195,6 +226,8 @@ fn Planner.coil(edit self, quarters: Size) {
 fn Planner.coil_height(self, turns: F64) -> F64 { @radius * 0.8 * turns }
 
 fn Planner.pin(edit self, place: Place, slack: F64) {
+  claim @has_begun(old @step)
+
   lift = 0.5 + 0.8 * @radius
   from = @bundle()
   move = @lay(Leg { line: scalp_line(from, @lift, place, lift), slack })
@@ -204,6 +237,8 @@ fn Planner.pin(edit self, place: Place, slack: F64) {
 }
 
 fn Planner.tie(edit self, drop: F64) {
+  claim @has_begun(old @step)
+
   _ = @bundle()
   stretch = @extend(@reach + drop, :bubble)
   @moves.push(Move { step: @step, stretch, fastener: :band(@reach) })
@@ -254,6 +289,11 @@ fn comb(root: Place, to: Place, end_lift: F64) -> List<Point> {
 
 // What each move takes from each member. A lock pays for a stretch only once it has joined.
 pub fn bills(moves: [Move], member_count: Size) -> List<Bill> {
+  claim result.size == moves.size
+  claim every i, bill in result {
+    bill.step == moves[i].step and bill.costs.size == member_count
+  }
+
   var has_joined = List.filled(member_count, false), found = List<Bill>()
   for move in moves {
     var costs = List.filled(member_count, 0.0)

@@ -28,10 +28,53 @@ pub data Route {
 }
 
 pub fn routes(hair: Hair) -> List<Route> {
+  claim result.size == hair.sections.size
+  claim every section, found in result { identical(found, route(hair, section)) }
+
   List.filled_by(hair.sections.size, section => route(hair, section))
 }
 
 pub fn route(hair: Hair, index: Size) -> Route {
+  spec chain = hair.sections[index].steps
+  spec every_move = moves.plan(result.locks, chain)
+  spec charges = moves.bills(every_move, result.locks.size)
+  spec made = result.moves.size
+
+  // The route starts from the section's own locks, each with its own length.
+  claim result.locks == hair.locks_of(index) and result.lengths.size == result.locks.size
+  claim every member, lock in result.locks {
+    result.lengths[member] == hair.locks[lock].length * 10
+  }
+
+  // The moves that are drawn are the first of the plan, and each lock has paid for just those.
+  claim made <= every_move.size and identical(result.moves, every_move[..made])
+  claim result.left.size == result.locks.size
+  claim every member, left in result.left {
+    left >= 0 and ledger.total(charges[..made], member) + left == result.lengths[member]
+  }
+
+  // It stops only at a move that some lock is too short for, and names that move's step.
+  claim (result.stop is none) == (made == every_move.size)
+  claim if result.stop is some(stop) {
+    stop.step == every_move[made].step
+      and stop.step < chain.size
+      and any member in 0..result.left.size { result.left[member] < charges[made].costs[member] }
+  }
+
+  // No step after the one that's named is begun, and no step before it has a move left undone.
+  claim if result.stop is some(stop) {
+    result.moves.all(move => move.step <= stop.step)
+      and every_move[made..].all(move => move.step >= stop.step)
+  }
+
+  // No step is dropped in silence.
+  claim if result.stop is none and not result.locks.is_empty() {
+    every step in 0..chain.size { result.moves.any(move => move.step == step) }
+  }
+
+  // After a stop, the ends hang free.
+  claim result.is_tucked == (hair.sections[index].is_tucked and result.stop is none)
+
   section = hair.sections[index]
   locks = hair.locks_of(index)
   lengths = locks.map(lock => Size(hair.locks[lock].length * 10))
