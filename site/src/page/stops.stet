@@ -2,14 +2,8 @@
 // also warns of each French braid that had no room, which more hair wouldn't help.
 import icons { Icon }
 import ../rules/style { Centimeters }
-import ../shape/route { Route, Stop }
 import ./salon
 import ./words
-
-// Growing evens a section up to its longest lock at least, so that no lock is cut.
-fn grown_length(found: Route, stop: Stop) -> Centimeters? {
-  Centimeters.of(max(stop.needed, (found.lengths.max() else 0) / 10))
-}
 
 pub view Stops() {
   <div class="stops" role="status">
@@ -19,7 +13,7 @@ pub view Stops() {
       <div class="stop">
         <Icon name={icons.scissors}/>
         <p><b>"Section {words.letter(index)}"</b> " {words.stop(section, stop)}"</p>
-        if grown_length(found, stop) is some(length) {
+        if found.grown_length(stop) is some(length) {
           <GrowButton section={index} length={length}/>
         } else {
           <small>"It needs {stop.needed} cm, and hair only grows to {style.longest}."</small>

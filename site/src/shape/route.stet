@@ -1,7 +1,7 @@
 // How far a section's hair gets through its steps. All that's drawn or listed comes from a Route.
 import ../rules/ledger { Bill }
 import ../rules/steps { Step }
-import ../rules/style { Hair }
+import ../rules/style { Centimeters, Hair }
 import ./moves { Move }
 
 // The least and the most that any lock of a section has, or spends, in millimeters.
@@ -25,6 +25,10 @@ pub data Route {
   unwoven: List<Size>,
   stop: Stop?,
   is_tucked: Bool,
+}
+
+spec fn Route.has_finished(self, step: Size) -> Bool {
+  not @locks.is_empty() and if @stop is some(stop) { step < stop.step } else { true }
 }
 
 pub fn routes(hair: Hair) -> List<Route> {
@@ -72,6 +76,24 @@ pub fn route(hair: Hair, index: Size) -> Route {
     every step in 0..chain.size { result.moves.any(move => move.step == step) }
   }
 
+  // A step that's finished has all the passes that it's listed with, and one that ran out has
+  // those that its stop says were done.
+  claim every step in 0..chain.size {
+    spec in_hair = result.moves.count(move => move.step == step and move.counts)
+    if result.has_finished(step) { result.wanted[step] == in_hair }
+      and if result.stop is some(stop) and stop.step == step {
+        stop.done == in_hair and stop.wanted == result.wanted[step]
+      }
+  }
+
+  // The warnings are for just the finished French braids that have no pass.
+  claim every step in 0..chain.size {
+    result.unwoven.has(step)
+      == (result.has_finished(step)
+        and chain[step] is :french_braid(_, _)
+        and result.wanted[step] == 0)
+  }
+
   // After a stop, the ends hang free.
   claim result.is_tucked == (hair.sections[index].is_tucked and result.stop is none)
 
@@ -106,6 +128,13 @@ fn stop_at(step: Size, planned: [Move], bills: [Bill], made: Size) -> Stop {
 }
 
 fn unwoven(finished: [Step], planned: [Move]) -> List<Size> {
+  claim every index: Size {
+    result.has(index)
+      == (index < finished.size
+        and finished[index] is :french_braid(_, _)
+        and counted(planned, index) == 0)
+  }
+
   var found = List<Size>()
   for index, step in finished {
     if step is :french_braid(_, _) and counted(planned, index) == 0 { found.push(index) }
@@ -128,3 +157,22 @@ pub fn span(lengths: [Int]) -> Span {
 }
 
 pub fn Route.radius(self) -> F64 { moves.bundle_radius(@locks.size) }
+
+// Growing evens a section up to its longest lock at least, so that no lock is cut.
+pub fn Route.grown_length(self, stop: Stop) -> Centimeters? {
+  claim if result is some(grown) {
+    grown >= stop.needed and @lengths.all(length => length <= grown * 10)
+  }
+
+  Centimeters.of(max(stop.needed, (@lengths.max() else 0).ceil_div(10)))
+}
+
+// So a change to one section's steps can't reach another's route.
+pub proof fn depends_on_its_own_section(a: Hair, b: Hair, index: Size) {
+  require index < a.sections.size and index < b.sections.size
+  require a.locks == b.locks and a.sections[index] == b.sections[index]
+
+  claim if route(a, index) returns one {
+    if route(b, index) returns other { identical(one, other) }
+  }
+}
