@@ -1,8 +1,8 @@
 // Where every lock of a section is, in the air as it is now.
 //
 // A gathered lock goes over the scalp by its run, through one strand of each slice, and out into
-// its free end. That end gets whatever length the rest has left, so the lock's length never
-// changes.
+// its free end. That end gets whatever length the rest has left, counting the way across from each
+// part to the next, so the lock's length never changes.
 import math { tau }
 import ../rules/scalp
 import ./body
@@ -13,8 +13,9 @@ import ./path { Point }
 import ./route { Route }
 import ./spine { Frame, Spine }
 
-// The ledger measures a braid as if it were straight. Round a bend, a lock that only just had
-// enough may give out a little `early`, among the other locks of its strand.
+// The ledger measures a braid as if it were straight, and leaves out the way into and out of its
+// strands. So a lock that only just had enough may give out `early`, among the others of its
+// strand.
 pub type End = loose(Tress, margin: F64) | tail(Tress) | tucked(Tress) | spent(early: F64)
 
 // A lock that was never gathered has no run, and is all end.
@@ -82,8 +83,15 @@ fn locks(route: Route, joins: [Join], slices: [Slice], air: Air) -> List<Lock> {
     end = if join.run.is_empty() {
       loose_end(number, left, side, air)
     } else {
-      for i in join.slice..slices.size { left -= strand_lengths[i][slices[i].strand_of(member)] }
-      gathered_end(route, member, left, slices[slices.size - 1], air)
+      var at = join.run[join.run.size - 1]
+      for i in join.slice..slices.size {
+        strand = slices[i].strand_of(member)
+        points = slices[i].strands[strand].points
+        left -= (points[0] - at).length() + strand_lengths[i][strand]
+        at = points[points.size - 1]
+      }
+
+      gathered_end(route, member, at, left, slices[slices.size - 1], air)
     }
 
     Lock { number, run: join.run, first_slice: join.slice, end }
@@ -105,8 +113,16 @@ fn loose_end(number: Int, length: F64, side: F64?, air: Air) -> End {
   :loose(drape.grow(growth, air), growth.margin)
 }
 
-// The locks leave the bundle evenly spread over its end, like the seeds of a sunflower.
-fn gathered_end(route: Route, member: Size, length: F64, last: Slice, air: Air) -> End {
+// The locks leave the bundle evenly spread over its end, like the seeds of a sunflower. This one
+// has `length` left at `exit`, where its strand ends.
+fn gathered_end(
+  route: Route,
+  member: Size,
+  exit: Point,
+  length: F64,
+  last: Slice,
+  air: Air,
+) -> End {
   if length < 0.001 { return :spent(-length) }
   frame = last.frames[last.frames.size - 1]
   angle = F64(member) * 2.399_963
@@ -114,14 +130,19 @@ fn gathered_end(route: Route, member: Size, length: F64, last: Slice, air: Air) 
   out = (frame.right() * angle.cos() + frame.normal * angle.sin()) * from_middle
   radius = route.radius()
   if route.is_tucked {
-    return :tucked(wound(frame, knot_radius(route) * (0.5 + 0.4 * from_middle), angle, length))
+    return :tucked(
+      wound(exit, frame, knot_radius(route) * (0.5 + 0.4 * from_middle), angle, length)
+    )
   }
 
-  start = frame.at + out * (radius * 0.35)
+  // A lock that's nearly used up gets only part of the way to its place.
+  across = frame.at + out * (radius * 0.35) - exit
+  gap = min(across.length(), length / 2.0)
+  start = exit + across.normalize_or_zero() * gap
   growth = Growth {
     start,
     heading: (frame.heading + out * 0.3).normalize_or_zero(),
-    length,
+    length: length - gap,
     margin: 0.9 + radius * (1.0 + out.dot(body.outward(start))),
     seed: frame.at + out * 5.0 + path.up * jitter(member, 3),
     shoulder: if frame.at.y > -8.0 {
@@ -142,14 +163,14 @@ fn knot_radius(route: Route) -> F64 {
 }
 
 // A tucked end is wound round and round, inside the knot at the end of its bundle.
-fn wound(frame: Frame, radius: F64, start: F64, length: F64) -> Tress {
+fn wound(exit: Point, frame: Frame, radius: F64, start: F64, length: F64) -> Tress {
   turns = length / (6.0 * radius)
   circle = path.trace((turns * 6.0).ceil().to_int_clamped(1, 100_000), share => {
     angle = start + tau * share * (turns * 6.0).ceil() / 6.0
     frame.at + (frame.right() * angle.cos() + frame.normal * angle.sin()) * radius
   })
 
-  points = path.slice(circle, 0.0, length)
+  points = path.slice([exit] + circle, 0.0, length)
   Tress { headings: points.map(_ => frame.heading), points }
 }
 

@@ -11,12 +11,17 @@ fn routed(width: u8, length: Centimeters, section: Section) -> Route {
   route.route(hair, 1)
 }
 
-// Measures a lock through all of its parts, as they're handed to the painter.
-fn measured(pose: Pose, member: Size) -> F64 {
+// Joins all of a lock's parts, as they're handed to the painter, into one line from root to tip.
+fn joined(pose: Pose, member: Size) -> List<Point> {
   lock = pose.locks[member]
   slices = if lock.run.is_empty() { [] } else { pose.slices[lock.first_slice..] }
-  in_bundle = slices.sum(slice => path.length(slice.strands[slice.strand_of(member)].points))
-  path.length(lock.run) + in_bundle + past_the_bundle(lock.end)
+  in_bundle = slices.flat_map(slice => slice.strands[slice.strand_of(member)].points)
+  lock.run + in_bundle + lock.end.points()
+}
+
+// The strand of a lock that gives out goes on without it.
+fn measured(pose: Pose, member: Size) -> F64 {
+  path.length(joined(pose, member)) + min(past_the_bundle(pose.locks[member].end), 0.0)
 }
 
 fn past_the_bundle(end: End) -> F64 {
