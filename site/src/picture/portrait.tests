@@ -1,6 +1,12 @@
-import ../rules/scalp
-import ../rules/style { Centimeters, Percent, Section }
+import ../rules/scalp { Spot }
+import ../rules/steps { Step }
+import ../rules/style { Centimeters, Chain, Percent, Section }
+import ../rules/weave { Weave }
+import ../shape/body
+import ../shape/bundle { Slice }
+import ../shape/path { Point }
 import ../shape/route
+import ./camera { Dot }
 
 test "any steps on any scattering of locks make a picture that has no broken marks" (
   chosen: List<u8>,
@@ -20,4 +26,145 @@ test "any steps on any scattering of locks make a picture that has no broken mar
   for mark in picture {
     if mark is :ribbon(left, right, _) { expect (left + right).all(dot => dot.length() < 200.0) }
   }
+}
+
+const copper = Palette(:copper, :fair, :painted)
+
+// Section B has the first few locks of each row, so that bundles of many sizes are tried.
+fn styled(columns: Int, steps: Chain) -> Hair {
+  var hair = Hair(5)
+  locks = hair.locks_of(0).filter(lock => lock % scalp.columns < columns)
+  _ = hair.add_section(locks, Section { steps, is_tucked: true })
+  hair.set_length(1, 150)
+  hair
+}
+
+// The viewer looks at the head from outside it, and never from below. This doesn't ask the braid
+// which way it faces.
+fn looking_at(at: Point) -> Camera {
+  out = body.skull.outward(at)
+  Camera((-out.x).atan2(out.z).to_degrees(), tilt: max(out.y, 0.0).asin().to_degrees())
+}
+
+// How far across the braid a ribbon is, where these are its edges.
+fn place_across(left: Dot, right: Dot) -> F64 {
+  left.mix(right, 0.5).dot((right - left).normalize_or_zero())
+}
+
+// Where each of the ribbons that a picture has for one pass starts and ends, from the one that's
+// covered to the one on top.
+fn painted_strands(picture: [Mark], pass: Slice, view: Camera) -> List<(F64, F64)> {
+  picture.filter_map(mark => {
+    :ribbon(left, right, color) = mark else return none
+    if color != copper.hair.tone(0.58) { return none }
+    is_of_pass = pass.strands.any(strand => {
+      (view.project(strand.points[1]) - left[1].mix(right[1], 0.5)).length() < 0.000_001
+    })
+
+    if not is_of_pass { return none }
+    last = left.size - 1
+    (place_across(left[0], right[0]), place_across(left[last], right[last]))
+  })
+}
+
+// Reads a pass from those alone: which side's outer strand moves in, and whether it's painted over
+// or under each strand that it crosses.
+fn read_pass(ends: [(F64, F64)]) -> Text {
+  if ends.is_empty() { return "hidden" }
+  from_left = List.filled_by(ends.size, i => Int(i)).sorted_by(i => ends[i].0)
+  found = [("left", from_left), ("right", from_left.reversed())].map(((side, order)) => {
+    (outer, others) = (order[0], order[1..])
+    crossed = others.filter(i => (ends[i].0 < ends[outer].0) != (ends[i].1 < ends[outer].1))
+    side + crossed.map(i => if outer > i { " over" } else { " under" }).join("")
+  })
+
+  found.first_where(words => words.contains(" ")) else "nothing"
+}
+
+// Paints the whole portrait for each pass, and reads what's painted after the head.
+fn read_from_portraits(hair: Hair) -> List<Text> {
+  posed = poses(route.routes(hair), Air {})
+  posed[1].slices.filter(slice => slice.is_woven()).map(pass => {
+    view = looking_at(pass.middle().at)
+    picture = marks(hair, posed, view, copper)
+    head = picture.find_last_where(mark => mark is :solid(_)) else panic("the head is painted")
+    read_pass(painted_strands(picture[head..], pass, view))
+  })
+}
+
+fn stated(weave: Weave, passes: Size) -> List<Text> {
+  sides = weave.sequence().split_text(", ")
+  List.filled_by(passes, pass => Text(sides[pass % sides.size]))
+}
+
+fn spot(across: scalp.Across, back: scalp.Back) -> Spot { Spot { across, back } }
+
+// This reads differently in a mirror, from behind, and with its passes out of turn.
+const lopsided = Weave { left: [:over], right: [:over, :under] }
+
+test "a French braid shows its stated sequence to someone who looks at the head" {
+  set_time_limit(120s)
+  steps = each<Chain>(
+    [:french_braid(lopsided, spot(0, 95))],
+    [:french_braid(lopsided, spot(-50, 0))],
+    [:gather(spot(0, 5)), :french_braid(lopsided, spot(0, 100))],
+    [:gather(spot(0, 95)), :french_braid(lopsided, spot(0, 30))],
+    [:gather(spot(0, 95)), :french_braid(lopsided, spot(50, 50))],
+    [:gather(spot(0, 95)), :gather(spot(0, 10)), :french_braid(lopsided, spot(0, 95))],
+  )
+
+  hair = styled(each(3, 16), steps)
+  passes = route.route(hair, 1).wanted[steps.size - 1]
+  expect passes >= 4 and read_from_portraits(hair) == stated(lopsided, passes)
+}
+
+test "so does a braid that's pinned, coiled, or hung from the front of the head" {
+  set_time_limit(120s)
+  braid = Step.braid(lopsided, 10)
+  steps = each<Chain>(
+    [:gather(spot(0, 95)), braid, :pin(spot(0, 5), 0)],
+    [:gather(spot(36, 85)), braid, :pin(spot(42, 40), 0), :pin(spot(0, 18), 0)],
+    [:gather(spot(0, 45)), braid, :coil(8)],
+    [:gather(spot(-25, 41)), braid, :coil(8)],
+    [:gather(spot(0, 20)), braid],
+    [:gather(spot(0, 0)), braid],
+  )
+
+  expect read_from_portraits(styled(each(3, 16), steps)) == stated(lopsided, 10)
+}
+
+// Nobody could read a pass that turns a sharp corner, or that's seen from its end or its edge.
+fn is_in_plain_view(pass: Slice, view: Camera) -> Bool {
+  (first, last) = (pass.frames[0], pass.frames[pass.frames.size - 1])
+  (left, right) = (pass.strands[0].points[0], pass.strands[pass.strands.size - 1].points[0])
+  first.heading.dot(last.heading) > 0.7
+    and pass.frames.all(frame => view.facing(frame.heading).abs() < 0.5)
+    and view.facing((right - left).normalize_or_zero()).abs() < 0.8
+}
+
+fn misread_passes(hair: Hair) -> List<Int> {
+  found = route.route(hair, 1)
+  var told = List<Text>(), misread = List<Int>()
+  for index, step in hair.sections[1].steps {
+    if step is :braid(weave, _) | :french_braid(weave, _) {
+      told.append(stated(weave, found.wanted[index]))
+    }
+  }
+
+  for number, pass in Pose(found, Air {}).slices.filter(slice => slice.is_woven()) {
+    view = looking_at(pass.middle().at)
+    if pass.middle().at.y < -5.0 or not is_in_plain_view(pass, view) { continue }
+    picture = bundles.pieces(pass, view, copper.hair).flat_map(piece => piece.marks)
+    if read_pass(painted_strands(picture, pass, view)) != told[number] { misread.push(number) }
+  }
+
+  misread
+}
+
+test "after any steps, each pass that's in plain view on the head reads as stated" (
+  width: u8,
+  steps: Chain,
+) {
+  set_time_limit(120s)
+  expect misread_passes(styled(1 + width % scalp.columns, steps)) == []
 }

@@ -26,7 +26,22 @@ pub fn Spine.new(route: Route, air: Air) -> Spine {
   // A little more is added than is needed, so that the last frame has a heading.
   shoulder = shoulder_for(line[line.size - 1])
   line.append(free_end(line, reach - path.length(line) + 2.0, radius, air))
-  Spine { frames: frames_along(path.evenly_spaced(line, spacing), shoulder) }
+  var frames = frames_along(path.evenly_spaced(line, spacing), shoulder)
+  for start in braid_starts(route) { untwist_start(edit frames, start) }
+  Spine { frames }
+}
+
+// The distances at which smooth hair becomes a braid.
+fn braid_starts(route: Route) -> List<F64> {
+  var starts = List<F64>(), was_woven = true
+  for move in route.moves {
+    stretch = move.stretch else continue
+    is_woven = stretch.texture is :woven(_, _)
+    if is_woven and not was_woven { starts.push(stretch.from) }
+    was_woven = is_woven
+  }
+
+  starts
 }
 
 pub fn Spine.frame(self, distance: F64) -> Frame {
@@ -97,20 +112,36 @@ fn bellied(line: [Point], depth: F64, radius: F64, air: Air) -> List<Point> {
   })
 }
 
-// Each normal is carried on from the last, and rolled a little to face away from the mannequin.
+// Each normal is carried on from the last, and rolled a little to face away from the mannequin. A
+// bend can carry it right over, where a braid's overs would show as unders, so one that's face down
+// near the head is turned back at once. Further out, that would make a floating braid twitch.
 fn frames_along(points: [Point], shoulder: F64) -> List<Frame> {
   var frames = List<Frame>(), normal = body.outward(points[0]) + up * 0.3
   for i, at in points {
     ahead = points[min(i + 2, points.size - 1)] - points[max(i - 2, 0)]
     heading = ahead.normalize() else up
-    normal = path.across(heading, normal + facing(at, shoulder) * 0.25)
+    away = facing(at, shoulder)
+    face_down =
+      max(-path.across(heading, normal).dot(away), 0.0) * path.ease(22.0, 16.0, at.length())
+    normal = path.across(heading, normal + away * (0.25 + 4.0 * face_down))
     frames.push(Frame { at, heading, normal })
   }
 
   frames
 }
 
-// Below the head, a braid lies flat against the chest or the back.
+// A braid that starts at a bend would be turned over in its first pass. This moves that twist back
+// into the smooth hair before it, where it can't be seen.
+fn untwist_start(edit frames: [Frame], start: F64) {
+  first = (start / spacing).to_int_clamped(0, frames.size - 1)
+  for i in reverse first..min(first + 4, frames.size - 1) {
+    frames[i].normal = path.across(frames[i].heading, frames[i + 1].normal)
+  }
+}
+
+// Below the head, a braid lies flat against the chest or the back. That's the side of its
+// `shoulder`, unless it has fallen well to the other side, as one from the forehead does.
 fn facing(at: Point, shoulder: F64) -> Point {
-  body.outward(at).mix(point(0.0, 0.0, shoulder), path.ease(-3.0, -12.0, at.y))
+  side = shoulder * (1.0 - 2.0 * path.ease(-5.0, -9.0, (at.z + 1.0) * shoulder))
+  body.outward(at).mix(point(0.0, 0.0, side), path.ease(-3.0, -12.0, at.y))
 }
