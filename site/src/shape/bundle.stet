@@ -25,6 +25,16 @@ pub fn Slice.strand_of(self, member: Size) -> Int {
   if @slots.is_empty() { 0 } else { @slots[member] }
 }
 
+// The same slice, with each strand only this share as far from the spine.
+pub fn Slice.narrowed(self, share: F64) -> Slice {
+  narrow = @strands.map(strand => Strand {
+    ..strand,
+    points: List.filled_by(@frames.size, i => @frames[i].at.mix(strand.points[i], share)),
+  })
+
+  Slice { ..self, strands: narrow }
+}
+
 // `all` has every stretch of the bundle.
 pub fn slices(stretch: Stretch, all: [Stretch], line: Spine, radius: F64) -> List<Slice> {
   if stretch.texture is :woven(pass, slots) {

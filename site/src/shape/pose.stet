@@ -9,13 +9,13 @@ import ./body
 import ./bundle { Slice }
 import ./drape { Air, Growth, Tress, jitter }
 import ./moves { Fastener, Stretch }
+import ./passage { Join, Passage }
 import ./path { Point }
 import ./route { Route }
 import ./spine { Frame, Spine }
 
-// The ledger measures a braid as if it were straight, and leaves out the way into and out of its
-// strands. So a lock that only just had enough may give out `early`, among the others of its
-// strand.
+// A lock that only just had enough by the ledger may give out a little `early`, among the other
+// locks of its strand. passage.stet limits how early.
 pub type End = loose(Tress, margin: F64) | tail(Tress) | tucked(Tress) | spent(early: F64)
 
 // A lock that was never gathered has no run, and is all end.
@@ -57,12 +57,10 @@ pub fn Pose.new(route: Route, air: Air) -> Pose {
     }
   }
 
-  pose.locks = locks(route, joins, pose.slices, air)
+  passages = passage.fit(route, joins, edit pose.slices)
+  pose.locks = locks(route, joins, passages, pose.slices, air)
   pose
 }
-
-// How a lock reaches the bundle, and the slice that it enters there.
-data Join { run: List<Point> = [], slice: Size = 0 }
 
 // Tucked ends make a knot. Otherwise, a braid is tied off where it ends.
 fn finishing(route: Route, last: Stretch, line: Spine) -> Ornament? {
@@ -74,24 +72,21 @@ fn finishing(route: Route, last: Stretch, line: Spine) -> Ornament? {
   }
 }
 
-fn locks(route: Route, joins: [Join], slices: [Slice], air: Air) -> List<Lock> {
-  strand_lengths = slices.map(slice => slice.strands.map(strand => path.length(strand.points)))
+fn locks(
+  route: Route,
+  joins: [Join],
+  passages: [Passage?],
+  slices: [Slice],
+  air: Air,
+) -> List<Lock> {
   side = parted_side(route.locks)
   List.filled_by(joins.size, member => {
     (number, join) = (route.locks[member], joins[member])
-    var left = F64(route.lengths[member]) / 10.0 - path.length(join.run)
-    end = if join.run.is_empty() {
-      loose_end(number, left, side, air)
+    whole = F64(route.lengths[member]) / 10.0
+    end = if passages[member] is some(way) {
+      gathered_end(route, member, way.exit, whole - way.length, slices[slices.size - 1], air)
     } else {
-      var at = join.run[join.run.size - 1]
-      for i in join.slice..slices.size {
-        strand = slices[i].strand_of(member)
-        points = slices[i].strands[strand].points
-        left -= (points[0] - at).length() + strand_lengths[i][strand]
-        at = points[points.size - 1]
-      }
-
-      gathered_end(route, member, at, left, slices[slices.size - 1], air)
+      loose_end(number, whole, side, air)
     }
 
     Lock { number, run: join.run, first_slice: join.slice, end }

@@ -1,7 +1,7 @@
 import math { pi }
 import ../rules/scalp { Spot }
 import ../rules/style { Centimeters, Chain, Hair, Percent, Section }
-import ../rules/weave { Weave }
+import ../rules/weave { Pattern, Weave }
 
 // A section of the first few locks of each row, so that bundles of many sizes are tried.
 fn routed(width: u8, length: Centimeters, section: Section) -> Route {
@@ -11,12 +11,20 @@ fn routed(width: u8, length: Centimeters, section: Section) -> Route {
   route.route(hair, 1)
 }
 
-// Joins all of a lock's parts, as they're handed to the painter, into one line from root to tip.
-fn joined(pose: Pose, member: Size) -> List<Point> {
+// All of a lock's parts from root to tip, as they're handed to the painter.
+fn parts(pose: Pose, member: Size) -> List<List<Point>> {
   lock = pose.locks[member]
   slices = if lock.run.is_empty() { [] } else { pose.slices[lock.first_slice..] }
-  in_bundle = slices.flat_map(slice => slice.strands[slice.strand_of(member)].points)
-  lock.run + in_bundle + lock.end.points()
+  in_bundle = slices.map(slice => slice.strands[slice.strand_of(member)].points)
+  ([lock.run] + in_bundle + [lock.end.points()]).filter(part => not part.is_empty())
+}
+
+fn joined(pose: Pose, member: Size) -> List<Point> { parts(pose, member).flat_map(part => part) }
+
+// The distance from the end of each part to the start of the next.
+fn jumps(pose: Pose, member: Size) -> List<F64> {
+  all = parts(pose, member)
+  List.filled_by(all.size - 1, i => (all[i + 1][0] - all[i][all[i].size - 1]).length())
 }
 
 // The strand of a lock that gives out goes on without it.
@@ -47,7 +55,7 @@ test "every lock keeps its length" (
 
 // The drawing cuts the corner where one step turns into the next. It also bends braids that the
 // ledger measured straight, which takes from a strand on the outside and gives to one on the
-// inside.
+// inside. The ledger doesn't charge for jumps, so they're counted with the ends here.
 test "the ends are about as long as the ledger says" (
   width: u8,
   length: Centimeters,
@@ -55,8 +63,11 @@ test "the ends are about as long as the ledger says" (
   gravity: Percent,
 ) {
   found = routed(width, length, section)
-  drawn =
-    Pose(found, Air { gravity: F64(gravity) / 100.0 }).locks.map(lock => past_the_bundle(lock.end))
+  pose = Pose(found, Air { gravity: F64(gravity) / 100.0 })
+  drawn = List.filled_by(pose.locks.size, member => {
+    past_the_bundle(pose.locks[member].end) + jumps(pose, member).sum()
+  })
+
   listed = found.left.map(left => F64(left) / 10.0)
   count = F64(drawn.size)
   allowance = 0.001 + F64(section.steps.size) + 0.1 * (F64(length) - listed.sum() / count)
@@ -77,4 +88,83 @@ test "a lock that's used up by a bent braid isn't stretched to reach its end" {
   }
 
   expect spent_locks > 0
+}
+
+fn expect_within_limits(found: Route, air: Air) {
+  pose = Pose(found, air)
+  for member, lock in pose.locks {
+    length = F64(found.lengths[member]) / 10.0
+    line = path.length(joined(pose, member))
+    expect length - 0.001 < line < length + 3.001
+    expect line < length + 0.001 or lock.end is :spent(_)
+
+    // No jump is as long as the bundle is wide.
+    gaps = jumps(pose, member)
+    expect gaps.all(gap => gap < 1.25 * found.radius())
+    if lock.end is :tail(tress) {
+      expect path.length(tress.points) + gaps[gaps.size - 1]
+        > F64(found.left[member]) / 10.0 - 10.001
+    }
+  }
+}
+
+test "no lock gives out more than 3 cm early, and no end is 10 cm shorter than listed" (
+  width: u8,
+  section: Section,
+  gravity: Percent,
+) {
+  set_time_limit(120s)
+  air = Air { gravity: F64(gravity) / 100.0, swirl: 1.0 }
+  long = routed(width, style.longest, section)
+  expect_within_limits(long, air)
+
+  // With all the spare hair cut off, the lock that has furthest to go only just gets there.
+  shortest = max(style.longest - (long.left.min() else 0) / 10, style.shortest)
+  expect_within_limits(routed(width, shortest, section), air)
+}
+
+// At its full width, this braid goes on for 13 cm after the first lock has given out.
+test "a wide braid that's coiled twice is pulled tight, so that its locks reach the end" {
+  section = Section {
+    steps: [
+      :braid(Pattern.fishtail.weave(), 41),
+      :coil(9),
+      :coil(6),
+      :pin(Spot { across: -14, back: 53 }, 0),
+      :pin(Spot { across: -48, back: 14 }, 0),
+    ],
+  }
+
+  for length in 130..=150 by 4 {
+    expect_within_limits(routed(13, length, section), Air { gravity: 0.0 })
+  }
+}
+
+test "a braid that has hair to spare isn't pulled tight" {
+  section = Section {
+    steps: [:gather(Spot { across: 0, back: 95 }), :braid(Pattern.classic.weave(), 12)],
+  }
+
+  found = routed(15, 100, section)
+  [left, _, right] = Pose(found, Air {}).slices[6].strands else panic("this has three strands")
+
+  // Three strands take up 2.7 times the bundle's radius, and these are the middles of the outer
+  // two.
+  expect (right.points[0] - left.points[0]).length().is_near(1.8 * found.radius(), 0.001)
+}
+
+test "each lock stays in its own strand from one pass of a braid to the next" (
+  width: u8,
+  weave: Weave,
+  ring: Spot,
+) {
+  steps = each<Chain>([:braid(weave, 9), :pin(ring, 0)], [:french_braid(weave, ring)])
+  pose = Pose(routed(width, style.longest, Section { steps }), Air {})
+  for member, lock in pose.locks {
+    passes = pose.slices[lock.first_slice..].filter(slice => slice.is_woven())
+    strands = passes.map(pass => pass.strands[pass.strand_of(member)].points)
+    for i in 1..strands.size {
+      expect (strands[i][0] - strands[i - 1][strands[i - 1].size - 1]).length() < 0.001
+    }
+  }
 }
