@@ -154,3 +154,19 @@ test "the page and the sheet agree on every step and every warning" with test_ta
 
   expect stops(tab).size == 2 and tab.count(css(".stop button")) == 0
 }
+
+test "wrapping the notes loses no word, and keeps each word's voice" (
+  width: u8,
+  length: Centimeters,
+  steps: Chain,
+) {
+  hair = styled(width, length, steps)
+  routes = route.routes(hair)
+  lines = blocks(hair, routes).last() else panic("section B has locks")
+  expect voiced_words(lines) == voiced_words(block(hair, 1, routes[1]))
+  expect lines.all(line => line.text.char_count() <= 42)
+}
+
+fn voiced_words(lines: [Line]) -> List<(Text, Voice)> {
+  lines.flat_map(line => line.text.words().list().map(word => (Text(word), line.voice)))
+}

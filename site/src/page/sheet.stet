@@ -35,9 +35,15 @@ const pencil = "#8f8170"
 const guides: List<(Text, F64)> = [("crown", 9.0), ("eyes", -2.2), ("chin", -11.9)]
 
 pub fn draw(canvas: HTMLCanvasElement, style: Style, air: Air, finish: Finish) {
+  claim before draw_notes(_, written) {
+    written == notes.blocks(style.hair, route.routes(style.hair))
+  }
+
+  claim after draw_views(_, _, _, _) returned _ { draw_notes called }
+
   routes = route.routes(style.hair)
   blocks = notes.blocks(style.hair, routes)
-  height = notes_top + max(blocks.chunks(4).list().sum(row => row_height(row)), 290.0) + 50.0
+  height = notes_top + max(notes_height(blocks), 290.0) + 50.0
   canvas.width = width
   canvas.height = height
   context = canvas.get_context("2d") else return
@@ -137,22 +143,30 @@ fn draw_key(context: Pen, hair: Hair) {
   )
 }
 
-fn row_height(row: [List<Line>]) -> F64 {
-  F64(row.map(block => block.size).max() else 0) * line_height + 36.0
+// The blocks go four to a row, and a row is as tall as its longest.
+fn notes_height(blocks: [List<Line>]) -> F64 {
+  blocks.chunks(4).list().sum(row => {
+    F64(row.map(block => block.size).max() else 0) * line_height + 36.0
+  })
 }
 
 fn draw_notes(context: Pen, blocks: [List<Line>]) {
-  var top = notes_top
-  for row in blocks.chunks(4) {
-    for column, block in row {
-      for number, line in block {
-        (x, y) = (margin + key_width + F64(column) * column_width, top + F64(number) * line_height)
-        font = if line.voice == :heading { "600 27px" } else { "23px" }
-        color = if line.voice == :warning { "#a23a26" } else { sheet_ink }
-        write(context, line.text, x, y, font, color: color, room: column_width - 16.0)
-      }
-    }
+  claim every block in blocks { draw_block(lines: block) called }
 
-    top += row_height(row)
+  for index, block in blocks {
+    column = index % 4
+    left = margin + key_width + F64(column) * column_width
+    draw_block(context, block, left, notes_top + notes_height(blocks[..index - column]))
+  }
+}
+
+fn draw_block(context: Pen, lines: [Line], left: F64, top: F64) {
+  claim every line in lines { write(text: line.text) called }
+
+  for number, line in lines {
+    font = if line.voice == :heading { "600 27px" } else { "23px" }
+    color = if line.voice == :warning { "#a23a26" } else { sheet_ink }
+    y = top + F64(number) * line_height
+    write(context, line.text, left, y, font, color: color, room: column_width - 16.0)
   }
 }

@@ -1,5 +1,12 @@
+import json
 import test_tabs { BrowserTab, TestColor, css, wait }
 import ../helpers { open_salon }
+import ../rules/scalp { Spot }
+import ../rules/steps { Step }
+import ../rules/style { Hair, Section, Style }
+import ../rules/weave { Pattern }
+import ../shape/route
+import ./notes
 
 with test_tabs
 
@@ -64,4 +71,53 @@ test "the sheet has the gravity that's on the stage" {
 // This is well out to the side of the front view, above the shoulder.
 fn has_hair_beside_her(tab: BrowserTab) -> Bool {
   [700.0, 720.0, 740.0].any(y => is_hair(sheet_color(tab, 230.0, y)))
+}
+
+// Looks along a line of the notes for the first stroke of a letter, and gives its color.
+fn ink_of_line(tab: BrowserTab, scale: F64, left: F64, baseline: F64) -> Text {
+  for offset in 0..70 {
+    color = tab.color_at(css("#sheet"), (left + F64(offset)) * scale, (baseline - 6.0) * scale)
+    if color.g < 110 {
+      return if color.r > color.g + 70 { "red" } else { "black" }
+    }
+  }
+
+  "blank"
+}
+
+// Six strips of the scalp, so that the notes take two rows. B has a French braid with no room, C
+// stops, and F does both.
+fn troubled_hair() -> Hair {
+  nape = Spot { across: 0, back: 95 }
+  crowded: List<Step> = [:tie(30), :french_braid(Pattern.classic.weave(), nape)]
+  too_long: List<Step> = [:braid(Pattern.classic.weave(), 80)]
+  var hair = Hair(60)
+  for strip, steps in [crowded, too_long, [], [:tie(5)], crowded + too_long] {
+    locks = hair.locks_of(0).filter(lock => lock % scalp.columns == strip)
+    expect hair.add_section(locks, Section { steps })
+  }
+
+  hair
+}
+
+test "every line of the notes is painted on the sheet, and the warnings are in red" {
+  set_time_limit(120s)
+  hair = troubled_hair()
+  blocks = notes.blocks(hair, route.routes(hair))
+  expect blocks.map(block => Int(block.count(line => line.voice == :warning))) == [0, 2, 3, 0, 0, 5]
+  tab = open_salon()
+  tab.store(:local, "style", json.encode(Style { hair }))
+  tab.click("Ink a sheet")
+  wait(300ms)
+  scale = tab.bounding_box(css("#sheet")).width / 2400.0
+
+  // The lines are 32 pixels apart, and the second row starts under the first row's longest block.
+  second_row = 1280.0 + 32.0 * F64(blocks[..4].map(block => block.size).max() else 0) + 36.0
+  for index, block in blocks {
+    (left, top) = (420.0 + 470.0 * F64(index % 4), if index < 4 { 1280.0 } else { second_row })
+    painted =
+      List.filled_by(block.size + 1, i => ink_of_line(tab, scale, left, top + 32.0 * F64(i)))
+    expect painted
+      == block.map(line => Text(if line.voice == :warning { "red" } else { "black" })) + ["blank"]
+  }
 }
