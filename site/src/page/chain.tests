@@ -226,3 +226,18 @@ test "a French braid that isn't reached is listed as it would have been" {
   expect step_rows(tab)[1]
     == "2. French braid not reached 6 passes to the nape: left over, right over"
 }
+
+test "each section that stops is named, and growing one leaves the other's stop" {
+  tab = open_salon()
+  tab.type("Hair length", "40")
+  tab.click("Section C")
+  tab.type("Hair length", "5")
+  other = "Section C could not finish step 1, Gather. The hair is too short for it."
+  expect stops(tab) == [
+    "Section B could not finish step 2, Braid. The first locks ran out after 13 of 17 passes.",
+    other,
+  ]
+
+  tab.click("Grow to 46 cm in section B")
+  expect stops(tab) == [other]
+}

@@ -1,3 +1,4 @@
+import ../rules/looks
 import ../rules/scalp { Spot }
 import ../rules/steps { Step }
 import ../rules/style { Centimeters, Chain, Percent, Section }
@@ -25,6 +26,32 @@ test "any steps on any scattering of locks make a picture that has no broken mar
   picture = marks(hair, posed, Camera(F64(turn) * 45.0), Palette(:raven, :deep, :painted))
   for mark in picture {
     if mark is :ribbon(left, right, _) { expect (left + right).all(dot => dot.length() < 200.0) }
+  }
+}
+
+fn nearest_micron(at: Dot) -> (Int, Int) {
+  (x, y) = ((at.x * 10_000.0).round().to_int(), (at.y * 10_000.0).round().to_int())
+  (x else panic("x is a number"), y else panic("y is a number"))
+}
+
+test "each look's locks are painted from their roots to their tips" {
+  set_time_limit(120s)
+  look = looks.all()[each(0..looks.all().size)]
+  view = Camera(each(0.0, 180.0))
+  posed = poses(route.routes(look.hair), still_air(look))
+  var painted = Set<(Int, Int)>()
+  for mark in marks(look.hair, posed, view, copper) {
+    :ribbon(left, right, _) = mark else continue
+    for i, edge in left { painted.add(nearest_micron(edge.mix(right[i], 0.5))) }
+  }
+
+  // Hair is left out only if it's combed flat on the far side of the head, or wound inside a knot.
+  for pose in posed {
+    strands = pose.slices.flat_map(slice => slice.strands.flat_map(strand => strand.points))
+    runs =
+      pose.locks.flat_map(lock => lock.run.filter(at => view.facing(body.skull.outward(at)) > 0.0))
+    ends = pose.locks.filter(lock => lock.end is not :tucked(_)).flat_map(lock => lock.end.points())
+    expect (strands + runs + ends).all(at => painted.has(nearest_micron(view.project(at))))
   }
 }
 

@@ -168,3 +168,31 @@ test "each lock stays in its own strand from one pass of a braid to the next" (
     }
   }
 }
+
+test "on a head of mixed lengths, each lock is posed once, at its own length" (
+  brushed: List<u8>,
+  lengths: (Centimeters, Centimeters),
+  sections: (Section, Section),
+) {
+  set_time_limit(120s)
+
+  // The front half is cut to another length, and then locks are brushed across the parting.
+  var hair = Hair(lengths.0)
+  hair.set_section(0, sections.0)
+  _ = hair.add_section(hair.locks_of(0)[..96].map(lock => lock), sections.1)
+  hair.set_length(1, lengths.1)
+  hair.brush([0], 0)
+  hair.brush(brushed.map(lock => Int(lock)), 1)
+
+  var posed = List<Int>()
+  for found in route.routes(hair) {
+    pose = Pose(found, Air {})
+    expect_within_limits(found, Air {})
+    for member, lock in pose.locks {
+      expect measured(pose, member).is_near(F64(hair.locks[lock.number].length), 0.001)
+      posed.push(lock.number)
+    }
+  }
+
+  expect posed.sorted() == List.filled_by(scalp.lock_count, lock => Int(lock))
+}

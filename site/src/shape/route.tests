@@ -84,3 +84,21 @@ test "a section with no locks has nothing unwoven" {
   expect hair.add_section([], Section { steps: [:french_braid(classic, nape)] })
   expect route(hair, 1).unwoven.is_empty()
 }
+
+test "a braid or a coil that's finished has all of its passes or quarter turns" (steps: Chain) {
+  found = whole_head(style.longest, steps)
+  for index, step in steps[..found.stop?.step else steps.size] {
+    made = found.moves.count(move => move.step == index and move.counts)
+    match step {
+      :braid(_, passes) => expect made == passes
+      :coil(quarters) => expect made == quarters
+      else => {}
+    }
+  }
+}
+
+test "each length of coil is wound in full, and takes more hair than the one before" {
+  quarters = each(3..=16)
+  (shorter, longer) = (whole_head(150, [:coil(quarters - 1)]), whole_head(150, [:coil(quarters)]))
+  expect longer.wanted[0] == quarters and longer.spent[0].most > shorter.spent[0].most
+}
