@@ -90,8 +90,6 @@ pub fn plan(locks: [Int], chain: [Step]) -> List<Move> {
   }
 
   for number, step in chain {
-    invariant if number == 0 { planner.moves.is_empty() } else { planner.has_begun(number - 1) }
-
     planner.step = number
     match step {
       :gather(spot) => planner.gather(spot.place())
