@@ -25,29 +25,55 @@ The style is saved in the browser as you go, and Ctrl+Z undoes any change to it.
 
 ## The rules
 
+The proofs are about whole numbers and lists: sections, lengths, passes, and the moves that make up a
+step. They stop where the geometry starts, so every distance, curve and painted mark is only tested.
+They cover the calls that return, and don't show that nothing panics.
+
 **Every lock grows from exactly one section.** There are 192 locks, and up to eight sections.
 
 - Proved: each lock belongs to a section that exists, and is in that section's list and no other,
   however the scalp is divided.
-- Tested: each lock is posed once, starting at its own root, and a save that breaks the rule is refused.
+- Proved: brushing and adding a section move just the chosen locks. Removing one gives its locks to
+  its neighbor in the list, and every other lock keeps its steps. A parting moves locks only from its
+  own section to a new one. Mirror moves just the locks of the section's image, and gives them and no
+  others the mirrored steps. A parting or a Mirror that's refused changes nothing.
+- Proved: changing one section's steps leaves the other sections, and their routes, alone.
+- Checked at run time: a save that breaks the rule is refused as it's loaded.
+- Tested: which locks a parting's line picks, and that each lock is posed once, from its own root.
 
 **Every lock keeps its length.** Only the length slider and the Grow button cut or grow hair. A lock
 that's brushed or mirrored into another section takes its length with it.
 
-- Proved: adding, brushing and removing sections, and changing their steps, leave every length alone.
-  What a lock is charged and what it has left add up to its length, and it never overspends.
-- Tested: the charges themselves, and that the line of each lock measures its length at any curl and
-  gravity. The listed figures measure a braid as if it were straight, so the ends of a bent one are
-  drawn a few centimeters longer or shorter than listed. A lock that this uses up ends out of sight,
-  inside its strand.
+- Proved: adding, brushing, parting, mirroring and removing sections, and changing their steps, leave
+  every length alone. The length that Grow offers cuts no lock. What a lock is charged and what it
+  has left add up to its length, and it's never charged more than it has.
+- Checked by the compiler: only the slider, Grow and the looks can reach the code that sets a length
+  or makes new hair. Undo, the lookbook and another tab's save replace the whole style.
+- Tested: the charges themselves. A lock's line, joined up from root to tip, measures its length at
+  any curl and gravity, apart from the 3 cm below. No jump between its parts is as long as its
+  bundle is wide. In the ten looks, each lock is painted to its tip, unless that's tucked in.
+
+The listed figures measure a braid as if it were straight, and leave out the way into and out of its
+strands. So the ends of a braid are usually drawn a few centimeters shorter than listed, and a lock
+that only just had enough may give out inside its strand, out of sight.
+
+- Tested: no lock gives out more than 3 cm before its bundle ends, and no free end, measured from its
+  strand, is more than 10 cm shorter than listed. A braid that would break either limit is drawn
+  narrower. Ends can be longer than listed too, by 25 cm in the worst case that a search found, which
+  was a wide braid in tight coils.
 
 **Braids follow their stated sequence.** A pass carries the outer strand on one side across its
-neighbors, and the sides take turns. Left and right are as you face the braid.
+neighbors, and the sides take turns. Left and right are as you face the braid, and a braid that lies
+on the head faces outward.
 
 - Proved: in every pass of every weave, the carried strand goes over or under each neighbor just as
   stated, no other strands cross, and no two end up in one place.
-- Tested: the curves and the order of painting agree with that. The test reads the sequence back from
-  the picture of a hanging braid.
+- Tested: the curves and the order of painting agree with that, and each lock stays in its strand.
+  Every pass of some hanging, French, pinned and coiled braids is read back from the picture. So is
+  each pass on the head after any steps, unless it turns a sharp corner or is seen from its end or
+  its edge. The tests don't ask whether other hair covers a pass.
+- Not promised: a braid that floats, or slides round a shoulder, may twist and show its back, where
+  its overs are unders.
 
 **The page and the sheet say what was really woven.** A French braid has as many passes as fit between
 its ring and the end of the work before it. It's listed with that number, which is the number that it
@@ -59,18 +85,24 @@ step is listed as "not woven", with no sequence. If its section gets through tha
 the sheet also warn of it. Longer hair wouldn't help, so there's no Grow button, and later steps are
 still done.
 
+- Proved: the number of passes that a route gives for a finished step is the number among its moves,
+  and it warns of just the finished French braids that have none. Once the sheet's views are drawn,
+  every line of the style's notes is handed to the pen.
 - Tested: every finished step that states a sequence is in the posed hair, in that sequence and for
   just that many passes. The page and the sheet have the same words for each step, and the same
-  warnings.
+  warnings. Each line of one sheet's notes is found on the canvas, with the warnings in red. That
+  test looks for ink, and doesn't read the letters.
 
 **When the hair is too short, the style stops and names the step.** A section stops as soon as any one
 of its locks runs out. A braid keeps its whole passes and a coil its whole quarter turns, later steps
 aren't done, and the ends hang free. Other sections carry on.
 
-- Proved: a section's work stops at the first move that some lock can't pay for, and at no other, and
-  the step that's reported is that move's.
-- Tested: turning steps into moves, the words on the page and the sheet, and that the length which a
-  stop asks for is the least that finishes its step.
+- Proved, of the route that the page and the sheet use: a section's work stops at the first move that
+  one of its own locks can't pay for, and at no other, and the step that's reported is that move's.
+  Every earlier step is finished, no later one is begun, and the ends aren't tucked in. If a section
+  has locks and doesn't stop, none of its steps is left out.
+- Tested: how many moves a step has and what each costs, the words on the page and the sheet, and
+  that the length which a stop asks for is the least that finishes its step.
 
 ## Choices that the brief left open
 
@@ -84,8 +116,8 @@ aren't done, and the ends hang free. Other sections carry on.
 
 | In site/src | |
 |-|-|
-| rules/ | The style, the weaves and the ledger of length. All of the claims are here. |
-| shape/ | Turns steps into moves, and moves into lines in space. |
+| rules/ | The style, the weaves and the ledger of length, with most of the claims. |
+| shape/ | Turns steps into moves, and moves into lines in space. The stop's claims are in route.stet. |
 | picture/ | Turns those lines into flat marks, and paints them. |
 | page/ | The state, the views and the sheet. |
 
