@@ -50,3 +50,18 @@ test "a removed portrait can be put back" {
   tab.click("Put back")
   expect kept(tab) == ["Moon"]
 }
+
+test "a style that a look replaced can be got back after a reload" {
+  tab = open_salon()
+  tab.click("Ink a sheet")
+  tab.type("Name of the style", "Mine")
+  tab.click("Close")
+  tab.click("Add Tie")
+  tab.click("Lookbook")
+  tab.click("Boxer Braids")
+  tab.reload()
+  tab.click("Lookbook")
+  expect becomes_true(5s, () => kept(tab) == ["Mine"])
+  tab.click("Mine")
+  expect section_rows(tab)[1] == "Left front 38 locks · gather, braid, coil, tie"
+}
