@@ -65,3 +65,36 @@ test "a style that a look replaced can be got back after a reload" {
   tab.click("Mine")
   expect section_rows(tab)[1] == "Left front 38 locks · gather, braid, coil, tie"
 }
+
+fn worn(tab: BrowserTab) -> Text { tab.stored(:local, "style") else panic("a style is saved") }
+
+fn choose(tab: BrowserTab, card: Str) {
+  tab.click("Lookbook")
+  tab.click(css("{card} .look"))
+}
+
+test "the lookbook has each style of her own that it replaced, once, and no look" {
+  set_time_limit(240s)
+  (look, oldest) = ("[aria-label=Looks] li:nth-child(2)", ".kept li:last-child")
+  tab = open_salon()
+  var made = List<Text>()
+
+  // She changes the first look, then another, and then a portrait, which a second tab replaces.
+  for turn, card in [look, oldest, look] {
+    tab.type("Gravity", "{90 - turn}")
+    made.push(worn(tab))
+    chooser = if turn == 2 { open_salon() } else { tab }
+    choose(chooser, card)
+
+    // This time she hasn't changed what's replaced, so there's nothing new to keep.
+    chooser.click("Lookbook")
+    expect becomes_true(5s, () => kept(chooser).size == made.size)
+    chooser.click(css("{card} .look"))
+  }
+
+  tab.reload()
+  for index, style in made.reversed() {
+    choose(tab, ".kept li:nth-child({index + 1})")
+    expect worn(tab) == style
+  }
+}
