@@ -21,7 +21,9 @@ It's written in Stet, whose pages are experimental, and has been tried only in C
 - **Set the curl and the gravity,** and then **ink a sheet**. Saving it downloads a PNG, and keeps the
   style in the lookbook, beside ten looks to start from.
 
-The style is saved in the browser as you go, and Ctrl+Z undoes any change to it.
+The style is saved in the browser as you go, and Ctrl+Z undoes any change to it. Undo goes back 200
+changes, and starts afresh after a reload or a change in another tab. So when you choose from the
+lookbook, the style that you had is kept there first, unless it's there already.
 
 ## The rules
 

@@ -42,6 +42,8 @@ action discard(id: Text, kept: Portrait) {
 
 pub view Lookbook(on.close) {
   fn wear(style: Style) {
+    // Undo is forgotten at a reload, so it can't hold the only copy of her work.
+    if not looks.all().has(salon.style) { keep(salon.style) }
     salon.change(it => it = copy style)
     salon.choose(style.hair.sections.find_where(section => not section.steps.is_empty()) else 0)
     on.close()
@@ -50,7 +52,9 @@ pub view Lookbook(on.close) {
   <dialog.Dialog class="lookbook" aria-label="Lookbook" on.close={on.close()}>
     <header>
       <h2>"Lookbook"</h2>
-      <p class="muted">"Choose a look to work from. Undo brings back the one that you have now."</p>
+      <p class="muted">
+        "Choose a look to work from. If you've changed this one, it's kept below."
+      </p>
       <button class="ghost icon" aria-label="Close" on.click={on.close()}>
         <Icon name={icons.x}/>
       </button>
@@ -62,7 +66,7 @@ pub view Lookbook(on.close) {
     </ul>
     <h3>"Your portraits"</h3>
     if @newest_first.is_empty() {
-      <p class="muted">"When you save a sheet, its style is kept here too."</p>
+      <p class="muted">"Your style is kept here when you save its sheet, or choose another."</p>
     }
     <ul class="kept" aria-label="Your portraits" tabindex="-1">
       for (id, kept) in @newest_first key id {

@@ -46,7 +46,7 @@ test "a removed portrait can be put back" {
   tab.click("Lookbook")
   tab.click("Remove Moon")
   expect kept(tab).is_empty()
-    and tab.is_visible("When you save a sheet, its style is kept here too.")
+    and tab.is_visible("Your style is kept here when you save its sheet, or choose another.")
   tab.click("Put back")
   expect kept(tab) == ["Moon"]
 }
