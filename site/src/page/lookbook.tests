@@ -98,3 +98,16 @@ test "the lookbook has each style of her own that it replaced, once, and no look
     expect worn(tab) == style
   }
 }
+
+test "a portrait that's saved again before it's put back is listed once" {
+  set_time_limit(120s)
+  tab = open_salon()
+  save_sheet(tab, "Moon")
+  tab.click("Lookbook")
+  tab.click("Remove Moon")
+  tab.click("Close")
+  save_sheet(tab, "Moon")
+  tab.click("Put back")
+  tab.click("Lookbook")
+  expect kept(tab) == ["Moon"]
+}
