@@ -26,6 +26,10 @@ live newest_first =
   @portraits.all.map((id, kept) => (id, kept)).sorted_by(((_, kept)) => -kept.kept_at.ms())
 
 // A style that's kept twice is listed once.
+tested claim @portraits.all.all((id, kept) => {
+  @portraits.all.all((other_id, other) => id == other_id or kept.style != other.style)
+})
+
 pub fn keep(style: Style) {
   if @portraits.all.any((_, kept) => kept.style == style) { return }
   @portraits.set(page.uuid(), Portrait { style, kept_at: Clock.now() })
