@@ -30,18 +30,18 @@ tested claim @portraits.all.all((id, kept) => {
   @portraits.all.all((other_id, other) => id == other_id or kept.style != other.style)
 })
 
-pub fn keep(style: Style) {
-  if @portraits.all.any((_, kept) => kept.style == style) { return }
-  @portraits.set(page.uuid(), Portrait { style, kept_at: Clock.now() })
+pub fn keep(style: Style) { add(Portrait { style, kept_at: Clock.now() }) }
+
+fn add(portrait: Portrait) {
+  if @portraits.all.any((_, kept) => kept.style == portrait.style) { return }
+  @portraits.set(page.uuid(), portrait)
 }
 
 action discard(id: Text, kept: Portrait) {
   overlap if running
 
   @portraits.remove(id)
-  if await toasts.show_with_button("Removed {words.title(kept.style)}.", "Put back") {
-    @portraits.set(id, kept)
-  }
+  if await toasts.show_with_button("Removed {words.title(kept.style)}.", "Put back") { add(kept) }
 }
 
 pub view Lookbook(on.close) {
