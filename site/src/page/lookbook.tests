@@ -1,4 +1,4 @@
-import test_tabs { BrowserTab, becomes_true, css }
+import test_tabs { BrowserTab, becomes_true, css, wait }
 import ../helpers { open_salon, reading, section_rows }
 
 with test_tabs
@@ -110,4 +110,16 @@ test "a portrait that's saved again before it's put back is listed once" {
   tab.click("Put back")
   tab.click("Lookbook")
   expect kept(tab) == ["Moon"]
+}
+
+const kept_notice = "Saved as moon.png, and kept in the lookbook."
+
+test "a sheet that's saved when the device is full isn't said to be kept" {
+  set_time_limit(120s)
+  tab = open_salon()
+  tab.set_storage_full(true)
+  save_sheet(tab, "Moon")
+  wait(1s)
+  expect tab.is_visible("Your changes couldn't be saved on this device.")
+  expect not tab.is_visible(kept_notice)
 }
