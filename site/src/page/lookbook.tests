@@ -123,3 +123,24 @@ test "a sheet that's saved when the device is full isn't said to be kept" {
   expect tab.is_visible("Your changes couldn't be saved on this device.")
   expect not tab.is_visible(kept_notice)
 }
+
+// Each case says whether the device is full, for two saves of the same sheet.
+test "a portrait is said to be kept, and outlasts a reload, just if some save had room" {
+  set_time_limit(120s)
+  fullness = each([true, true], [true, false], [false, true])
+  tab = open_salon()
+  var had_room = false
+  for is_full in fullness {
+    wait(6s)
+    tab.set_storage_full(is_full)
+    save_sheet(tab, "Moon")
+    had_room = had_room or not is_full
+    wait(1s)
+    expect tab.is_visible(kept_notice) == had_room
+  }
+
+  tab.reload()
+  tab.click("Lookbook")
+  wait(1s)
+  expect kept(tab).has("Moon") == had_room
+}
