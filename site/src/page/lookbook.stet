@@ -32,9 +32,21 @@ tested claim @portraits.all.all((id, kept) => {
 
 pub fn keep(style: Style) { add(Portrait { style, kept_at: Clock.now() }) }
 
+// After a save has failed, one that's listed may not be on the disk, so it's set again.
 fn add(portrait: Portrait) {
-  if @portraits.all.any((_, kept) => kept.style == portrait.style) { return }
-  @portraits.set(page.uuid(), portrait)
+  listed = @newest_first.first_where(((_, kept)) => kept.style == portrait.style)
+  if listed is not none and not @portraits.has_failed { return }
+  (id, kept) = listed else (page.uuid(), portrait)
+  @portraits.set(id, kept)
+}
+
+// Waits to see whether the portraits reach the disk.
+pub fn is_stored() -> Bool {
+  await until @portraits.is_saved or @portraits.has_failed
+
+  // The failure may be an earlier save's, with this one still on its way.
+  if not @portraits.is_saved { await sleep(500ms) }
+  @portraits.is_saved
 }
 
 action discard(id: Text, kept: Portrait) {

@@ -137,6 +137,7 @@ test "a portrait is said to be kept, and outlasts a reload, just if some save ha
     had_room = had_room or not is_full
     wait(1s)
     expect tab.is_visible(kept_notice) == had_room
+    expect tab.is_visible("Saved as moon.png, but the lookbook couldn't keep it.") == not had_room
   }
 
   tab.reload()

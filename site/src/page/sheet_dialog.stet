@@ -42,7 +42,11 @@ pub view SheetDialog(on.close) {
     }
 
     Files.download(File([picture], name, type: "image/png"))
-    toasts.show("Saved as {name}, and kept in the lookbook.", kind: :success)
+    if await lookbook.is_stored() {
+      toasts.show("Saved as {name}, and kept in the lookbook.", kind: :success)
+    } else {
+      toasts.show("Saved as {name}, but the lookbook couldn't keep it.", kind: :warning)
+    }
   }
 
   <dialog.Dialog class="portrait" aria-label="Portrait sheet" on.close={on.close()}>
