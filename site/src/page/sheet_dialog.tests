@@ -121,3 +121,14 @@ test "every line of the notes is painted on the sheet, and the warnings are in r
       == block.map(line => Text(if line.voice == :warning { "red" } else { "black" })) + ["blank"]
   }
 }
+
+test "undoing a slider leaves the name that was typed before it" {
+  tab = open_salon()
+  tab.click("Ink a sheet")
+  tab.type("Name of the style", "Mine")
+  tab.press("escape")
+  tab.type("Gravity", "17")
+  tab.click("Undo")
+  tab.click("Ink a sheet")
+  expect tab.value("Name of the style") == "Mine"
+}
