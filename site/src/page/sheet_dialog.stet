@@ -49,7 +49,13 @@ pub view SheetDialog(on.close) {
     }
   }
 
-  <dialog.Dialog class="portrait" aria-label="Portrait sheet" on.close={on.close()}>
+  // Escape removes the name's field while it has the focus, so it gets no change event.
+  fn close() {
+    salon.settle()
+    on.close()
+  }
+
+  <dialog.Dialog class="portrait" aria-label="Portrait sheet" on.close={close()}>
     <header>
       <input
         aria-label="Name of the style"
@@ -63,7 +69,7 @@ pub view SheetDialog(on.close) {
       <button class="primary" autofocus on.click={await save()}>
         <Icon name={icons.download}/>"Save sheet"
       </button>
-      <button class="ghost icon" aria-label="Close" on.click={on.close()}>
+      <button class="ghost icon" aria-label="Close" on.click={close()}>
         <Icon name={icons.x}/>
       </button>
     </header>

@@ -1,6 +1,7 @@
 import ./salon
 
-// A slider for a part of the style. `reading` is its value in words.
+// A slider for a part of the style. `reading` is its value in words. A drag that comes back to
+// where it began has no change event, so letting go ends the gesture too.
 pub view Slider(label: Str, reading: Str, number: Int, least: Int, most: Int, on.slide: Int) {
   <label class="slider">
     <span>{label}</span>
@@ -14,7 +15,7 @@ pub view Slider(label: Str, reading: Str, number: Int, least: Int, most: Int, on
       value={number}
       on.input={on.slide(value.clamp(least, most))}
       on.change={salon.settle()}
-      on.blur={salon.settle()}
+      on.pointerup={salon.settle()}
     />
   </label>
 }
