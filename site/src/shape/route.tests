@@ -102,3 +102,8 @@ test "each length of coil is wound in full, and takes more hair than the one bef
   (shorter, longer) = (whole_head(150, [:coil(quarters - 1)]), whole_head(150, [:coil(quarters)]))
   expect longer.wanted[0] == quarters and longer.spent[0].most > shorter.spent[0].most
 }
+
+test "a French braid to the very middle of its section is woven" {
+  found = whole_head(60, [:french_braid(classic, Spot { across: 0, back: 50 })])
+  expect found.unwoven.is_empty() and found.wanted == [6]
+}
