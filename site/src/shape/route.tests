@@ -107,3 +107,22 @@ test "a French braid to the very middle of its section is woven" {
   found = whole_head(60, [:french_braid(classic, Spot { across: 0, back: 50 })])
   expect found.unwoven.is_empty() and found.wanted == [6]
 }
+
+// The sections are blocks of at least six rows and six columns, so each has hair to braid across.
+test "a French braid in a large section of loose hair has room, wherever its ring is" {
+  (columns, rows) = (each((0, 16), (8, 16), (4, 12)), each((0, 12), (0, 6), (6, 12)))
+  var hair = Hair(150)
+  locks = hair.locks_of(0).filter(
+    lock => columns.0 <= lock % scalp.columns < columns.1
+      and rows.0 <= lock / scalp.columns < rows.1
+  )
+  middle = scalp.middle(locks).nearest_spot()
+  expect hair.add_section(locks, Section {})
+  for across in [-20, -1, 0, 1, 20] {
+    for back in [-20, -1, 0, 1, 20] {
+      ring = Spot { across: middle.across + across, back: middle.back + back }
+      hair.set_section(1, Section { steps: [:french_braid(classic, ring)] })
+      expect route(hair, 1).wanted[0] >= 2
+    }
+  }
+}
