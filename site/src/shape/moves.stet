@@ -183,10 +183,13 @@ fn Planner.french_braid(edit self, weave: Weave, end: Place) {
   @lift = lift
 }
 
-// The edge of the section that's opposite `end`, in line with its middle.
+// The edge of the section that's opposite `end`, in line with its middle. If `end` is the middle,
+// that's the front edge.
 fn Planner.far_end(self, end: Place) -> Place {
-  share = @roots.map(root => share_along(end, @home, root)).max() else 1.0
-  end.mix(@home, share).nearest_spot().place()
+  is_in_middle = (end.across - @home.across).hypot(end.back - @home.back) < 0.1
+  toward = if is_in_middle { Place { ..end, back: end.back - 1.0 } } else { @home }
+  share = @roots.map(root => share_along(end, toward, root)).max() else 1.0
+  end.mix(toward, share).nearest_spot().place()
 }
 
 // The pass in which each member joins a French braid. The locks at its start join the first.

@@ -73,9 +73,13 @@ test "the length that a stop asks for is the least that finishes the step" (
 }
 
 test "a French braid whose ring is where it starts is unwoven, once the hair gets through it" {
-  steps: Chain = [:french_braid(classic, Spot { across: 0, back: 50 })]
-  expect whole_head(60, steps).unwoven == [0]
-  short = whole_head(5, steps)
+  // The section is the row at the hairline, and the ring is in the middle of it.
+  var hair = Hair(60)
+  steps: Chain = [:french_braid(classic, Spot { across: 0, back: 4 })]
+  expect hair.add_section(hair.locks_of(0)[..scalp.columns].map(lock => lock), Section { steps })
+  expect route(hair, 1).unwoven == [0]
+  hair.set_length(1, 5)
+  short = route(hair, 1)
   expect short.stop?.step == 0 and short.unwoven.is_empty()
 }
 
