@@ -19,3 +19,22 @@ test "a slack loop on top of the head doesn't sink through it" {
   line = Spine(routed(16, [:gather(spot(0, 20)), :pin(spot(0, 45), 50)]), Air {})
   expect line.frames.count(frame => is_inside(frame.at)) == 0
 }
+
+test "a loop between any two spots stays outside the mannequin, and ends at its pin" {
+  set_time_limit(120s)
+  spots = [spot(0, 0), spot(0, 30), spot(0, 100), spot(-45, 40), spot(45, 40), spot(20, 85)]
+  air = Air { gravity: each(1.0, 0.8, 0.0) }
+  columns = each(1, 16)
+  for from in spots {
+    for to in spots {
+      for slack in [6, 18, 33, 50] {
+        found = routed(columns, [:gather(from), :pin(to, slack)])
+        line = Spine(found, air)
+        expect line.frames.count(frame => is_inside(frame.at)) == 0
+        (some(leg), some(:pin(distance))) =
+          (found.moves[1].leg, found.moves[1].fastener) else panic("the hair reaches the pin")
+        expect (line.frame(distance).at - leg.line[leg.line.size - 1]).length() < 1.0
+      }
+    }
+  }
+}
