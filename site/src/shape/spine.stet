@@ -83,17 +83,26 @@ pub fn shoulder_for(start: Point) -> F64 {
 fn slackened(leg: Leg, radius: F64, air: Air) -> List<Point> {
   if leg.slack == 0.0 { return leg.line }
   wanted = path.length(leg.line) + leg.slack
+  sagged = of_length(wanted, depth => bellied(leg.line, depth, radius, air))
+
+  // No depth is right if the loop slips round the head just there, so it stands out to use the
+  // rest.
+  of_length(wanted, lift => {
+    List.filled_by(sagged.size, i => {
+      sagged[i] + body.outward(sagged[i]) * (lift * (pi * F64(i) / F64(sagged.size - 1)).sin())
+    })
+  })
+}
+
+// Bends a line as far as it can go without being longer than `wanted`.
+fn of_length(wanted: F64, bent_by: fn(F64) -> List<Point>) -> List<Point> {
   var low = 0.0, high = wanted
   for _ in 0..14 {
-    depth = (low + high) / 2.0
-    if path.length(bellied(leg.line, depth, radius, air)) < wanted {
-      low = depth
-    } else {
-      high = depth
-    }
+    amount = (low + high) / 2.0
+    if path.length(bent_by(amount)) < wanted { low = amount } else { high = amount }
   }
 
-  bellied(leg.line, low, radius, air)
+  bent_by(low)
 }
 
 fn bellied(line: [Point], depth: F64, radius: F64, air: Air) -> List<Point> {
@@ -104,12 +113,28 @@ fn bellied(line: [Point], depth: F64, radius: F64, air: Air) -> List<Point> {
 
   // The two sides bow apart, or a loop that came back to its start would lie on itself.
   apart = path.across(sag, first - last + out.cross(up) * 2.0) * min(0.25 * depth, 2.0 * radius)
-  List.filled_by(line.size, i => {
+  loop_line = List.filled_by(line.size, i => {
     share = F64(i) / F64(line.size - 1)
     belly = (pi * share).sin()
     moved = line[i] + sag * (depth * belly) + apart * (tau * share).sin()
     body.clear_of_body(moved, min(radius + 0.5, 0.4 + depth * belly))
   })
+
+  around_body(loop_line, radius + 0.5)
+}
+
+// Two points that are clear of the mannequin may be on opposite sides of it. This halves each long
+// gap a few times, and moves the new points clear too.
+fn around_body(take line: List<Point>, margin: F64) -> List<Point> {
+  var way = line
+  for _ in 0..5 {
+    for i in reverse 1..way.size {
+      if (way[i] - way[i - 1]).length() < 2.0 { continue }
+      way.insert(i, body.clear_of_body(way[i - 1].mix(way[i], 0.5), margin))
+    }
+  }
+
+  way
 }
 
 // Each normal is carried on from the last, and rolled a little to face away from the mannequin. A
