@@ -195,3 +195,26 @@ test "after any steps, each pass that's in plain view on the head reads as state
   set_time_limit(120s)
   expect misread_passes(styled(1 + width % scalp.columns, steps)) == []
 }
+
+// The passes that are misread, of those that hang on the chest or the back, seen from that side.
+fn misread_below_the_shoulders(columns: Int, band: Spot) -> List<Int> {
+  hair = styled(columns, [:gather(band), :braid(lopsided, 80)])
+  passes = Pose(route.route(hair, 1), Air {}).slices.filter(slice => slice.is_woven())
+  told = stated(lopsided, passes.size)
+  var misread = List<Int>(), seen = 0
+  for number, pass in passes {
+    at = pass.middle().at
+    view = Camera(if at.z > body.cape.middle.z { 0.0 } else { 180.0 })
+    if at.y > -26.0 or not is_in_plain_view(pass, view) { continue }
+    seen += 1
+    picture = bundles.pieces(pass, view, copper.hair).flat_map(piece => piece.marks)
+    if read_pass(painted_strands(picture, pass, view)) != told[number] { misread.push(number) }
+  }
+
+  expect seen >= 5
+  misread
+}
+
+test "a thin braid from the forehead shows its stated sequence on her chest" {
+  expect misread_below_the_shoulders(2, spot(0, 0)) == []
+}
