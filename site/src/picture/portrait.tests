@@ -218,3 +218,13 @@ fn misread_below_the_shoulders(columns: Int, band: Spot) -> List<Int> {
 test "a thin braid from the forehead shows its stated sequence on her chest" {
   expect misread_below_the_shoulders(2, spot(0, 0)) == []
 }
+
+test "so does a braid that hangs from anywhere, on her chest or her back" {
+  set_time_limit(120s)
+  columns = each(2, 16)
+  for across in -50..=50 by 10 {
+    for back in 0..=100 by 10 {
+      expect misread_below_the_shoulders(columns, spot(across, back)) == []
+    }
+  }
+}

@@ -1,5 +1,6 @@
 import ../rules/scalp { Spot }
 import ../rules/style { Chain, Hair, Section }
+import ../rules/weave { Pattern }
 
 fn spot(across: scalp.Across, back: scalp.Back) -> Spot { Spot { across, back } }
 
@@ -35,6 +36,18 @@ test "a loop between any two spots stays outside the mannequin, and ends at its 
           (found.moves[1].leg, found.moves[1].fastener) else panic("the hair reaches the pin")
         expect (line.frame(distance).at - leg.line[leg.line.size - 1]).length() < 1.0
       }
+    }
+  }
+}
+
+test "below the chin, a braid that hangs from anywhere never climbs" {
+  set_time_limit(120s)
+  columns = each(2, 16)
+  for across in -50..=50 by 10 {
+    for back in 0..=100 by 10 {
+      found = routed(columns, [:gather(spot(across, back)), :braid(Pattern.classic.weave(), 40)])
+      low = Spine(found, Air {}).frames.filter(frame => frame.at.y < -11.0)
+      expect not low.is_empty() and low.all(frame => frame.heading.y < 0.2)
     }
   }
 }
