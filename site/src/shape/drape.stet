@@ -81,11 +81,18 @@ fn bend(growth: Growth, air: Air, at: Point, walked: F64) -> Point {
 
   // Hair is led to one side of the shoulders before it lands, or it would slide down the arms.
   near_shoulder = path.ease(-5.0, -12.0, at.y) * path.ease(-27.0, -19.0, at.y)
-  clearing = path.ease(10.5, 3.0, (at.z + 1.0) * growth.shoulder)
-  total += point(-0.03 * at.x, 0.0, 0.8 * growth.shoulder * clearing) * (weight * near_shoulder)
+  side = fallen_side(at, growth.shoulder)
+  clearing = path.ease(10.5, 3.0, (at.z + 1.0) * side)
+  total += point(-0.03 * at.x, 0.0, 0.8 * side * clearing) * (weight * near_shoulder)
 
   if lightness > 0.0 { total += buoyancy(growth, air, at, walked) * lightness }
   total + swing(air, at) * path.ease(2.0, 20.0, walked)
+}
+
+// It's 1 in front of the shoulders and -1 behind them. That's the side of the hair's `shoulder`,
+// unless it has fallen well to the other side, as hair from the forehead does.
+pub fn fallen_side(at: Point, shoulder: F64) -> F64 {
+  shoulder * (1.0 - 2.0 * path.ease(-5.0, -9.0, (at.z + 1.0) * shoulder))
 }
 
 // Light hair lifts away from the body and the face, and slow waves run down it.

@@ -164,9 +164,8 @@ fn untwist_start(edit frames: [Frame], start: F64) {
   }
 }
 
-// Below the head, a braid lies flat against the chest or the back. That's the side of its
-// `shoulder`, unless it has fallen well to the other side, as one from the forehead does.
+// Below the head, a braid lies flat against the chest or the back.
 fn facing(at: Point, shoulder: F64) -> Point {
-  side = shoulder * (1.0 - 2.0 * path.ease(-5.0, -9.0, (at.z + 1.0) * shoulder))
+  side = drape.fallen_side(at, shoulder)
   body.outward(at).mix(point(0.0, 0.0, side), path.ease(-3.0, -12.0, at.y))
 }
