@@ -130,3 +130,13 @@ test "no way of dividing the scalp cuts or grows a lock" {
   stroke(tab, (130.0, 16.0), (130.0, 240.0))
   expect section_rows(tab) != rows and saved_lengths(tab) == lengths
 }
+
+test "a new section can be brushed in with the keyboard alone" {
+  tab = open_salon()
+  tab.click("New")
+  tab.click("Brush in a new section")
+  tab.press_in("Brush", "tab")
+  expect tab.is_focused(css("#chart"))
+  tab.press("space")
+  expect section_rows(tab)[4] == "Crown 1 lock · loose"
+}
