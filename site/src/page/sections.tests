@@ -131,6 +131,11 @@ test "no way of dividing the scalp cuts or grows a lock" {
   expect section_rows(tab) != rows and saved_lengths(tab) == lengths
 }
 
+fn saved_locks_of(tab: BrowserTab, section: Size) -> List<Int> {
+  saved = json.try_decode<Style>(tab.stored(:local, "style") else "") else panic("a style is saved")
+  saved.hair.locks_of(section)
+}
+
 test "a new section can be brushed in with the keyboard alone" {
   tab = open_salon()
   tab.click("New")
@@ -139,4 +144,36 @@ test "a new section can be brushed in with the keyboard alone" {
   expect tab.is_focused(css("#chart"))
   tab.press("space")
   expect section_rows(tab)[4] == "Crown 1 lock · loose"
+}
+
+test "the keys reach each edge of the scalp, and brush just the locks that they're asked to" {
+  set_time_limit(120s)
+  tab = open_salon()
+  tab.click("New")
+  tab.click("Brush in a new section")
+  tab.focus(css("#chart"))
+
+  // Each run goes past an edge. The hairline is at the bottom, and her right is on the left.
+  for (key, count) in [("down", 8), ("left", 10), ("up", 13), ("right", 17), ("down", 13)] {
+    for _ in 0..count { tab.press(key) }
+    tab.press("space")
+  }
+
+  expect saved_locks_of(tab, 4) == [0, 8, 15, 176, 191]
+  for key in ["shift+up", "shift+left", "left", "shift+up"] { tab.press(key) }
+  expect saved_locks_of(tab, 4) == [0, 8, 15, 30, 31, 45, 176, 191]
+  tab.press("ctrl+z")
+  expect saved_locks_of(tab, 4) == [0, 8, 15, 30, 31, 176, 191]
+}
+
+test "with Part, the keys choose a section and show the colors, as the pointer does" {
+  tab = open_salon()
+  tab.click("Front")
+  tab.focus(css("#chart"))
+  for key in ["shift+left", "shift+down", "space"] { tab.press(key) }
+  expect chosen(tab) == ["C"] and section_rows(tab) == first_rows
+  fringe = stage_color(tab, 0.5, 0.27)
+  expect fringe.b > fringe.r
+  tab.press("tab")
+  expect is_copper(stage_color(tab, 0.5, 0.27))
 }
