@@ -13,8 +13,8 @@ It's written in Stet, whose pages are experimental, and has been tried only in C
 
 - **Turn the head** by dragging it, or with the arrow keys.
 - **Divide the scalp** on the chart. Drag a line to part a section, or use Brush to move locks into
-  the chosen one. New has partings that need no pointer, and Mirror copies a section's steps to the
-  other side.
+  the chosen one. With a keyboard, the arrows move over the chart, and Space or Shift and an arrow
+  brushes. New parts a section in half, and Mirror copies a section's steps to the other side.
 - **Give a section steps:** gather, braid, French braid, coil, pin and tie. Each lists the hair that
   it uses, from the least to the most that any lock spends. Drag a step's ring to move it on the
   head, and click an "over" or an "under" to change a braid's sequence.

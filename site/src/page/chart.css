@@ -7,3 +7,7 @@ line { stroke: #2b1d20; stroke-width: 2; stroke-dasharray: 5 4; stroke-linecap: 
 .feature { fill: #f3d3bd; stroke: #c9a189 }
 .parting { fill: none; stroke: var(--panel); stroke-width: 3.5; stroke-linecap: round }
 .letter { fill: #2b1d20; font-size: 15px; font-weight: 700 }
+
+.cursor { fill: none; stroke: none }
+svg:focus-visible .cursor { stroke: #2b1d20; stroke-width: 2.5 }
+svg:focus:not(:focus-visible) { outline: none }

@@ -2,14 +2,14 @@
 import ../picture/camera { Dot, dot }
 import ../picture/roots
 import ../rules/colors { Tag }
-import ../rules/scalp { lock_count }
+import ../rules/scalp { columns, lock_count, rows }
 import ./chart_layout { flatten, size }
 import ./salon
 import ./sections
 
 pub table Tool | label: Str | hint: Str {
   part         | "Part"     | "Drag a line across a section to part it. Tap a section to choose it."
-  brush        | "Brush"    | "Drag over locks to add them to the chosen section."
+  brush        | "Brush"    | "Drag over locks to add them to the chosen section, or use the arrow keys and Space."
 }
 
 // A press that moves less than this is a tap.
@@ -20,8 +20,12 @@ data Stroke { pointer: Int, from: Dot, to: Dot }
 var stroke: Stroke? = none
 var is_hovered = false
 
+// The lock that the keyboard is on. It starts at the crown.
+var cursor = rows / 2 * columns + columns / 2
+var is_keyed = false
+
 // While the chart is in use, the head shows each section in its color.
-pub live is_in_use = @is_hovered or @stroke is not none
+pub live is_in_use = @is_hovered or @is_keyed or @stroke is not none
 
 live partings = roots.partings(salon.hair)
   .map(((from, to)) => "M{text(flatten(from))}L{text(flatten(to))}")
@@ -72,11 +76,35 @@ fn brush(from: Dot, to: Dot) {
   salon.adjust(it => it.hair.brush(chart_layout.brushed(from, to), section))
 }
 
+// The arrows move from lock to lock. Space does what a tap would, and Shift brushes on the way.
+fn press_key(event: KeyEvent, tool: Tool) {
+  (across, back) = match event.key {
+    "ArrowLeft" => (-1, 0)
+    "ArrowRight" => (1, 0)
+    "ArrowUp" => (0, 1)
+    "ArrowDown" => (0, -1)
+    " " => (0, 0)
+    else => return
+  }
+
+  event.prevent_default()
+  row = (@cursor / columns + back).clamp(0, rows - 1)
+  lock = row * columns + (@cursor % columns + across).clamp(0, columns - 1)
+  @cursor = lock
+  @is_keyed = true
+  section = salon.section
+  match tool {
+    :brush => if event.key == " " or event.shift { salon.change(it => it.hair.brush([lock], section)) }
+    :part => if event.key == " " { salon.choose(salon.hair.locks[lock].section) }
+  }
+}
+
 pub view Chart(tool: Tool) {
   <svg
     id="chart"
     viewBox="0 0 {size} {size}"
     role="img"
+    tabindex="0"
     aria-label="The scalp from above, in {salon.hair.sections.size.with_noun("section", "sections")}"
     on.pointerdown={press(event, tool)}
     on.pointermove={move(event, tool)}
@@ -84,6 +112,8 @@ pub view Chart(tool: Tool) {
     on.pointercancel={abandon()}
     on.pointerenter={@is_hovered = true}
     on.pointerleave={@is_hovered = false}
+    on.keydown={press_key(event, tool)}
+    on.blur={@is_keyed = false}
   >
     <path
       class="feature"
@@ -105,6 +135,7 @@ pub view Chart(tool: Tool) {
       at = chart_layout.label_position(route.locks) else continue
       <text class="letter" x={at.x} y={at.y + 5.0}>{Tag.all[section].letter}</text>
     }
+    <polygon class="cursor" points={cells[@cursor]}/>
     if tool == :part and @stroke is some(held) {
       <line x1={held.from.x} y1={held.from.y} x2={held.to.x} y2={held.to.y}/>
     }
