@@ -23,7 +23,8 @@ It's written in Stet, whose pages are experimental, and has been tried only in C
 
 The style is saved in the browser as you go, and Ctrl+Z undoes any change to it. Undo goes back 200
 changes, and starts afresh after a reload or a change in another tab. So when you choose from the
-lookbook, the style that you had is kept there first, unless it's there already.
+lookbook, the style that you had is kept there first, unless it's there already or is
+one of the ten looks.
 
 ## The rules
 
@@ -41,7 +42,8 @@ They cover the calls that return, and don't show that nothing panics.
   others the mirrored steps. A parting or a Mirror that's refused changes nothing.
 - Proved: changing one section's steps leaves the other sections, and their routes, alone.
 - Checked at run time: a save that breaks the rule is refused as it's loaded.
-- Tested: which locks a parting's line picks, and that each lock is posed once, from its own root.
+- Tested: which locks a parting picks, that it's made at all, and that each lock is posed once, from
+  its own root.
 
 **Every lock keeps its length.** Only the length slider and the Grow button cut or grow hair. A lock
 that's brushed or mirrored into another section takes its length with it.
@@ -50,7 +52,8 @@ that's brushed or mirrored into another section takes its length with it.
   every length alone. The length that Grow offers cuts no lock. What a lock is charged and what it
   has left add up to its length, and it's never charged more than it has.
 - Checked by the compiler: only the slider, Grow and the looks can reach the code that sets a length
-  or makes new hair. Undo, the lookbook and another tab's save replace the whole style.
+  or makes new hair. A new method of Hair could still change one, so it needs a claim of its own.
+  Undo, the lookbook and another tab's save replace the whole style.
 - Tested: the charges themselves. A lock's line, joined up from root to tip, measures its length at
   any curl and gravity, apart from the 3 cm below. No jump between its parts is as long as its
   bundle is wide. In the ten looks, each lock is painted to its tip, unless that's tucked in.
@@ -73,9 +76,10 @@ on the head faces outward.
 - Tested: the curves and the order of painting agree with that, and each lock stays in its strand.
   Every pass of some hanging, French, pinned and coiled braids is read back from the picture. So is
   each pass on the head after any steps, unless it turns a sharp corner or is seen from its end or
-  its edge. The tests don't ask whether other hair covers a pass.
-- Not promised: a braid that floats, or slides round a shoulder, may twist and show its back, where
-  its overs are unders.
+  its edge. So are the passes on the chest or the back, at full gravity, of braids hung from 121
+  spots. The tests don't ask whether other hair covers a pass.
+- Not promised: a braid may twist and show its back, where its overs are unders. At full gravity
+  that's a few passes, where it bends or slides round a shoulder. With less, it can be most of them.
 
 **The page and the sheet say what was really woven.** A French braid has as many passes as fit between
 its ring and the end of the work before it. It's listed with that number, which is the number that it
@@ -110,9 +114,24 @@ aren't done, and the ends hang free. Other sections carry on.
 
 - A coil or a pin after a braid lays down the braid itself, and takes more hair only once that's used.
 - A step that needs a bundle first gathers loose hair in the middle of its section.
+- A French braid in loose hair starts at the edge of its section that's opposite its ring, or at the
+  front edge if the ring is in the very middle.
 - A new coil tucks in its ends, which makes a small knot. Untick that to let them fall.
 - Curl spends length, so curly hair hangs shorter. It shapes only the free ends.
-- Hair falls around the mannequin, but sections can pass through each other.
+- Hair falls around the mannequin, which is tested for loose locks and slack loops. A very large bun
+  at the nape can sink 2 cm into her, and sections can pass through each other.
+
+## Questions for the owner
+
+- **Should a light braid always show its face?** Near zero gravity, about one plain braid in four
+  shows its back for some passes. At 50 to 70%, under one in a hundred hangs with its back out for
+  most of its length. Turning them face up would make a floating braid twitch.
+- **Should a braid be charged for its bends?** Locks would then never give out early, and the ends
+  would be as listed, but some saved styles would stop at a different pass.
+- **Should loose hair cover a braid that's under it?** A braid at the nape is painted over the hair
+  that falls on it in the back view, but is hidden by that hair in the side view.
+- **Should the page say when it can't read a save?** It opens at the first look, or leaves the
+  portrait out, and says nothing. Only another version of the page or an edit by hand makes one.
 
 ## The code
 
