@@ -94,7 +94,9 @@ fn press_key(event: KeyEvent, tool: Tool) {
   @is_keyed = true
   section = salon.section
   match tool {
-    :brush => if event.key == " " or event.shift { salon.change(it => it.hair.brush([lock], section)) }
+    :brush => if event.key == " " or event.shift {
+      salon.change(it => it.hair.brush([lock], section))
+    }
     :part => if event.key == " " { salon.choose(salon.hair.locks[lock].section) }
   }
 }

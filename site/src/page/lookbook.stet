@@ -34,10 +34,13 @@ pub fn keep(style: Style) { add(Portrait { style, kept_at: Clock.now() }) }
 
 // After a save has failed, one that's listed may not be on the disk, so it's set again.
 fn add(portrait: Portrait) {
-  listed = @newest_first.first_where(((_, kept)) => kept.style == portrait.style)
-  if listed is not none and not @portraits.has_failed { return }
-  (id, kept) = listed else (page.uuid(), portrait)
-  @portraits.set(id, kept)
+  for (id, kept) in @newest_first {
+    if kept.style != portrait.style { continue }
+    if @portraits.has_failed { @portraits.set(id, kept) }
+    return
+  }
+
+  @portraits.set(page.uuid(), portrait)
 }
 
 // Waits to see whether the portraits reach the disk.

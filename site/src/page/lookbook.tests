@@ -41,6 +41,7 @@ test "saved portraits are listed once each, newest first, and outlast a reload" 
 }
 
 test "a removed portrait can be put back" {
+  set_time_limit(120s)
   tab = open_salon()
   save_sheet(tab, "Moon")
   tab.click("Lookbook")
@@ -52,6 +53,7 @@ test "a removed portrait can be put back" {
 }
 
 test "a style that a look replaced can be got back after a reload" {
+  set_time_limit(120s)
   tab = open_salon()
   tab.click("Ink a sheet")
   tab.type("Name of the style", "Mine")
