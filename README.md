@@ -15,16 +15,18 @@ It's written in Stet, whose pages are experimental, and has been tried only in C
 - **Divide the scalp** on the chart. Drag a line to part a section, or use Brush to move locks into
   the chosen one. With a keyboard, the arrows move over the chart, and Space or Shift and an arrow
   brushes. New parts a section in half, and Mirror copies a section's steps to the other side.
-- **Give a section steps:** gather, braid, French braid, coil, pin and tie. Each lists the hair that
-  it uses, from the least to the most that any lock spends. Drag a step's ring to move it on the
+- **Give a section steps:** gather, braid, French braid, coil, pin, tie and join. Each lists the hair
+  that it uses, from the least to the most that any lock spends. Drag a step's ring to move it on the
   head, and click an "over" or an "under" to change a braid's sequence.
-- **Set the curl and the gravity,** and then **ink a sheet**. Saving it downloads a PNG, and keeps the
-  style in the lookbook, beside ten looks to start from.
+- **Join sections** into one braid, ponytail or bun. Add a Join to one, and tick the others' letters.
+- **Set the curl and the gravity,** and then **ink a sheet**, with her right or her left as its side
+  view. Saving it downloads a PNG, and keeps the style in the lookbook, beside twelve looks to start
+  from.
 
 The style is saved in the browser as you go, and Ctrl+Z undoes any change to it. Undo goes back 200
 changes, and starts afresh after a reload or a change in another tab. So when you choose from the
 lookbook, the style that you had is kept there first, unless it's there already or is
-one of the ten looks.
+one of the twelve looks.
 
 ## The rules
 
@@ -56,7 +58,7 @@ that's brushed or mirrored into another section takes its length with it.
   Undo, the lookbook and another tab's save replace the whole style.
 - Tested: the charges themselves. A lock's line, joined up from root to tip, measures its length at
   any curl and gravity, apart from the 3 cm below. No jump between its parts is as long as its
-  bundle is wide. In the ten looks, each lock is painted to its tip, unless that's tucked in.
+  bundle is wide. In the twelve looks, each lock is painted to its tip, unless that's tucked in.
 
 The listed figures measure a braid as if it were straight, and leave out the way into and out of its
 strands. So the ends of a braid are usually drawn a few centimeters shorter than listed, and a lock
@@ -110,6 +112,26 @@ aren't done, and the ends hang free. Other sections carry on.
 - Tested: how many moves a step has and what each costs, the words on the page and the sheet, and
   that the length which a stop asks for is the least that finishes its step.
 
+**A Join bands several sections as one bundle.** Each section that it names first finishes its own
+steps, and its own Joins. Loose hair is then combed to the ring, as by Gather, and gathered hair is
+carried there, as by Pin. A braided or tied length that's longer than the way is kept whole, and the
+extra hangs as slack before the band.
+
+The joining section's later steps work on the whole bundle, their figures cover all of it, and that
+section decides whether the ends are tucked in. Locks stay in their own sections, and each pays for
+its section's steps, its way to the ring and the shared steps. A Join that names nobody bands just
+its own hair. A section with no locks adds nothing, and its Joins aren't done.
+
+If a lock can't reach the ring, or a named section stopped earlier, the joining section stops at the
+Join, and all the hair stays as it was before it. In a later step, the whole bundle stops when any
+lock runs out. The message names the sections at fault, and offers Grow for just those that are too
+short for that step. One that stopped earlier keeps its own message and Grow.
+
+**A section is named by one Join at most, and is never joined to itself,** even through others. One
+that would break this can't be ticked, and the page says why. Removing a section drops it from any
+Join, and the other names keep meaning the same hair. Removing a Join frees its sections, and
+Mirror's copy of a Join names nobody. Sections that no Join connects don't affect each other.
+
 ## Choices that the brief left open
 
 - A coil or a pin after a braid lays down the braid itself, and takes more hair only once that's used.
@@ -121,17 +143,18 @@ aren't done, and the ends hang free. Other sections carry on.
 - Hair falls around the mannequin, which is tested for loose locks and slack loops. A very large bun
   at the nape can sink 2 cm into her, and sections can pass through each other.
 
-## Questions for the owner
+## Limits
 
-- **Should a light braid always show its face?** Near zero gravity, about one plain braid in four
-  shows its back for some passes. At 50 to 70%, under one in a hundred hangs with its back out for
-  most of its length. Turning them face up would make a floating braid twitch.
-- **Should a braid be charged for its bends?** Locks would then never give out early, and the ends
-  would be as listed, but some saved styles would stop at a different pass.
-- **Should loose hair cover a braid that's under it?** A braid at the nape is painted over the hair
-  that falls on it in the back view, but is hidden by that hair in the side view.
-- **Should the page say when it can't read a save?** It opens at the first look, or leaves the
-  portrait out, and says nothing. Only another version of the page or an edit by hand makes one.
+The owner has chosen to keep these.
+
+- **A light braid may show its back.** Near zero gravity, about one plain braid in four does for some
+  passes. At 50 to 70%, under one in a hundred hangs with its back out for most of its length.
+- **A braid isn't charged for its bends.** So a lock can give out early, the ends aren't quite as
+  listed, and a braid may be drawn narrower.
+- **Loose hair doesn't always cover a braid that's under it.** A braid at the nape is painted over the
+  hair that falls on it in the back view, but is hidden by that hair in the side view.
+- **The page doesn't say when it can't read a save.** It opens at the first look, or leaves the
+  portrait out. Only another version of the page or an edit by hand makes one.
 
 ## The code
 
