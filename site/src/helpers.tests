@@ -10,6 +10,14 @@ pub fn open_salon() -> BrowserTab {
   tab
 }
 
+pub fn open_look(title: Str) -> BrowserTab {
+  tab = open_salon()
+  tab.click("Lookbook")
+  tab.click(title)
+  tab.click("Section A")
+  tab
+}
+
 // The color of the stage at these shares of its width and height, once it has been painted.
 pub fn stage_color(tab: BrowserTab, across: F64, down: F64) -> TestColor {
   wait(300ms)

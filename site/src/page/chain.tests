@@ -1,5 +1,5 @@
 import test_tabs { BrowserTab, css }
-import ../helpers { open_salon, reading, section_rows, step_rows, stops }
+import ../helpers { open_look, open_salon, reading, section_rows, step_rows, stops }
 
 with test_tabs
 
@@ -132,14 +132,6 @@ test "Grow lengthens the section that stopped, whichever is chosen" {
   tab.click("Section D")
   tab.click("Grow to 46 cm in section B")
   expect stops(tab).is_empty() and reading(tab, "Hair length") == "7 cm"
-}
-
-fn open_look(title: Str) -> BrowserTab {
-  tab = open_salon()
-  tab.click("Lookbook")
-  tab.click(title)
-  tab.click("Section A")
-  tab
 }
 
 // The braid is longer than the way to the nape, which leaves the French braid no room.

@@ -1,4 +1,7 @@
-.stage {
+/* The messages have a row of their own under the scene, so they can't cover her. */
+.stage { display: grid; grid-template: minmax(0, 1fr) fit-content(30%) / minmax(0, 1fr); min-height: 0 }
+
+.scene {
   position: relative;
   overflow: hidden;
   border-radius: 16px;
@@ -51,5 +54,5 @@ canvas:active { cursor: grabbing }
 .views button:is(:hover, [aria-pressed="true"]) { background: #ecdfcb }
 
 @media (max-width: 699px) {
-  .stage { position: sticky; top: 0; z-index: 1; height: 46dvh; box-shadow: 0 0 0 10px var(--paper) }
+  .stage { position: sticky; top: 0; z-index: 1; height: 46dvh; background: var(--paper); box-shadow: 0 0 0 10px var(--paper) }
 }

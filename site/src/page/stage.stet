@@ -42,7 +42,12 @@ fn animate(canvas: HTMLCanvasElement) {
   loop {
     (width, height) = (F64(canvas.client_width), F64(canvas.client_height))
     ratio = min(window.device_pixel_ratio, 2.0)
-    @shown = bounds.fit(width, height, margin: min(44.0, 0.06 * height))
+
+    // A message that comes or goes resizes the canvas, which mustn't move a ring that's held.
+    if not steering.is_dragging_ring() {
+      @shown = bounds.fit(width, height, margin: min(44.0, 0.06 * height))
+    }
+
     shot = current_shot(
       (width * ratio).to_int_clamped(1, 8000),
       (height * ratio).to_int_clamped(1, 8000),
@@ -94,38 +99,40 @@ fn paint(context: Pen, shot: Shot, ratio: F64) {
 
 pub view Stage() {
   <div class="stage">
-    <div class="night" style.opacity="{(1.0 - @still_air.gravity).powi(2)}"></div>
-    <canvas
-      id="head"
-      role="img"
-      tabindex="0"
-      aria-label="The head. Drag it, or press the arrow keys, to turn it."
-      on.mount={await animate(element)}
-      on.pointerdown={steering.press(event, @shown)}
-      on.pointermove={steering.move(event, @shown)}
-      on.pointerup={steering.lift(event)}
-      on.pointercancel={steering.cancel(event)}
-      on.keydown={steering.nudge(event)}
-    ></canvas>
-    <Stops/>
-    <div class="views" role="group" aria-label="View">
-      for side in Side.all {
-        <button class="ghost small" on.click={steering.show(side)}>{side.label}</button>
-      }
-      <button
-        class="ghost small"
-        aria-pressed={steering.is_cruising}
-        on.click={steering.toggle_cruising()}
-      >
-        <Icon name={icons.rotate_cw}/>"Turn"
-      </button>
-      <button
-        class="ghost small"
-        aria-pressed={@is_close_up}
-        on.click={@is_close_up = not @is_close_up}
-      >
-        <Icon name={icons.zoom_in}/>"Close up"
-      </button>
+    <div class="scene">
+      <div class="night" style.opacity="{(1.0 - @still_air.gravity).powi(2)}"></div>
+      <canvas
+        id="head"
+        role="img"
+        tabindex="0"
+        aria-label="The head. Drag it, or press the arrow keys, to turn it."
+        on.mount={await animate(element)}
+        on.pointerdown={steering.press(event, @shown)}
+        on.pointermove={steering.move(event, @shown)}
+        on.pointerup={steering.lift(event)}
+        on.pointercancel={steering.cancel(event)}
+        on.keydown={steering.nudge(event)}
+      ></canvas>
+      <div class="views" role="group" aria-label="View">
+        for side in Side.all {
+          <button class="ghost small" on.click={steering.show(side)}>{side.label}</button>
+        }
+        <button
+          class="ghost small"
+          aria-pressed={steering.is_cruising}
+          on.click={steering.toggle_cruising()}
+        >
+          <Icon name={icons.rotate_cw}/>"Turn"
+        </button>
+        <button
+          class="ghost small"
+          aria-pressed={@is_close_up}
+          on.click={@is_close_up = not @is_close_up}
+        >
+          <Icon name={icons.zoom_in}/>"Close up"
+        </button>
+      </div>
     </div>
+    <Stops/>
   </div>
 }

@@ -1,5 +1,5 @@
 import test_tabs { css, open_tab, wait }
-import ../helpers { is_copper, is_fair_skin, open_salon, reading, stage_color }
+import ../helpers { is_copper, is_fair_skin, open_look, open_salon, reading, stage_color, stops }
 
 with test_tabs
 
@@ -54,4 +54,35 @@ test "a step's ring is turned into view, and one drag of it is one step to undo"
     and reading(tab, "Hairline to nape").ends_with("nape")
   tab.click("Undo")
   expect (reading(tab, "Across"), reading(tab, "Hairline to nape")) == ("middle", "75%, back")
+}
+
+test "a message covers no part of the picture, in a window of any size" {
+  tab = open_look("Loose Hair")
+  tab.click("Add Braid")
+  for (width, height) in [(1280, 800), (820, 1100), (360, 740)] {
+    tab.resize(width, height)
+    (message, head) = (tab.bounding_box(css(".stop")), tab.bounding_box(css("#head")))
+    expect not message.overlaps(head) and head.height > 220.0
+    expect message.y + message.height <= F64(height)
+  }
+}
+
+test "a ring stays under the pointer when dragging it brings up a message" {
+  tab = open_salon()
+  tab.click("Close up")
+  tab.click("Section A")
+  tab.type("Hair length", "16")
+  tab.click("Add Gather")
+  wait(300ms)
+  expect stops(tab).is_empty()
+  box = tab.bounding_box(css("#head"))
+  (x, y) = (box.width / 2.0, box.height / 2.0)
+  tab.point_at(css("#head"), x, y - 10.0)
+  tab.pointer_down()
+  tab.point_at(css("#head"), x + 70.0, y + 70.0)
+  wait(300ms)
+  expect stops(tab).size == 1 and tab.bounding_box(css("#head")).height < box.height
+  held = (reading(tab, "Across"), reading(tab, "Hairline to nape"))
+  for pixels in [60.0, 70.0] { tab.point_at(css("#head"), x + pixels, y + pixels) }
+  expect (reading(tab, "Across"), reading(tab, "Hairline to nape")) == held
 }

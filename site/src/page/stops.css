@@ -1,16 +1,18 @@
-.stops { position: absolute; inset: 10px 10px auto; display: grid; gap: 4px; max-height: 30%; overflow-y: auto }
+.stops { overflow-y: auto }
 
 .stop {
   display: flex;
   align-items: center;
   gap: 10px;
+  margin-top: 4px;
   padding: 6px 8px 6px 12px;
   border: 1px solid #d9988a;
   border-radius: 12px;
-  background: #fff5f0f2;
+  background: #fff5f0;
   color: #7a2416;
   font-size: 0.85rem;
   line-height: 1.3;
+  color-scheme: light;
 }
 
 .stop p { flex: 1; margin: 0 }
