@@ -34,12 +34,18 @@ const pencil = "#8f8170"
 // The levels that an artist checks from one view to the next, in centimeters.
 const guides: List<(Text, F64)> = [("crown", 9.0), ("eyes", -2.2), ("chin", -11.9)]
 
-pub fn draw(canvas: HTMLCanvasElement, style: Style, air: Air, finish: Finish) {
+// The side of her that the middle view shows.
+pub table Profile | caption: Str | turn: F64 {
+  right           | "Her right"  | 90.0
+  left            | "Her left"   | 270.0
+}
+
+pub fn draw(canvas: HTMLCanvasElement, style: Style, air: Air, finish: Finish, profile: Profile) {
   claim before draw_notes(_, written) {
     written == notes.blocks(style.hair, route.routes(style.hair))
   }
 
-  claim after draw_views(_, _, _, _) returned _ { draw_notes called }
+  claim after draw_views(_, _, _, _, _) returned _ { draw_notes called }
 
   routes = route.routes(style.hair)
   blocks = notes.blocks(style.hair, routes)
@@ -54,7 +60,7 @@ pub fn draw(canvas: HTMLCanvasElement, style: Style, air: Air, finish: Finish) {
   context.stroke_rect(40, 40, width - 80.0, height - 80.0)
 
   draw_heading(context, style)
-  draw_views(context, style, portrait.poses(routes, air), finish)
+  draw_views(context, style, portrait.poses(routes, air), finish, profile)
   draw_key(context, style.hair)
   draw_notes(context, blocks)
 }
@@ -89,7 +95,7 @@ fn draw_heading(context: Pen, style: Style) {
 }
 
 // The three views share one scale, so that heights can be read straight across.
-fn draw_views(context: Pen, style: Style, poses: [Pose], finish: Finish) {
+fn draw_views(context: Pen, style: Style, poses: [Pose], finish: Finish, profile: Profile) {
   bounds = Bounds.around(poses)
   fitted = bounds.fit(view_width - 20.0, views_height)
   bottom = views_top + views_height
@@ -105,15 +111,21 @@ fn draw_views(context: Pen, style: Style, poses: [Pose], finish: Finish) {
 
   colors = Palette(style.dye, style.complexion, finish)
   for i, side in Side.all {
+    (caption, turn) = if side == :side {
+      (profile.caption, profile.turn)
+    } else {
+      (side.label, side.turn)
+    }
+
     middle = margin + view_width * (F64(i) + 0.5)
     context.save()
     context.begin_path()
     context.rect(0, 0, width, bottom)
     context.clip()
-    picture = portrait.marks(style.hair, poses, Camera(side.turn), colors)
+    picture = portrait.marks(style.hair, poses, Camera(turn), colors)
     pen.paint(context, picture, Framing { origin: dot(middle, level), scale: fitted.scale })
     context.restore()
-    write(context, side.label, middle, bottom + 52.0, "italic 36px", align: :center)
+    write(context, caption, middle, bottom + 52.0, "italic 36px", align: :center)
   }
 
   rule(context, bottom, 3.0, sheet_ink)

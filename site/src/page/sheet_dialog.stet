@@ -7,11 +7,12 @@ import ../picture/portrait
 import ../shape/drape { Air }
 import ./lookbook
 import ./salon
-import ./sheet
+import ./sheet { Profile }
 import ./steering
 import ./words
 
 var has_wash = true
+var profile = Profile.right
 
 pub view SheetDialog(on.close) {
   // Floating hair is caught as it was when the sheet was asked for.
@@ -20,12 +21,12 @@ pub view SheetDialog(on.close) {
   fn ink() -> HTMLCanvasElement {
     canvas = document.element("canvas#sheet")
     air = Air { ..portrait.still_air(salon.style), time: @moment }
-    sheet.draw(canvas, salon.style, air, if @has_wash { :washed } else { :inked })
+    sheet.draw(canvas, salon.style, air, if @has_wash { :washed } else { :inked }, @profile)
     canvas
   }
 
   task keep_inked {
-    restart on salon.style, @has_wash
+    restart on salon.style, @has_wash, @profile
 
     // The sheet is large, so it waits for a pause in the typing.
     await sleep(100ms)
@@ -65,6 +66,13 @@ pub view SheetDialog(on.close) {
         on.input={salon.adjust(it => it.title = copy value)}
         on.change={salon.settle()}
       />
+      <div class="segmented" role="group" aria-label="Side view">
+        for choice in Profile.all {
+          <button aria-pressed={choice == @profile} on.click={@profile = choice}>
+            {choice.caption}
+          </button>
+        }
+      </div>
       <label><input type="checkbox" role="switch" checked={edit @has_wash}/>"Color wash"</label>
       <button class="primary" autofocus on.click={await save()}>
         <Icon name={icons.download}/>"Save sheet"
@@ -76,7 +84,7 @@ pub view SheetDialog(on.close) {
     <canvas
       id="sheet"
       role="img"
-      aria-label="{words.title(salon.style)}, from the front, the side and the back"
+      aria-label="{words.title(salon.style)}, from the front, {@profile.caption.lower_ascii()} and the back"
     ></canvas>
   </dialog.Dialog>
 }

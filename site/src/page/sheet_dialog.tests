@@ -1,6 +1,6 @@
 import json
 import test_tabs { BrowserTab, TestColor, css, wait }
-import ../helpers { open_salon }
+import ../helpers { open_look, open_salon }
 import ../rules/scalp { Spot }
 import ../rules/steps { Step }
 import ../rules/style { Hair, Section, Style }
@@ -132,3 +132,42 @@ test "undoing a slider leaves the name that was typed before it" {
   tab.click("Ink a sheet")
   expect tab.value("Name of the style") == "Mine"
 }
+
+fn saved_picture(tab: BrowserTab) -> List<u8> {
+  count = tab.downloads().size
+  tab.click("Save sheet")
+  expect test_tabs.becomes_true(10s, () => tab.downloads().size > count)
+  tab.downloads()[count].body
+}
+
+// This is the band of pixels under the middle view, at the height of its caption's small letters.
+fn middle_caption(tab: BrowserTab) -> List<Bool> {
+  scale = tab.bounding_box(css("#sheet")).width / 2400.0
+  List.filled_by(
+    60,
+    i => tab.color_at(css("#sheet"), (1110.0 + 3.0 * F64(i)) * scale, 1194.0 * scale).g < 150,
+  )
+}
+
+test "the middle view is her right at first, and her left is saved once that's chosen" {
+  set_time_limit(120s)
+  tab = open_look("Side Fishtail")
+  tab.click("Ink a sheet")
+  expect tab.attribute("Her right", "aria-pressed") == "true"
+  (right, right_caption) = (saved_picture(tab), middle_caption(tab))
+
+  // Her cheek changes sides, and the braid's tail is behind the cape from her right.
+  expect is_brown_skin(sheet_color(tab, 1218.0, 470.0))
+    and not is_silver(sheet_color(tab, 1280.0, 810.0))
+  tab.click("Her left")
+  is_saved_anew = saved_picture(tab) != right
+  expect is_saved_anew and middle_caption(tab) != right_caption
+  expect is_brown_skin(sheet_color(tab, 1142.0, 470.0))
+    and is_silver(sheet_color(tab, 1120.0, 810.0))
+  expect tab.attribute(css("#sheet"), "aria-label")
+    == "Side Fishtail, from the front, her left and the back"
+}
+
+fn is_brown_skin(color: TestColor) -> Bool { color.r > color.b + 50 }
+
+fn is_silver(color: TestColor) -> Bool { color.b > color.r }
