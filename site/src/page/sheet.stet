@@ -100,8 +100,9 @@ fn draw_views(context: Pen, style: Style, poses: [Pose], finish: Finish, profile
   fitted = bounds.fit(view_width - 20.0, views_height)
   bottom = views_top + views_height
 
-  // A mannequin that's shown whole stands on the bottom line, unless its hair hangs lower still.
-  standing = bottom + min(mannequin.foot, bounds.bottom) * fitted.scale
+  // A mannequin that's shown whole stands on the bottom line. Longer hair gets a taller stand.
+  floor = min(mannequin.foot, bounds.bottom)
+  standing = bottom + floor * fitted.scale
   level = max(views_top + fitted.origin.y, standing)
   for (name, height) in guides {
     y = level - height * fitted.scale
@@ -122,7 +123,7 @@ fn draw_views(context: Pen, style: Style, poses: [Pose], finish: Finish, profile
     context.begin_path()
     context.rect(0, 0, width, bottom)
     context.clip()
-    picture = portrait.marks(style.hair, poses, Camera(turn), colors)
+    picture = portrait.marks(style.hair, poses, Camera(turn), colors, floor: floor)
     pen.paint(context, picture, Framing { origin: dot(middle, level), scale: fitted.scale })
     context.restore()
     write(context, caption, middle, bottom + 52.0, "italic 36px", align: :center)

@@ -171,3 +171,16 @@ test "the middle view is her right at first, and her left is saved once that's c
 fn is_brown_skin(color: TestColor) -> Bool { color.r > color.b + 50 }
 
 fn is_silver(color: TestColor) -> Bool { color.b > color.r }
+
+test "with long hair, the stand reaches the floor line in all three views" {
+  set_time_limit(120s)
+  tab = open_look("Loose Hair")
+  tab.type("Hair length", each("75", "150"))
+  tab.click("Ink a sheet")
+
+  // The floor line is at 1150, and the wood is a lighter brown than her hair.
+  for middle in [467.0, 1200.0, 1933.0] {
+    base = sheet_color(tab, middle, 1145.0)
+    expect 160 < base.r < 200 and base.r > base.b + 40
+  }
+}

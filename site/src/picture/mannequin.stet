@@ -83,8 +83,13 @@ const stand_rings: List<Ring> = rounded(rounded([
   ring(-54.0, 9.4, 8.4, -10.4),
 ]))
 
-// The lowest point of the mannequin.
+// The lowest point of the mannequin, unless its stand is made taller.
 pub const foot = -54.0
+
+// The stand's pole is drawn out until its base is on the floor.
+fn stand(floor: F64) -> List<Ring> {
+  stand_rings.map(it => if it.y < -48.0 { Ring { ..it, y: it.y + (floor - foot) } } else { it })
+}
 
 fn Ring.points(self) -> List<Point> { List.filled_by(36, i => @at(tau * F64(i) / 36.0)) }
 
@@ -102,11 +107,11 @@ pub fn on_face(x: F64, y: F64) -> Point {
   level.at((x / level.half_width).asin())
 }
 
-pub fn trunk(view: Camera, colors: Palette) -> List<Mark> {
+pub fn trunk(view: Camera, colors: Palette, floor: F64) -> List<Mark> {
   (ink, shadow) = (colors.ink, dot(-3.0, -0.5))
   var drawn: List<Mark> = [
     :solid(Shaded {
-      pieces: bands(stand_rings, view),
+      pieces: bands(stand(floor), view),
       light: colors.wood,
       shade: colors.wood,
       ink,

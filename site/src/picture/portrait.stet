@@ -26,13 +26,15 @@ pub fn still_air(style: Style) -> Air {
 
 pub fn poses(routes: [Route], air: Air) -> List<Pose> { routes.map(route => Pose(route, air)) }
 
-// `tints` has a color for each section, to be used in place of the hair's own.
+// `tints` has a color for each section, to be used in place of the hair's own. `floor` is the
+// height that the stand reaches down to.
 pub fn marks(
   hair: Hair,
   posed: [Pose],
   view: Camera,
   colors: Palette,
   tints: [HairColors] = [],
+  floor: F64 = mannequin.foot,
 ) -> List<Mark> {
   shades = List.filled_by(posed.size, section => tints.get(section) else colors.hair)
   ears = face.ears(view, colors, are_near: true)
@@ -50,7 +52,7 @@ pub fn marks(
 
   Stack { behind, between, in_front } = Stack.of(pieces)
   var drawn = behind
-  drawn.append(mannequin.trunk(view, colors))
+  drawn.append(mannequin.trunk(view, colors, floor))
   drawn.append(between)
   drawn.append(mannequin.head(view, colors))
   drawn.append(roots.marks(hair, view, shades, colors.parting))
