@@ -184,3 +184,16 @@ test "with long hair, the stand reaches the floor line in all three views" {
     expect 160 < base.r < 200 and base.r > base.b + 40
   }
 }
+
+test "the back of her neck has no line across it" {
+  set_time_limit(120s)
+  tab = open_look("Ballerina")
+  tab.click("Ink a sheet")
+  skin = sheet_color(tab, 1933.0, 890.0)
+  scale = tab.bounding_box(css("#sheet")).width / 2400.0
+
+  // Her chin is at 848.
+  for y in 820..880 by 2 {
+    expect tab.color_at(css("#sheet"), 1933.0 * scale, F64(y) * scale) == skin
+  }
+}

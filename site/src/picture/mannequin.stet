@@ -177,11 +177,13 @@ pub fn head(view: Camera, colors: Palette) -> List<Mark> {
     + face.features(view, colors)
 }
 
-// The neck is drawn before the head, but from behind it has to cover the jaw.
+// The neck is drawn before the head, but from behind it has to cover the jaw, down to the line
+// under the chin.
 fn nape(view: Camera, colors: Palette) -> List<Mark> {
   if view.level.z > 0.2 { return [] }
   under_skull = head_rings.filter(it => -8.0 < it.y < 0.0) + neck_rings[1..2]
-  backs = [under_skull, neck_rings[..4].map(it => it)].map(rings => {
+  under_chin: List<Ring> = [neck_rings[3], neck_rings[3].mix(neck_rings[4], 0.5)]
+  backs = [under_skull, neck_rings[..4].map(it => it), under_chin].map(rings => {
     hull(
       view.project_all(rings.flat_map(it => it.points().filter(at => at.z < neck.middle.z + 0.1)))
     )
