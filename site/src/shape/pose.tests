@@ -1,5 +1,7 @@
 import math { pi }
+import random
 import ../rules/scalp { Spot }
+import ../rules/steps { Step }
 import ../rules/style { Centimeters, Chain, Hair, Percent, Section }
 import ../rules/weave { Pattern, Weave }
 
@@ -195,4 +197,47 @@ test "on a head of mixed lengths, each lock is posed once, at its own length" (
   }
 
   expect posed.sorted() == List.filled_by(scalp.lock_count, lock => Int(lock))
+}
+
+// Three sections of scattered locks, with any steps but a Join. A seed always gives the same hair.
+fn unjoined(seed: u64) -> Hair {
+  var rng = random.new(seed), hair = Hair(5 + rng.below(146))
+  for section in 1..=2 {
+    steps = List.filled_by(rng.below(6), _ => {
+      spot = Spot { across: rng.below(101) - 50, back: rng.below(101) }
+      weave = Pattern.all[rng.below(Pattern.all.size)].weave()
+      choices: List<Step> = [
+        :gather(spot), :braid(weave, 1 + rng.below(20)), :french_braid(weave, spot),
+        :coil(2 + rng.below(8)), :pin(spot, rng.below(20)), :tie(2 + rng.below(20)),
+      ]
+
+      choices[rng.below(choices.size)]
+    })
+
+    locks = List.filled_by(rng.below(120), _ => Int(rng.below(scalp.lock_count)))
+    expect hair.add_section(locks, Section { steps, is_tucked: rng.below(2) == 0 })
+    if rng.below(2) == 0 { hair.set_length(section, 5 + rng.below(146)) }
+  }
+
+  hair
+}
+
+// The totals were taken from the page as it was before it had Joins.
+test "styles without a Join have the figures, the stops and the hair that they always had" {
+  set_time_limit(120s)
+  var figures = 0, stops = 0, shape = 0.0
+  for seed in 0..100 {
+    for found in route.routes(unjoined(u64(seed))) {
+      figures += found.left.sum()
+        + found.wanted.sum()
+        + found.spent.sum(it => it.least + 2 * it.most)
+      if found.stop is some(stop) { stops += 1 + stop.step + 10 * stop.done + 100 * stop.needed }
+      pose = Pose(found, Air { gravity: 0.8, curl: 0.3 })
+      for member in 0..pose.locks.size {
+        shape += joined(pose, member).sum(at => at.x + 2.0 * at.y + 3.0 * at.z)
+      }
+    }
+  }
+
+  expect (figures, stops) == (12_127_373, 401_542) and shape.is_near(-68_186_386.766, 0.1)
 }
