@@ -23,6 +23,7 @@ pub type Step =
   | coil(quarters: Quarters)
   | pin(at: Spot, slack: Slack)
   | tie(drop: Drop)
+  | join(at: Spot)
 
 pub Step is Json
 
@@ -33,6 +34,7 @@ pub table Kind | label: Str     | hint: Str {
   coil         | "Coil"         | "Wind the hair, or its braid, into a bun"
   pin          | "Pin"          | "Carry the hair, or its braid, to a spot and fix it there"
   tie          | "Tie"          | "Add a band further down, which leaves a bubble"
+  join         | "Join"         | "Band this hair and that of other sections as one bundle"
 }
 
 pub fn Step.kind(self) -> Kind {
@@ -43,13 +45,14 @@ pub fn Step.kind(self) -> Kind {
     :coil(_) => :coil
     :pin(_, _) => :pin
     :tie(_) => :tie
+    :join(_) => :join
   }
 }
 
 // Where on the scalp the step takes the hair, if it takes it anywhere.
 pub fn Step.spot(self) -> Spot? {
   match self {
-    :gather(spot) | :french_braid(_, spot) | :pin(spot, _) => spot
+    :gather(spot) | :french_braid(_, spot) | :pin(spot, _) | :join(spot) => spot
     else => none
   }
 }
@@ -59,6 +62,7 @@ pub fn Step.aimed_at(self, spot: Spot) -> Step {
     :gather(_) => :gather(spot)
     :french_braid(weave, _) => :french_braid(weave, spot)
     :pin(_, slack) => :pin(spot, slack)
+    :join(_) => :join(spot)
     else => self
   }
 }
@@ -69,6 +73,7 @@ pub fn Step.mirrored(self) -> Step {
     :gather(at) => :gather(at.mirrored())
     :french_braid(weave, to) => :french_braid(weave, to.mirrored())
     :pin(at, slack) => :pin(at.mirrored(), slack)
+    :join(at) => :join(at.mirrored())
     :braid(_, _) | :coil(_) | :tie(_) => self
   }
 
@@ -99,5 +104,6 @@ pub fn suggested(kind: Kind, locks: [Int], chain: [Step]) -> Step {
       0,
     )
     :tie => :tie(8)
+    :join => :join(Spot { across: 0, back: 90 })
   }
 }

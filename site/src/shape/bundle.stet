@@ -1,5 +1,6 @@
-// Cuts a section's gathered hair into short slices, and places each one's strands around the spine.
+// Cuts a branch of gathered hair into short slices, and places each one's strands around the spine.
 import math { pi }
+import ./branches { Branch }
 import ./moves { Stretch }
 import ./path { Point }
 import ./spine { Frame, Spine }
@@ -14,15 +15,25 @@ pub data Strand {
 }
 
 // A short piece of the bundle, such as one pass of a braid. Its strands have a point for each of
-// its frames. `slots` has the strand that each member is in, and is empty if there's only one.
-pub data Slice { frames: List<Frame>, strands: List<Strand>, slots: List<Int> = [] }
+// its frames. `slots` has the strand that each member is in, and is empty if there's only one. The
+// other fields are its branch's.
+pub data Slice {
+  frames: List<Frame>,
+  strands: List<Strand>,
+  slots: List<Int> = [],
+  section: Size,
+  first: Size,
+  count: Size,
+}
 
 pub fn Slice.middle(self) -> Frame { @frames[@frames.size / 2] }
 
 pub fn Slice.is_woven(self) -> Bool { @strands.size > 1 }
 
+pub fn Slice.holds(self, member: Size) -> Bool { @first <= member < @first + @count }
+
 pub fn Slice.strand_of(self, member: Size) -> Int {
-  if @slots.is_empty() { 0 } else { @slots[member] }
+  if @slots.is_empty() { 0 } else { @slots[member - @first] }
 }
 
 // The same slice, with each strand only this share as far from the spine.
@@ -36,18 +47,24 @@ pub fn Slice.narrowed(self, share: F64) -> Slice {
 }
 
 // `all` has every stretch of the bundle.
-pub fn slices(stretch: Stretch, all: [Stretch], line: Spine, radius: F64) -> List<Slice> {
+pub fn slices(stretch: Stretch, all: [Stretch], line: Spine, branch: Branch) -> List<Slice> {
   if stretch.texture is :woven(pass, slots) {
     is_last = not all.any(next => next.from == stretch.to and next.continues_a_braid())
-    return [woven_slice(stretch, pass, slots, is_last, line)]
+    return [woven_slice(stretch, pass, slots, is_last, line, branch)]
   }
 
   count = ((stretch.to - stretch.from) / 2.0).ceil().to_int_clamped(1, 1000)
   List.filled_by(count, i => {
     shares = path.trace(3, share => (F64(i) + share) / F64(count))
     frames = shares.map(share => line.frame(stretch.distance(share)))
-    half_widths = shares.map(share => radius * girth(stretch, share))
-    Slice { strands: [Strand { points: frames.map(frame => frame.at), half_widths }], frames }
+    half_widths = shares.map(share => branch.radius() * girth(stretch, share))
+    Slice {
+      strands: [Strand { points: frames.map(frame => frame.at), half_widths }],
+      frames,
+      section: branch.section,
+      first: branch.first,
+      count: branch.count,
+    }
   })
 }
 
@@ -66,6 +83,7 @@ fn woven_slice(
   slots: [Int],
   is_last: Bool,
   line: Spine,
+  branch: Branch,
 ) -> Slice {
   shares = path.trace(6, share => share)
   frames = shares.map(share => line.frame(stretch.distance(share)))
@@ -86,5 +104,12 @@ fn woven_slice(
     }
   })
 
-  Slice { frames, strands: woven, slots }
+  Slice {
+    frames,
+    strands: woven,
+    slots,
+    section: branch.section,
+    first: branch.first,
+    count: branch.count,
+  }
 }

@@ -3,7 +3,7 @@
 // Gathered hair follows one line, its spine. Two marks advance along it: `laid` is how much of it
 // is fixed to the head, and `reach` is how much has been worked in any way. A braid adds to the
 // reach and hangs free, so a coil or a pin that comes next lays down the braid itself, and takes
-// more hair only once it has passed the braid's end.
+// more hair only once it has passed the braid's end. A Join starts a new spine at its band.
 import math { tau }
 import ../rules/ledger { Bill }
 import ../rules/scalp { Place }
@@ -33,11 +33,17 @@ pub fn Stretch.continues_a_braid(self) -> Bool { @texture is :woven(pass, _) and
 
 pub type Fastener = band(distance: F64) | pin(distance: F64)
 
-// A move `counts` if it's one of the passes or quarter turns that its step asked for.
+// Some of the hair that a Join takes: `count` members, from `first` on. If it's gathered already,
+// it has a last leg of its own spine, which ends at the ring.
+pub data Part { first: Size, count: Size, leg: Leg? = none, stretch: Stretch? = none }
+
+// A move `counts` if it's one of the passes or quarter turns that its step asked for. A Join is one
+// move, and the only kind that has `parts`.
 pub data Move {
   step: Size,
   counts: Bool = false,
   runs: List<Run> = [],
+  parts: List<Part> = [],
   leg: Leg? = none,
   stretch: Stretch? = none,
   fastener: Fastener? = none,
@@ -48,7 +54,11 @@ const stem = 1.6
 
 pub fn bundle_radius(lock_count: Size) -> F64 { 0.45 + 0.135 * F64(lock_count).sqrt() }
 
+// A section's hair, as its steps have left it. It's loose if it has no anchor.
+data Hank { locks: List<Int>, anchor: Place?, lift: F64, laid: F64, reach: F64 }
+
 type Planner {
+  locks: List<Int>,
   roots: List<Place>,
   home: Place,
   radius: F64,
@@ -84,6 +94,7 @@ pub fn plan(locks: [Int], chain: [Step]) -> List<Move> {
 
   if locks.is_empty() { return [] }
   var planner = Planner {
+    locks,
     roots: locks.map(scalp.root),
     home: scalp.middle(locks),
     radius: bundle_radius(locks.size),
@@ -98,6 +109,7 @@ pub fn plan(locks: [Int], chain: [Step]) -> List<Move> {
       :coil(quarters) => planner.coil(quarters)
       :pin(spot, slack) => planner.pin(spot.place(), F64(slack))
       :tie(drop) => planner.tie(F64(drop))
+      :join(spot) => planner.join(spot.place())
     }
   }
 
@@ -229,7 +241,7 @@ fn Planner.coil_height(self, turns: F64) -> F64 { @radius * 0.8 * turns }
 fn Planner.pin(edit self, place: Place, slack: F64) {
   claim @has_begun(old @step)
 
-  lift = 0.5 + 0.8 * @radius
+  lift = pinned_lift(@radius)
   from = @bundle()
   move = @lay(Leg { line: scalp_line(from, @lift, place, lift), slack })
   @moves.push(Move { ..move, fastener: :pin(@laid) })
@@ -237,12 +249,69 @@ fn Planner.pin(edit self, place: Place, slack: F64) {
   @lift = lift
 }
 
+fn pinned_lift(radius: F64) -> F64 { 0.5 + 0.8 * radius }
+
 fn Planner.tie(edit self, drop: F64) {
   claim @has_begun(old @step)
 
   _ = @bundle()
   stretch = @extend(@reach + drop, :bubble)
   @moves.push(Move { step: @step, stretch, fastener: :band(@reach) })
+}
+
+fn Planner.join(edit self, place: Place) {
+  claim @has_begun(old @step)
+
+  hanks = [@hank()]
+
+  // The parts have to meet, so they all arrive as low as the lowest would.
+  lift = hanks.map(hank => hank.arriving_lift()).min() else panic("a section has hair of its own")
+  var locks = List<Int>(), parts = List<Part>(), runs = List<Run>()
+  for hank in hanks {
+    parts.push(hank.carried(locks.size, place, lift))
+    for lock in hank.locks {
+      if hank.anchor is none {
+        runs.push(Run { member: locks.size, line: comb(scalp.root(lock), place, lift) })
+      }
+
+      locks.push(lock)
+    }
+  }
+
+  @roots = locks.map(scalp.root)
+  @radius = bundle_radius(locks.size)
+  @locks = locks
+  @anchor = place
+  @lift = lift + stem
+  @laid = 0.0
+  @reach = 0.0
+  move = @lay(Leg { line: [body.on_scalp(place, lift), body.on_scalp(place, @lift)] })
+  @moves.push(Move { ..move, runs, parts, fastener: :band(@laid - 0.4 * stem) })
+}
+
+fn Planner.hank(self) -> Hank {
+  Hank { locks: @locks, anchor: @anchor, lift: @lift, laid: @laid, reach: @reach }
+}
+
+// Loose hair would arrive as it does at a gather, and gathered hair as it does at a pin.
+fn Hank.arriving_lift(self) -> F64 {
+  if @anchor is none { 0.5 } else { pinned_lift(bundle_radius(@locks.size)) }
+}
+
+// Worked hair that's longer than the way becomes slack, so that all of it comes before the band.
+fn Hank.carried(self, first: Size, place: Place, lift: F64) -> Part {
+  part = Part { first, count: @locks.size }
+  line = scalp_line(@anchor else return part, @lift, place, lift)
+  to = @laid + path.length(line)
+  Part {
+    ..part,
+    leg: Leg { line, slack: max(@reach - to, 0.0) },
+    stretch: if to > @reach + 0.001 {
+      Stretch { from: @reach, to, texture: :smooth }
+    } else {
+      none
+    },
+  }
 }
 
 // Fixes the next piece of the spine to the head.
@@ -301,6 +370,13 @@ pub fn bills(moves: [Move], member_count: Size) -> List<Bill> {
     for run in move.runs {
       has_joined[run.member] = true
       costs[run.member] = path.length(run.line)
+    }
+
+    for part in move.parts {
+      for member in part.first..part.first + part.count {
+        has_joined[member] = true
+        if part.stretch is some(stretch) { costs[member] = stretch.to - stretch.from }
+      }
     }
 
     if move.stretch is some(stretch) {

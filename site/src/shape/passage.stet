@@ -11,18 +11,19 @@ const most_past_the_tip = 3.0
 const most_past_the_charge = 10.0
 
 // How a lock reaches the bundle, and the slice that it enters there.
-pub data Join { run: List<Point> = [], slice: Size = 0 }
+pub data Entry { run: List<Point> = [], slice: Size = 0 }
 
 // `exit` is where the lock's last strand ends.
 pub data Passage { length: F64, exit: Point }
 
 // A lock that was never gathered has none.
-pub fn measure(joins: [Join], slices: [Slice]) -> List<Passage?> {
+pub fn measure(entries: [Entry], slices: [Slice]) -> List<Passage?> {
   strand_lengths = slices.map(slice => slice.strands.map(strand => path.length(strand.points)))
-  List.filled_by(joins.size, member => {
-    join = joins[member]
-    var exit = try join.run.last(), length = path.length(join.run)
-    for i in join.slice..slices.size {
+  List.filled_by(entries.size, member => {
+    entry = entries[member]
+    var exit = try entry.run.last(), length = path.length(entry.run)
+    for i in entry.slice..slices.size {
+      if not slices[i].holds(member) { continue }
       strand = slices[i].strand_of(member)
       points = slices[i].strands[strand].points
       length += (points[0] - exit).length() + strand_lengths[i][strand]
@@ -37,14 +38,14 @@ pub fn measure(joins: [Join], slices: [Slice]) -> List<Passage?> {
 //
 // With no width at all, a lock would follow the spine, which it has paid for. A way's length is
 // convex in the width, so the width that's found by proportion between the two is tight enough.
-pub fn fit(route: Route, joins: [Join], edit slices: List<Slice>) -> List<Passage?> {
-  wide = measure(joins, slices)
+pub fn fit(route: Route, entries: [Entry], edit slices: List<Slice>) -> List<Passage?> {
+  wide = measure(entries, slices)
   too_long = List
-    .filled_by(joins.size, member => Size(member))
+    .filled_by(entries.size, member => Size(member))
     .filter(member => { (wide[member]?.length else 0.0) > allowance(route, member) })
 
   if too_long.is_empty() { return wide }
-  taut = measure(joins, slices.map(slice => slice.narrowed(0.0)))
+  taut = measure(entries, slices.map(slice => slice.narrowed(0.0)))
   var width = 1.0
   for member in too_long {
     (some(most), some(least)) = (wide[member], taut[member]) else panic("this lock was gathered")
@@ -52,7 +53,7 @@ pub fn fit(route: Route, joins: [Join], edit slices: List<Slice>) -> List<Passag
   }
 
   slices = slices.map(slice => slice.narrowed(width))
-  measure(joins, slices)
+  measure(entries, slices)
 }
 
 fn allowance(route: Route, member: Size) -> F64 {

@@ -1,15 +1,16 @@
 // Where every lock of a section is, in the air as it is now.
 //
-// A gathered lock goes over the scalp by its run, through one strand of each slice, and out into
-// its free end. That end gets whatever length the rest has left, counting the way across from each
-// part to the next, so the lock's length never changes.
+// A gathered lock goes over the scalp by its run, through one strand of each slice that holds it,
+// and out into its free end. That end gets whatever length the rest has left, counting the way
+// across from each part to the next, so the lock's length never changes.
 import math { tau }
 import ../rules/scalp
 import ./body
+import ./branches { branches }
 import ./bundle { Slice }
 import ./drape { Air, Growth, Tress, jitter }
 import ./moves { Fastener, Stretch }
-import ./passage { Join, Passage }
+import ./passage { Entry, Passage }
 import ./path { Point }
 import ./route { Route }
 import ./spine { Frame, Spine }
@@ -34,31 +35,34 @@ pub fn End.points(self) -> List<Point> {
 
 pub fn Pose.new(route: Route, air: Air) -> Pose {
   var pose = Pose { locks: [], slices: [], ornaments: [] }
-  var joins = List.filled(route.locks.size, Join {})
-  if not route.moves.is_empty() {
-    line = Spine(route, air)
-    stretches = route.moves.filter_map(move => move.stretch)
-    for move in route.moves {
+  var entries = List.filled(route.locks.size, Entry {})
+  all = branches(route)
+  for index, branch in all {
+    line = Spine(branch, air)
+    stretches = branch.moves.filter_map(move => move.stretch)
+    for move in branch.moves {
       for run in move.runs {
-        joins[run.member] = Join { run: copy run.line, slice: pose.slices.size }
+        entries[branch.first + run.member] = Entry { run: copy run.line, slice: pose.slices.size }
       }
 
       if move.stretch is some(stretch) {
-        pose.slices.append(bundle.slices(stretch, stretches, line, route.radius()))
+        pose.slices.append(bundle.slices(stretch, stretches, line, branch))
       }
 
       if move.fastener is some(fastener) {
-        pose.ornaments.push(ornament(fastener, line, route.radius()))
+        pose.ornaments.push(ornament(fastener, line, branch.radius()))
       }
     }
 
-    if finishing(route, stretches[stretches.size - 1], line) is some(last) {
+    // The other branches end in a Join's band.
+    if index == all.size - 1
+        and finishing(route, stretches[stretches.size - 1], line) is some(last) {
       pose.ornaments.push(last)
     }
   }
 
-  passages = passage.fit(route, joins, edit pose.slices)
-  pose.locks = locks(route, joins, passages, pose.slices, air)
+  passages = passage.fit(route, entries, edit pose.slices)
+  pose.locks = locks(route, entries, passages, pose.slices, air)
   pose
 }
 
@@ -74,14 +78,14 @@ fn finishing(route: Route, last: Stretch, line: Spine) -> Ornament? {
 
 fn locks(
   route: Route,
-  joins: [Join],
+  entries: [Entry],
   passages: [Passage?],
   slices: [Slice],
   air: Air,
 ) -> List<Lock> {
   side = parted_side(route.locks)
-  List.filled_by(joins.size, member => {
-    (number, join) = (route.locks[member], joins[member])
+  List.filled_by(entries.size, member => {
+    (number, entry) = (route.locks[member], entries[member])
     whole = F64(route.lengths[member]) / 10.0
     end = if passages[member] is some(way) {
       gathered_end(route, member, way.exit, whole - way.length, slices[slices.size - 1], air)
@@ -89,7 +93,7 @@ fn locks(
       loose_end(number, whole, side, air)
     }
 
-    Lock { number, run: join.run, first_slice: join.slice, end }
+    Lock { number, run: entry.run, first_slice: entry.slice, end }
   })
 }
 

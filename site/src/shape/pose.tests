@@ -17,7 +17,9 @@ fn routed(width: u8, length: Centimeters, section: Section) -> Route {
 fn parts(pose: Pose, member: Size) -> List<List<Point>> {
   lock = pose.locks[member]
   slices = if lock.run.is_empty() { [] } else { pose.slices[lock.first_slice..] }
-  in_bundle = slices.map(slice => slice.strands[slice.strand_of(member)].points)
+  in_bundle = slices
+    .filter(slice => slice.holds(member))
+    .map(slice => slice.strands[slice.strand_of(member)].points)
   ([lock.run] + in_bundle + [lock.end.points()]).filter(part => not part.is_empty())
 }
 

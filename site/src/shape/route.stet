@@ -16,6 +16,7 @@ pub data Stop { step: Size, done: Size, wanted: Size, needed: Int }
 // that it would make if the hair had no end. `unwoven` has the French braids that the hair got
 // through with no room for a single pass.
 pub data Route {
+  section: Size,
   locks: List<Int>,
   lengths: List<Size>,
   moves: List<Move>,
@@ -106,6 +107,7 @@ pub fn route(hair: Hair, index: Size) -> Route {
   paid = bills[..account.made]
   finished = if locks.is_empty() { 0 } else { account.unfinished_step else section.steps.size }
   Route {
+    section: index,
     wanted: List.filled_by(section.steps.size, step => counted(planned, step)),
     spent: List.filled_by(section.steps.size, step => cost(paid.filter(bill => bill.step == step))),
     unwoven: unwoven(section.steps[..finished], planned),

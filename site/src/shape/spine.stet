@@ -1,10 +1,10 @@
-// The line that a section's gathered hair follows, as it lies in the air now.
+// The line that a branch of gathered hair follows, as it lies in the air now.
 import math { pi, tau }
 import ./body
+import ./branches { Branch }
 import ./drape { Air, Growth }
 import ./moves { Leg }
 import ./path { Point, point, up }
-import ./route { Route }
 
 // `normal` comes out of the face of a braid.
 pub data Frame { at: Point, heading: Point, normal: Point }
@@ -14,11 +14,10 @@ pub type Spine { frames: List<Frame> }
 // The frames are this far apart.
 const spacing = 0.5
 
-// The route has to have at least one move.
-pub fn Spine.new(route: Route, air: Air) -> Spine {
-  radius = route.radius()
+pub fn Spine.new(branch: Branch, air: Air) -> Spine {
+  radius = branch.radius()
   var line = List<Point>(), reach = 0.0
-  for move in route.moves {
+  for move in branch.moves {
     if move.leg is some(leg) { line.append(slackened(leg, radius, air)) }
     if move.stretch is some(stretch) { reach = stretch.to }
   }
@@ -27,14 +26,14 @@ pub fn Spine.new(route: Route, air: Air) -> Spine {
   shoulder = shoulder_for(line[line.size - 1])
   line.append(free_end(line, reach - path.length(line) + 2.0, radius, air))
   var frames = frames_along(path.evenly_spaced(line, spacing), shoulder)
-  for start in braid_starts(route) { untwist_start(edit frames, start) }
+  for start in braid_starts(branch) { untwist_start(edit frames, start) }
   Spine { frames }
 }
 
 // The distances at which smooth hair becomes a braid.
-fn braid_starts(route: Route) -> List<F64> {
+fn braid_starts(branch: Branch) -> List<F64> {
   var starts = List<F64>(), was_woven = true
-  for move in route.moves {
+  for move in branch.moves {
     stretch = move.stretch else continue
     is_woven = stretch.texture is :woven(_, _)
     if is_woven and not was_woven { starts.push(stretch.from) }

@@ -1,15 +1,16 @@
 import ../rules/scalp { Spot }
 import ../rules/style { Chain, Hair, Section }
 import ../rules/weave { Pattern }
+import ./route
 
 fn spot(across: scalp.Across, back: scalp.Back) -> Spot { Spot { across, back } }
 
 // The section is the first few locks of each row.
-fn routed(columns: Int, steps: Chain) -> Route {
+fn routed(columns: Int, steps: Chain) -> Branch {
   var hair = Hair(150)
   locks = hair.locks_of(0).filter(lock => lock % scalp.columns < columns)
   _ = hair.add_section(locks, Section { steps })
-  route.route(hair, 1)
+  branches.branches(route.route(hair, 1))[0]
 }
 
 fn is_inside(at: Point) -> Bool {
@@ -48,6 +49,24 @@ test "below the chin, a braid that hangs from anywhere never climbs" {
       found = routed(columns, [:gather(spot(across, back)), :braid(Pattern.classic.weave(), 40)])
       low = Spine(found, Air {}).frames.filter(frame => frame.at.y < -11.0)
       expect not low.is_empty() and low.all(frame => frame.heading.y < 0.2)
+    }
+  }
+}
+
+test "a braid of any length loops to its Join outside the mannequin, and ends at the band" {
+  set_time_limit(120s)
+  spots = [spot(0, 0), spot(0, 30), spot(0, 100), spot(-45, 40), spot(45, 40), spot(20, 85)]
+  air = Air { gravity: each(1.0, 0.8, 0.0) }
+  (columns, passes) = each((1, 12), (1, 80), (16, 12), (16, 32))
+  for from in spots {
+    for to in spots {
+      found = routed(columns, [:gather(from), :braid(Pattern.classic.weave(), passes), :join(to)])
+      line = Spine(found, air)
+      expect found.moves.size == passes + 2
+      expect line.frames.count(frame => is_inside(frame.at)) == 0
+      leg = found.moves[passes + 1].leg else panic("the braid is carried to the ring")
+      end = found.moves.filter_map(move => move.stretch?.to).max() else panic("this has a braid")
+      expect (line.frame(end).at - leg.line[leg.line.size - 1]).length() < 1.0
     }
   }
 }
