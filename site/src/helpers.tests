@@ -1,4 +1,5 @@
 import test_tabs { BrowserTab, TestColor, css, open_blank_tab, wait }
+import ./rules/style { Section }
 
 // With less motion, the head stands still and each change shows in the next frame.
 pub fn open_salon() -> BrowserTab {
@@ -40,3 +41,8 @@ pub fn section_rows(tab: BrowserTab) -> List<Text> { tab.texts(css(".sections .a
 pub fn step_rows(tab: BrowserTab) -> List<Text> { tab.texts(css(".chain .summary")) }
 
 pub fn stops(tab: BrowserTab) -> List<Text> { tab.texts(css(".stop p")) }
+
+// A generated Join names sections that aren't there, which Hair refuses. This unticks them.
+pub fn alone(section: Section) -> Section {
+  Section { ..section, steps: section.steps.map(step => step.naming([])) }
+}

@@ -17,7 +17,7 @@ pub view Editor(number: Size, step: Step) {
   <section class="editor" aria-label="Step {number}">
     <p><b>"{number}. {step.kind().label}."</b> " {step.kind().hint}."</p>
     match step {
-      :gather(_) | :join(_) => {}
+      :gather(_) | :join(_, _) => {}
       :braid(weave, passes) => {
         <WeaveEditor weave={weave} on.pick={set(:braid(value, passes))}/>
         <Slider

@@ -1,6 +1,6 @@
 import json
 import test_tabs { css }
-import ../helpers { open_salon, stops }
+import ../helpers { alone, open_salon, stops }
 import ../rules/scalp { Spot }
 import ../rules/steps { Step }
 import ../rules/style { Centimeters, Chain, Section, Style }
@@ -47,7 +47,7 @@ test "the notes warn of a French braid that has no room, and leave out its seque
 fn styled(width: u8, length: Centimeters, steps: Chain) -> Hair {
   var hair = Hair(length)
   locks = hair.locks_of(0).filter(lock => lock % scalp.columns <= width % scalp.columns)
-  _ = hair.add_section(locks, Section { steps })
+  _ = hair.add_section(locks, alone(Section { steps }))
   hair
 }
 

@@ -90,7 +90,7 @@ pub fn settings(found: Route, index: Size, step: Step) -> Text {
     :pin(spot, 0) => "at {place(spot)}"
     :pin(spot, slack) => "at {place(spot)}, with {slack} cm of slack"
     :tie(drop) => "{drop} cm further down"
-    :join(spot) => "at {place(spot)}"
+    :join(spot, _) => "at {place(spot)}"
   }
 }
 

@@ -1,3 +1,4 @@
+import ../helpers { alone }
 import ../rules/looks
 import ../rules/scalp { Spot }
 import ../rules/steps { Step }
@@ -20,7 +21,7 @@ test "any steps on any scattering of locks make a picture that has no broken mar
 
   // The other locks are short, which keeps the test quick.
   var hair = Hair(5)
-  _ = hair.add_section(chosen.map(lock => Int(lock) % scalp.lock_count), section)
+  _ = hair.add_section(chosen.map(lock => Int(lock) % scalp.lock_count), alone(section))
   hair.set_length(1, length)
   posed = poses(route.routes(hair), Air { gravity: F64(gravity) / 100.0, curl: 0.5 })
   picture = marks(hair, posed, Camera(F64(turn) * 45.0), Palette(:raven, :deep, :painted))
@@ -61,7 +62,7 @@ const copper = Palette(:copper, :fair, :painted)
 fn styled(columns: Int, steps: Chain) -> Hair {
   var hair = Hair(5)
   locks = hair.locks_of(0).filter(lock => lock % scalp.columns < columns)
-  _ = hair.add_section(locks, Section { steps, is_tucked: true })
+  _ = hair.add_section(locks, alone(Section { steps, is_tucked: true }))
   hair.set_length(1, 150)
   hair
 }

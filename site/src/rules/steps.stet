@@ -15,7 +15,8 @@ pub type Quarters = Int where least_quarters <= it <= most_quarters
 pub type Slack = Int where 0 <= it <= most_slack
 pub type Drop = Int where least_drop <= it <= most_drop
 
-// Slack and drops are in centimeters, and a coil is counted in quarter turns.
+// Slack and drops are in centimeters, and a coil is counted in quarter turns. A Join names other
+// sections by their positions.
 pub type Step =
   | gather(at: Spot)
   | braid(weave: Weave, passes: Passes)
@@ -23,7 +24,7 @@ pub type Step =
   | coil(quarters: Quarters)
   | pin(at: Spot, slack: Slack)
   | tie(drop: Drop)
-  | join(at: Spot)
+  | join(at: Spot, named: List<Size>)
 
 pub Step is Json
 
@@ -45,14 +46,14 @@ pub fn Step.kind(self) -> Kind {
     :coil(_) => :coil
     :pin(_, _) => :pin
     :tie(_) => :tie
-    :join(_) => :join
+    :join(_, _) => :join
   }
 }
 
 // Where on the scalp the step takes the hair, if it takes it anywhere.
 pub fn Step.spot(self) -> Spot? {
   match self {
-    :gather(spot) | :french_braid(_, spot) | :pin(spot, _) | :join(spot) => spot
+    :gather(spot) | :french_braid(_, spot) | :pin(spot, _) | :join(spot, _) => spot
     else => none
   }
 }
@@ -62,23 +63,51 @@ pub fn Step.aimed_at(self, spot: Spot) -> Step {
     :gather(_) => :gather(spot)
     :french_braid(weave, _) => :french_braid(weave, spot)
     :pin(_, slack) => :pin(spot, slack)
-    :join(_) => :join(spot)
+    :join(_, named) => :join(spot, named)
     else => self
   }
 }
 
-// A weave isn't mirrored, so that both sides keep the sequence that the artist stated.
+pub fn Step.named(self) -> List<Size> {
+  if self is :join(_, named) { named } else { [] }
+}
+
+pub fn Step.naming(self, named: List<Size>) -> Step {
+  if self is :join(at, _) { :join(at, named) } else { self }
+}
+
+// The names are kept in order, so that the same ticks always make the same step.
+pub fn Step.ticked(self, section: Size, is_ticked: Bool) -> Step {
+  others = @named().filter(other => other != section)
+  @naming(if is_ticked { (others + [section]).sorted() } else { others })
+}
+
+// The step once a section has been removed, and the later ones have moved up.
+pub fn Step.without(self, section: Size) -> Step {
+  claim result == @naming(result.named())
+  claim every name: Size {
+    result.named().has(name)
+      == @named().any(was => was == if name < section { name } else { name + 1 })
+  }
+
+  @naming(@named()
+    .filter(name => name != section)
+    .map(name => if name > section { name - 1 } else { name }))
+}
+
+// A weave isn't mirrored, so that both sides keep the sequence that the artist stated. A Join's
+// copy names nobody, since its sections are taken.
 pub fn Step.mirrored(self) -> Step {
   claim result == match self {
     :gather(at) => :gather(at.mirrored())
     :french_braid(weave, to) => :french_braid(weave, to.mirrored())
     :pin(at, slack) => :pin(at.mirrored(), slack)
-    :join(at) => :join(at.mirrored())
+    :join(at, _) => :join(at.mirrored(), [])
     :braid(_, _) | :coil(_) | :tie(_) => self
   }
 
   spot = @spot() else return self
-  @aimed_at(spot.mirrored())
+  @aimed_at(spot.mirrored()).naming([])
 }
 
 // A step to add to the chain of these locks, with settings that will show something at once.
@@ -104,6 +133,6 @@ pub fn suggested(kind: Kind, locks: [Int], chain: [Step]) -> Step {
       0,
     )
     :tie => :tie(8)
-    :join => :join(Spot { across: 0, back: 90 })
+    :join => :join(Spot { across: 0, back: 90 }, [])
   }
 }

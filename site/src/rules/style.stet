@@ -1,6 +1,7 @@
 // A hairstyle: which section each lock grows from, how long it is, and each section's steps.
 import json { Json }
 import ./colors { Complexion, Dye }
+import ./joins
 import ./scalp { lock_count }
 import ./steps { Step }
 
@@ -30,6 +31,10 @@ pub type Hair { pub readonly locks: List<Lock>, pub readonly sections: List<Sect
   claim @locks.size == lock_count
   claim 1 <= @sections.size <= most_sections
   claim every lock in @locks { lock.section < @sections.size }
+  // A section is named by one Join at most, and is never joined to itself, even through others.
+  claim joins.name_real_sections(@sections)
+  claim joins.name_each_once(@sections)
+  claim not joins.have_a_circle(@sections)
 
 pub Section is Json
 pub Lock is Json
@@ -75,7 +80,9 @@ pub fn Hair.brush(edit self, chosen: [Int], section: Size) {
 }
 
 // Makes the chosen locks a new last section. Returns false if there's no room for one.
+// allow(slow-guard): a section has eight steps at most.
 pub fn Hair.add_section(edit self, chosen: [Int], section: Section) -> Bool {
+  require section.steps.all(step => step.named().is_empty())
   claim result == (old @sections.size < most_sections)
   claim have_same_lengths(self, old self)
   claim if result { @sections == old @sections + [section] } else { identical(self, old self) }
@@ -91,11 +98,16 @@ pub fn Hair.add_section(edit self, chosen: [Int], section: Section) -> Bool {
   true
 }
 
-// Removes a section. Its locks join the one before it, or the next if it's the first.
+// Removes a section. Its locks join the one before it, or the next if it's the first. Any Join
+// that named it no longer does.
 pub fn Hair.remove_section(edit self, section: Size) {
   require section < @sections.size and @sections.size > 1
   claim have_same_lengths(self, old self)
-  claim @sections == (old @sections)[..section] + (old @sections)[section + 1..]
+  claim @sections.size == old @sections.size - 1
+  claim every index, kept in @sections {
+    kept == (old @sections)[if index < section { index } else { index + 1 }].without(section)
+  }
+
   claim every lock, before in old @locks {
     @locks[lock].section
       == if before.section == section {
@@ -109,7 +121,8 @@ pub fn Hair.remove_section(edit self, section: Size) {
 
   // The later sections get new numbers, but no lock of theirs ends up with another's steps.
   claim every lock, before in old @locks {
-    before.section == section or @sections[@locks[lock].section] == (old @sections)[before.section]
+    before.section == section
+      or @sections[@locks[lock].section] == (old @sections)[before.section].without(section)
   }
 
   @locks = @locks.map(lock => {
@@ -118,6 +131,7 @@ pub fn Hair.remove_section(edit self, section: Size) {
   })
 
   _ = @sections.remove(section)
+  @sections = @sections.map(kept => kept.without(section))
 }
 
 // Cuts or grows the locks of one section. Nothing else changes the length of a lock.
@@ -130,13 +144,26 @@ pub fn Hair.set_length(edit self, section: Size, length: Centimeters) {
   @locks = @locks.map(lock => if lock.section == section { Lock { section, length } } else { lock })
 }
 
+// allow(slow-guard): there are eight sections at most, and this runs once for each edit.
 pub fn Hair.set_section(edit self, index: Size, section: Section) {
   require index < @sections.size
+  require joins.are_sound(replaced(@sections, index, section))
   claim @locks == old @locks and @sections[index] == section
   claim @sections.size == old @sections.size
   claim every other, before in old @sections { other == index or @sections[other] == before }
 
   @sections[index] = section
+}
+
+fn replaced(sections: [Section], index: Size, section: Section) -> List<Section> {
+  List.filled_by(sections.size, other => if other == index { section } else { sections[other] })
+}
+
+fn Section.without(self, removed: Size) -> Section {
+  claim result == Section { ..self, steps: result.steps } and result.steps.size == @steps.size
+  claim every index, step in @steps { result.steps[index] == step.without(removed) }
+
+  Section { ..self, steps: @steps.map(step => step.without(removed)) }
 }
 
 pub fn Section.mirrored(self) -> Section {

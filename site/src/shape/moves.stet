@@ -109,7 +109,7 @@ pub fn plan(locks: [Int], chain: [Step]) -> List<Move> {
       :coil(quarters) => planner.coil(quarters)
       :pin(spot, slack) => planner.pin(spot.place(), F64(slack))
       :tie(drop) => planner.tie(F64(drop))
-      :join(spot) => planner.join(spot.place())
+      :join(spot, _) => planner.join(spot.place())
     }
   }
 

@@ -1,5 +1,6 @@
 import math { pi }
 import random
+import ../helpers { alone }
 import ../rules/scalp { Spot }
 import ../rules/steps { Step }
 import ../rules/style { Centimeters, Chain, Hair, Percent, Section }
@@ -9,7 +10,7 @@ import ../rules/weave { Pattern, Weave }
 fn routed(width: u8, length: Centimeters, section: Section) -> Route {
   var hair = Hair(length)
   locks = hair.locks_of(0).filter(lock => lock % scalp.columns <= width % scalp.columns)
-  _ = hair.add_section(locks, section)
+  _ = hair.add_section(locks, alone(section))
   route.route(hair, 1)
 }
 
@@ -182,8 +183,8 @@ test "on a head of mixed lengths, each lock is posed once, at its own length" (
 
   // The front half is cut to another length, and then locks are brushed across the parting.
   var hair = Hair(lengths.0)
-  hair.set_section(0, sections.0)
-  _ = hair.add_section(hair.locks_of(0)[..96].map(lock => lock), sections.1)
+  hair.set_section(0, alone(sections.0))
+  _ = hair.add_section(hair.locks_of(0)[..96].map(lock => lock), alone(sections.1))
   hair.set_length(1, lengths.1)
   hair.brush([0], 0)
   hair.brush(brushed.map(lock => Int(lock)), 1)

@@ -1,3 +1,4 @@
+import ../helpers { alone }
 import ../rules/scalp { Spot }
 import ../rules/style { Centimeters, Chain, Section }
 import ../rules/weave { Pattern }
@@ -8,7 +9,7 @@ const classic = Pattern.classic.weave()
 
 fn whole_head(length: Centimeters, steps: Chain) -> Route {
   var hair = Hair(length)
-  hair.set_section(0, Section { steps, is_tucked: true })
+  hair.set_section(0, alone(Section { steps, is_tucked: true }))
   route(hair, 0)
 }
 
@@ -136,16 +137,16 @@ test "a Join of loose hair costs what a gather does, and so do the steps after i
   after: Step,
 ) {
   (joined, gathered) =
-    (whole_head(90, [:join(ring), after]), whole_head(90, [:gather(ring), after]))
+    (whole_head(90, [:join(ring, []), after]), whole_head(90, [:gather(ring), after]))
   expect joined.spent == gathered.spent and joined.left == gathered.left
 }
 
 test "a Join of gathered hair costs what a pin does, and the band's stem" (from: Spot, ring: Spot) {
   pinned = whole_head(150, [:gather(from), :pin(ring, 0)]).spent[1].most
-  expect 15 <= whole_head(150, [:gather(from), :join(ring)]).spent[1].most - pinned <= 17
+  expect 15 <= whole_head(150, [:gather(from), :join(ring, [])]).spent[1].most - pinned <= 17
 }
 
 test "a braid that's longer than its way to a Join is kept whole, and only the band takes more" {
-  found = whole_head(150, [:gather(crown), :braid(classic, 20), :join(nape), :tie(10)])
+  found = whole_head(150, [:gather(crown), :braid(classic, 20), :join(nape, []), :tie(10)])
   expect found.spent[2..] == [Span { least: 16, most: 16 }, Span { least: 100, most: 100 }]
 }

@@ -60,7 +60,8 @@ test "a braid of any length loops to its Join outside the mannequin, and ends at
   (columns, passes) = each((1, 12), (1, 80), (16, 12), (16, 32))
   for from in spots {
     for to in spots {
-      found = routed(columns, [:gather(from), :braid(Pattern.classic.weave(), passes), :join(to)])
+      found =
+        routed(columns, [:gather(from), :braid(Pattern.classic.weave(), passes), :join(to, [])])
       line = Spine(found, air)
       expect found.moves.size == passes + 2
       expect line.frames.count(frame => is_inside(frame.at)) == 0
