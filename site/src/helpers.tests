@@ -1,5 +1,12 @@
+import random
 import test_tabs { BrowserTab, TestColor, css, open_blank_tab, wait }
-import ./rules/style { Section }
+import ./rules/joins { Joint }
+import ./rules/looks
+import ./rules/partings
+import ./rules/scalp { Spot }
+import ./rules/steps { Step }
+import ./rules/style { Hair, Section }
+import ./rules/weave { Pattern }
 
 // With less motion, the head stands still and each change shows in the next frame.
 pub fn open_salon() -> BrowserTab {
@@ -45,4 +52,68 @@ pub fn stops(tab: BrowserTab) -> List<Text> { tab.texts(css(".stop p")) }
 // A generated Join names sections that aren't there, which Hair refuses. This unticks them.
 pub fn alone(section: Section) -> Section {
   Section { ..section, steps: section.steps.map(step => step.naming([])) }
+}
+
+pub fn look(title: Str) -> Hair {
+  (looks.all().first_where(style => style.title == title) else panic("there's no such look")).hair
+}
+
+// Loose hair of 80 cm, where A is her right and B her left.
+pub fn halves() -> Hair {
+  var hair = Hair(80)
+  _ = partings.halve(edit hair, 0, :sides) catch _ { panic("a whole head can be halved") }
+  hair
+}
+
+pub fn join_at_nape(named: List<Size>) -> Step { :join(Spot { across: 0, back: 90 }, named) }
+
+pub fn add_steps(edit hair: Hair, index: Size, more: [Step]) {
+  section = copy hair.sections[index]
+  hair.set_section(index, Section { ..section, steps: section.steps + more })
+}
+
+// Any step but a Join, of a size that hair can often pay for.
+pub fn random_step(edit rng: random.Rng) -> Step {
+  spot = Spot { across: rng.below(101) - 50, back: rng.below(101) }
+  weave = Pattern.all[rng.below(Pattern.all.size)].weave()
+  choices: List<Step> = [
+    :gather(spot), :braid(weave, 1 + rng.below(20)), :french_braid(weave, spot),
+    :coil(2 + rng.below(8)), :pin(spot, rng.below(20)), :tie(2 + rng.below(20)),
+  ]
+
+  choices[rng.below(choices.size)]
+}
+
+// Two to eight sections, some of which may be empty or of mixed lengths, with Joins among their
+// steps. Generated sections would seldom have enough hair to get through a Join.
+pub fn random_joins(seed: u64) -> Hair {
+  var rng = random.new(seed), hair = Hair(150)
+  for _ in 0..=rng.below(7) {
+    (from, count) = (rng.below(scalp.lock_count), rng.below(80))
+    expect hair.add_section(List.filled_by(count, i => from + i), Section {})
+  }
+
+  count = hair.sections.size
+  for section in 0..count {
+    if rng.below(3) == 0 { hair.set_length(section, 5 + rng.below(146)) }
+    steps = List.filled_by(rng.below(5), _ => {
+      step = random_step(edit rng)
+      if rng.below(3) > 0 { step } else { :join(step.spot() else Spot { across: 0, back: 90 }, []) }
+    })
+
+    hair.set_section(section, Section { steps, is_tucked: rng.below(2) == 0 })
+  }
+
+  hair.brush([rng.below(scalp.lock_count)], rng.below(count))
+  for _ in 0..8 * count {
+    (section, other) = (rng.below(count), rng.below(count))
+    var next = copy hair.sections[section]
+    step = rng.below(4)
+    if next.steps.get(step) is not some(:join(_, _)) { continue }
+    if joins.obstacle(hair.sections, Joint { section, step }, other) is not none { continue }
+    next.steps[step] = next.steps[step].ticked(other, true)
+    hair.set_section(section, next)
+  }
+
+  hair
 }

@@ -84,7 +84,7 @@ pub view LengthSlider(section: Size) {
   <Slider
     label="Hair length"
     reading={words.length(@found)}
-    number={(@found.lengths.max() else 0) / 10}
+    number={(@found.own_lengths().max() else 0) / 10}
     least={style.shortest}
     most={style.longest}
     on.slide={salon.adjust(it => it.hair.set_length(section, value))}

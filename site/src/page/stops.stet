@@ -13,10 +13,12 @@ pub view Stops() {
       <div class="stop">
         <Icon name={icons.scissors}/>
         <p><b>"Section {words.letter(index)}"</b> " {words.stop(section, stop)}"</p>
-        if found.grown_length(stop) is some(length) {
-          <GrowButton section={index} length={length}/>
-        } else {
-          <small>"It needs {stop.needed} cm, and hair only grows to {style.longest}."</small>
+        for short in stop.short key short.section {
+          if salon.routes[short.section].grown_length(short.needed) is some(length) {
+            <GrowButton section={short.section} length={length}/>
+          } else {
+            <small>"It needs {short.needed} cm, and hair only grows to {style.longest}."</small>
+          }
         }
       </div>
     }

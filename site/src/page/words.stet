@@ -42,7 +42,7 @@ pub fn centimeters(span: Span) -> Text {
   if low == high { "{low} cm" } else { "{low}–{high} cm" }
 }
 
-pub fn length(found: Route) -> Text { centimeters(route.span(found.lengths.map(it => Int(it)))) }
+pub fn length(found: Route) -> Text { centimeters(route.span(found.own_lengths().map(it => Int(it)))) }
 
 pub fn across(spot: Spot) -> Text {
   if spot.across == 0 { return "middle" }
@@ -121,7 +121,7 @@ pub fn no_room(step: Size) -> Text { "has no room to weave step {step + 1}, Fren
 
 // What becomes of the hair that no step used.
 pub fn ends(found: Route) -> Text {
-  left = centimeters(route.span(found.left))
+  left = centimeters(route.span(found.left[..found.held()]))
   if found.is_tucked and not found.moves.is_empty() {
     "{left} tucked in"
   } else {

@@ -24,7 +24,14 @@ pub fn still_air(style: Style) -> Air {
   Air { gravity: F64(style.gravity) / 100.0, curl: F64(style.curl) / 100.0 }
 }
 
-pub fn poses(routes: [Route], air: Air) -> List<Pose> { routes.map(route => Pose(route, air)) }
+// A joined section's hair is in the pose of the one that took it, so its own is empty.
+pub fn poses(routes: [Route], air: Air) -> List<Pose> {
+  routes.map(found => if route.joined_at(routes, found.section) is none {
+    Pose(found, air)
+  } else {
+    Pose {}
+  })
+}
 
 // `tints` has a color for each section, to be used in place of the hair's own. `floor` is the
 // height that the stand reaches down to.
@@ -42,8 +49,13 @@ pub fn marks(
     Piece { layer: :in_front, nearness: layers.nearness_of_ears, marks: ears },
   ]
   for section, pose in posed {
-    for lock in pose.locks { pieces.append(locks.pieces(lock, view, shades[section])) }
-    for slice in pose.slices { pieces.append(bundles.pieces(slice, view, shades[section])) }
+    for lock in pose.locks {
+      pieces.append(locks.pieces(lock, view, shades[hair.locks[lock.number].section]))
+    }
+
+    for slice in pose.slices {
+      pieces.append(bundles.pieces(slice, view, shades[slice.section]))
+    }
 
     for held in pose.ornaments {
       pieces.push(ornaments.piece(held, view, colors, shades[section]))

@@ -1,5 +1,5 @@
 import json
-import ./looks
+import ../helpers { look }
 import ./partings
 import ./scalp { Spot }
 import ./steps { Step }
@@ -11,8 +11,7 @@ fn joining(names: List<Size>) -> Section { Section { steps: [:join(nape, names)]
 
 // Six Rivers, where C has a Join with E, and A has one with C. B, D and E have Joins with nobody.
 fn rivers() -> Hair {
-  var hair =
-    (looks.all().first_where(look => look.title == "Six Rivers") else panic("it's a look")).hair
+  var hair = look("Six Rivers")
   for section in [1, 3, 4] { hair.set_section(section, joining([])) }
   hair.set_section(2, joining([4]))
   hair.set_section(0, joining([2]))

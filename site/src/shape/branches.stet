@@ -8,15 +8,21 @@ pub data Branch { section: Size, first: Size, count: Size, moves: List<Move> = [
 
 pub fn Branch.radius(self) -> F64 { moves.bundle_radius(@count) }
 
-// Each branch comes before the one that it's joined into. Loose hair has none.
-pub fn branches(route: Route) -> List<Branch> {
+// Each branch comes before the one that it's joined into. Loose hair has none. `first` is
+// where the route's members start among those of the route that it's joined to.
+pub fn branches(route: Route, first: Size = 0) -> List<Branch> {
   var found = List<Branch>()
-  var current = Branch { section: route.section, first: 0, count: route.locks.size }
+  var current = Branch { section: route.section, first, count: route.locks.size }
   for move in route.moves {
     if not move.parts.is_empty() {
-      for part in move.parts {
+      for index, part in move.parts {
         leg = part.leg else continue
-        found.push(copy current)
+        if index == 0 {
+          found.push(copy current)
+        } else {
+          found.append(branches(route.named[move.step][index - 1], first: first + part.first))
+        }
+
         found[found.size - 1].moves.push(Move { step: move.step, leg, stretch: part.stretch })
       }
 

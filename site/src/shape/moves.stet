@@ -14,7 +14,7 @@ import ./path { Point }
 import ./strands { Pass }
 
 // The way that one lock takes over the scalp, from its root to the spine. `member` is the lock's
-// position in its section.
+// position among the section's own, which are followed by those that it joins, in the order taken.
 pub data Run { member: Size, line: List<Point> }
 
 // A piece of the spine that's fixed to the head. With slack, only its ends are.
@@ -38,7 +38,7 @@ pub type Fastener = band(distance: F64) | pin(distance: F64)
 pub data Part { first: Size, count: Size, leg: Leg? = none, stretch: Stretch? = none }
 
 // A move `counts` if it's one of the passes or quarter turns that its step asked for. A Join is one
-// move, and the only kind that has `parts`.
+// move, and the only kind that has `parts`, of which the section's own hair is the first.
 pub data Move {
   step: Size,
   counts: Bool = false,
@@ -54,11 +54,19 @@ const stem = 1.6
 
 pub fn bundle_radius(lock_count: Size) -> F64 { 0.45 + 0.135 * F64(lock_count).sqrt() }
 
-// A section's hair, as its steps have left it. It's loose if it has no anchor.
-data Hank { locks: List<Int>, anchor: Place?, lift: F64, laid: F64, reach: F64 }
+// A section's hair and all that's joined to it, as its steps leave it. It's loose if it has no
+// anchor.
+pub type Hank {
+  roots: List<Place> = [],
+  anchor: Place? = none,
+  lift: F64 = 0.0,
+  laid: F64 = 0.0,
+  reach: F64 = 0.0,
+}
+
+pub data Plan { moves: List<Move>, hank: Hank }
 
 type Planner {
-  locks: List<Int>,
   roots: List<Place>,
   home: Place,
   radius: F64,
@@ -83,18 +91,18 @@ pub spec fn are_in_order(moves: [Move]) -> Bool {
   }
 }
 
-// The moves go through the chain in order, and leave no step out.
-pub fn plan(locks: [Int], chain: [Step]) -> List<Move> {
-  claim are_in_order(result) and result.all(move => move.step < chain.size)
+// The moves go through the chain in order, and leave no step out. `named` has the other hair that
+// each step takes.
+pub fn plan(locks: [Int], chain: [Step], named: [List<Hank>]) -> Plan {
+  claim are_in_order(result.moves) and result.moves.all(move => move.step < chain.size)
   claim if locks.is_empty() {
-    result.is_empty()
+    result.moves.is_empty()
   } else {
-    every step in 0..chain.size { result.any(move => move.step == step) }
+    every step in 0..chain.size { result.moves.any(move => move.step == step) }
   }
 
-  if locks.is_empty() { return [] }
+  if locks.is_empty() { return Plan { moves: [], hank: Hank {} } }
   var planner = Planner {
-    locks,
     roots: locks.map(scalp.root),
     home: scalp.middle(locks),
     radius: bundle_radius(locks.size),
@@ -109,11 +117,11 @@ pub fn plan(locks: [Int], chain: [Step]) -> List<Move> {
       :coil(quarters) => planner.coil(quarters)
       :pin(spot, slack) => planner.pin(spot.place(), F64(slack))
       :tie(drop) => planner.tie(F64(drop))
-      :join(spot, _) => planner.join(spot.place())
+      :join(spot, _) => planner.join(spot.place(), named[number])
     }
   }
 
-  planner.moves
+  Plan { hank: planner.hank(), moves: planner.moves }
 }
 
 // A step that needs a bundle gathers loose hair in the middle of its section.
@@ -259,28 +267,27 @@ fn Planner.tie(edit self, drop: F64) {
   @moves.push(Move { step: @step, stretch, fastener: :band(@reach) })
 }
 
-fn Planner.join(edit self, place: Place) {
+fn Planner.join(edit self, place: Place, others: [Hank]) {
   claim @has_begun(old @step)
 
-  hanks = [@hank()]
+  hanks = [@hank()] + others
 
   // The parts have to meet, so they all arrive as low as the lowest would.
   lift = hanks.map(hank => hank.arriving_lift()).min() else panic("a section has hair of its own")
-  var locks = List<Int>(), parts = List<Part>(), runs = List<Run>()
+  var roots = List<Place>(), parts = List<Part>(), runs = List<Run>()
   for hank in hanks {
-    parts.push(hank.carried(locks.size, place, lift))
-    for lock in hank.locks {
+    parts.push(hank.carried(roots.size, place, lift))
+    for root in hank.roots {
       if hank.anchor is none {
-        runs.push(Run { member: locks.size, line: comb(scalp.root(lock), place, lift) })
+        runs.push(Run { member: roots.size, line: comb(root, place, lift) })
       }
 
-      locks.push(lock)
+      roots.push(root)
     }
   }
 
-  @roots = locks.map(scalp.root)
-  @radius = bundle_radius(locks.size)
-  @locks = locks
+  @radius = bundle_radius(roots.size)
+  @roots = roots
   @anchor = place
   @lift = lift + stem
   @laid = 0.0
@@ -290,17 +297,17 @@ fn Planner.join(edit self, place: Place) {
 }
 
 fn Planner.hank(self) -> Hank {
-  Hank { locks: @locks, anchor: @anchor, lift: @lift, laid: @laid, reach: @reach }
+  Hank { roots: @roots, anchor: @anchor, lift: @lift, laid: @laid, reach: @reach }
 }
 
 // Loose hair would arrive as it does at a gather, and gathered hair as it does at a pin.
 fn Hank.arriving_lift(self) -> F64 {
-  if @anchor is none { 0.5 } else { pinned_lift(bundle_radius(@locks.size)) }
+  if @anchor is none { 0.5 } else { pinned_lift(bundle_radius(@roots.size)) }
 }
 
 // Worked hair that's longer than the way becomes slack, so that all of it comes before the band.
 fn Hank.carried(self, first: Size, place: Place, lift: F64) -> Part {
-  part = Part { first, count: @locks.size }
+  part = Part { first, count: @roots.size }
   line = scalp_line(@anchor else return part, @lift, place, lift)
   to = @laid + path.length(line)
   Part {

@@ -1,4 +1,4 @@
-// Where every lock of a section is, in the air as it is now.
+// Where every lock of a section is, and of those that it has joined, in the air as it is now.
 //
 // A gathered lock goes over the scalp by its run, through one strand of each slice that holds it,
 // and out into its free end. That end gets whatever length the rest has left, counting the way
@@ -24,7 +24,7 @@ pub data Lock { number: Int, run: List<Point>, first_slice: Size, end: End }
 
 pub type Ornament = band(Frame, radius: F64) | pin(Frame, radius: F64) | knot(Frame, radius: F64)
 
-pub data Pose { locks: List<Lock>, slices: List<Slice>, ornaments: List<Ornament> }
+pub data Pose { locks: List<Lock> = [], slices: List<Slice> = [], ornaments: List<Ornament> = [] }
 
 pub fn End.points(self) -> List<Point> {
   match self {
@@ -34,8 +34,8 @@ pub fn End.points(self) -> List<Point> {
 }
 
 pub fn Pose.new(route: Route, air: Air) -> Pose {
-  var pose = Pose { locks: [], slices: [], ornaments: [] }
-  var entries = List.filled(route.locks.size, Entry {})
+  var pose = Pose {}
+  var entries = List.filled(route.held(), Entry {})
   all = branches(route)
   for index, branch in all {
     line = Spine(branch, air)
@@ -85,7 +85,7 @@ fn locks(
 ) -> List<Lock> {
   side = parted_side(route.locks)
   List.filled_by(entries.size, member => {
-    (number, entry) = (route.locks[member], entries[member])
+    (number, entry) = (route.members[member], entries[member])
     whole = F64(route.lengths[member]) / 10.0
     end = if passages[member] is some(way) {
       gathered_end(route, member, way.exit, whole - way.length, slices[slices.size - 1], air)
@@ -157,7 +157,7 @@ fn gathered_end(
 
 // The more hair is tucked in, the larger a knot it makes.
 fn knot_radius(route: Route) -> F64 {
-  average = F64(route.left.sum()) / F64(10 * route.left.size)
+  average = F64(route.left[..route.held()].sum()) / F64(10 * route.held())
   max((0.14 * route.radius().powi(2) * average).cbrt(), 0.6 * route.radius())
 }
 

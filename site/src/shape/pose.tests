@@ -1,8 +1,8 @@
 import math { pi }
 import random
-import ../helpers { alone }
+import ../helpers { alone, random_joins, random_step }
+import ../picture/portrait
 import ../rules/scalp { Spot }
-import ../rules/steps { Step }
 import ../rules/style { Centimeters, Chain, Hair, Percent, Section }
 import ../rules/weave { Pattern, Weave }
 
@@ -206,17 +206,7 @@ test "on a head of mixed lengths, each lock is posed once, at its own length" (
 fn unjoined(seed: u64) -> Hair {
   var rng = random.new(seed), hair = Hair(5 + rng.below(146))
   for section in 1..=2 {
-    steps = List.filled_by(rng.below(6), _ => {
-      spot = Spot { across: rng.below(101) - 50, back: rng.below(101) }
-      weave = Pattern.all[rng.below(Pattern.all.size)].weave()
-      choices: List<Step> = [
-        :gather(spot), :braid(weave, 1 + rng.below(20)), :french_braid(weave, spot),
-        :coil(2 + rng.below(8)), :pin(spot, rng.below(20)), :tie(2 + rng.below(20)),
-      ]
-
-      choices[rng.below(choices.size)]
-    })
-
+    steps = List.filled_by(rng.below(6), _ => random_step(edit rng))
     locks = List.filled_by(rng.below(120), _ => Int(rng.below(scalp.lock_count)))
     expect hair.add_section(locks, Section { steps, is_tucked: rng.below(2) == 0 })
     if rng.below(2) == 0 { hair.set_length(section, 5 + rng.below(146)) }
@@ -234,7 +224,10 @@ test "styles without a Join have the figures, the stops and the hair that they a
       figures += found.left.sum()
         + found.wanted.sum()
         + found.spent.sum(it => it.least + 2 * it.most)
-      if found.stop is some(stop) { stops += 1 + stop.step + 10 * stop.done + 100 * stop.needed }
+      if found.stop is some(stop) {
+        stops += 1 + stop.step + 10 * stop.done + 100 * stop.short[0].needed
+      }
+
       pose = Pose(found, Air { gravity: 0.8, curl: 0.3 })
       for member in 0..pose.locks.size {
         shape += joined(pose, member).sum(at => at.x + 2.0 * at.y + 3.0 * at.z)
@@ -243,4 +236,44 @@ test "styles without a Join have the figures, the stops and the hair that they a
   }
 
   expect (figures, stops) == (12_127_373, 401_542) and shape.is_near(-68_186_386.766, 0.1)
+}
+
+fn expect_whole_locks(hair: Hair, air: Air) {
+  routes = route.routes(hair)
+  var posed = List<Int>()
+  for section, pose in portrait.poses(routes, air) {
+    if not pose.locks.is_empty() { expect_within_limits(routes[section], air) }
+    for member, lock in pose.locks {
+      expect measured(pose, member).is_near(F64(hair.locks[lock.number].length), 0.001)
+      expect (joined(pose, member)[0] - body.on_scalp(scalp.root(lock.number))).length() < 0.001
+      posed.push(lock.number)
+    }
+  }
+
+  expect posed.sorted() == List.filled_by(scalp.lock_count, lock => Int(lock))
+}
+
+test "however sections are joined, each lock is posed once, from its root and at its length" (
+  seed: u64,
+  gravity: Percent,
+) {
+  set_time_limit(240s)
+  var hair = random_joins(seed)
+  air = Air { gravity: F64(gravity) / 100.0, curl: 0.3, swirl: 1.0 }
+  expect_whole_locks(hair, air)
+
+  // With the spare hair cut off, some lock of each section only just gets to the end.
+  routes = route.routes(hair)
+  for section in 0..hair.sections.size {
+    used = routes.flat_map(found => {
+      List.filled_by(found.members.size, member => {
+        is_own = hair.locks[found.members[member]].section == section
+        if is_own { found.lengths[member] - found.left[member] } else { 0 }
+      })
+    })
+
+    hair.set_length(section, max((used.max() else 0).ceil_div(10), style.shortest))
+  }
+
+  expect_whole_locks(hair, air)
 }

@@ -1,25 +1,41 @@
 // How far a section's hair gets through its steps. All that's drawn or listed comes from a Route.
+import ../rules/joins { Joint }
 import ../rules/ledger { Bill }
 import ../rules/steps { Step }
 import ../rules/style { Centimeters, Hair }
-import ./moves { Move }
+import ./moves { Hank, Move }
 
-// The least and the most that any lock of a section has, or spends, in millimeters.
+// The least and the most that any of some locks has, or spends, in millimeters.
 pub data Span { least: Int, most: Int }
 
-// The step that the hair ran out in. It made `done` of the passes or quarter turns that it
-// `wanted`, and locks of `needed` centimeters would have finished it.
-pub data Stop { step: Size, done: Size, wanted: Size, needed: Int }
+// A section that's too short for a step. Locks of `needed` centimeters would have finished it.
+pub data Shortfall { section: Size, needed: Int }
 
-// `moves` has only those that were made. `lengths` and `left` are in millimeters, for each of
-// `locks`. `wanted` and `spent` are for each step, and `wanted` counts the passes or quarter turns
-// that it would make if the hair had no end. `unwoven` has the French braids that the hair got
-// through with no room for a single pass.
+// The step that the hair ran out in. It made `done` of the passes or quarter turns that it
+// `wanted`. At fault are the sections that are `short`, and any that a Join names which had
+// `stopped_earlier`.
+pub data Stop {
+  step: Size,
+  done: Size,
+  wanted: Size,
+  short: List<Shortfall>,
+  stopped_earlier: List<Size>,
+}
+
+// `members` has the section's own `locks`, and then the members of each route that's `named`,
+// whether or not its Join is done. `lengths` and `left` are in millimeters, for each of those.
+//
+// `moves` has only those that were made. `named`, `wanted` and `spent` are for each step, and
+// `wanted` counts the passes or quarter turns that it would make if the hair had no end. `unwoven`
+// has the French braids that the hair got through with no room for a single pass.
 pub data Route {
   section: Size,
   locks: List<Int>,
+  named: List<List<Route>>,
+  members: List<Int>,
   lengths: List<Size>,
   moves: List<Move>,
+  hank: Hank,
   wanted: List<Size>,
   spent: List<Span>,
   left: List<Int>,
@@ -39,32 +55,59 @@ pub fn routes(hair: Hair) -> List<Route> {
   List.filled_by(hair.sections.size, section => route(hair, section))
 }
 
+// Each section that a Join names is routed first. This ends, since Hair has no circles.
 pub fn route(hair: Hair, index: Size) -> Route {
+  named = hair.sections[index].steps.map(
+    step => taken(hair, index, step).map(other => route(hair, other))
+  )
+  route_after(hair, index, named)
+}
+
+// The sections whose hair a step takes. One with no locks adds nothing, and takes nothing.
+fn taken(hair: Hair, index: Size, step: Step) -> List<Size> {
+  all = List.filled_by(hair.sections.size, other => Size(other))
+  all.filter(other => step.named().has(other) and has_locks(hair, other) and has_locks(hair, index))
+}
+
+fn has_locks(hair: Hair, index: Size) -> Bool { hair.locks.any(lock => lock.section == index) }
+
+// Routes a section, given the routes of those that each of its steps takes.
+fn route_after(hair: Hair, index: Size, take named: List<List<Route>>) -> Route {
   spec chain = hair.sections[index].steps
-  spec every_move = moves.plan(result.locks, chain)
-  spec charges = moves.bills(every_move, result.locks.size)
+  spec every_move = moves.plan(result.locks, chain, hanks(result.named)).moves
+  spec start = unspent(hair, result.locks, result.named)
+  spec charges = moves.bills(every_move, start.size)
   spec made = result.moves.size
 
-  // The route starts from the section's own locks, each with its own length.
-  claim result.locks == hair.locks_of(index) and result.lengths.size == result.locks.size
-  claim every member, lock in result.locks {
+  // The route starts from the section's own locks and those that it names, each with its own
+  // length.
+  claim result.section == index and identical(result.named, old named)
+  claim result.locks == hair.locks_of(index)
+    and result.members == result.locks + members_of(result.named)
+  claim result.lengths.size == result.members.size
+  claim every member, lock in result.members {
     result.lengths[member] == hair.locks[lock].length * 10
   }
 
   // The moves that are drawn are the first of the plan, and each lock has paid for just those.
   claim made <= every_move.size and identical(result.moves, every_move[..made])
-  claim result.left.size == result.locks.size
+  claim result.left.size == start.size
   claim every member, left in result.left {
-    left >= 0 and ledger.total(charges[..made], member) + left == result.lengths[member]
+    left >= 0 and ledger.total(charges[..made], member) + left == start[member]
   }
 
-  // It stops only at a move that some lock is too short for, and names that move's step.
+  // It stops only at a move that some lock is too short for, or at a Join that names a section
+  // that stopped, and names that move's step.
   claim (result.stop is none) == (made == every_move.size)
   claim if result.stop is some(stop) {
     stop.step == every_move[made].step
       and stop.step < chain.size
-      and any member in 0..result.left.size { result.left[member] < charges[made].costs[member] }
+      and (has_stop(result.named[stop.step])
+        or any member in 0..result.left.size { result.left[member] < charges[made].costs[member] })
   }
+
+  // Hair that stopped is never taken.
+  claim result.moves.all(move => not has_stop(result.named[move.step]))
 
   // No step after the one that's named is begun, and no step before it has a move left undone.
   claim if result.stop is some(stop) {
@@ -100,33 +143,87 @@ pub fn route(hair: Hair, index: Size) -> Route {
 
   section = hair.sections[index]
   locks = hair.locks_of(index)
-  lengths = locks.map(lock => Size(hair.locks[lock].length * 10))
-  planned = moves.plan(locks, section.steps)
-  bills = moves.bills(planned, locks.size)
-  account = ledger.spend(lengths, bills)
+  members = locks + members_of(named)
+  had = unspent(hair, locks, named)
+  plan = moves.plan(locks, section.steps, hanks(named))
+  planned = plan.moves
+  bills = moves.bills(planned, had.size)
+  unblocked = planned.find_where(move => has_stop(named[move.step])) else planned.size
+  account = ledger.spend(had, bills[..unblocked])
   paid = bills[..account.made]
-  finished = if locks.is_empty() { 0 } else { account.unfinished_step else section.steps.size }
+  unfinished = planned.get(account.made)?.step
+  finished = if locks.is_empty() { 0 } else { unfinished else section.steps.size }
+  stop = unfinished.map(step => Stop {
+    step,
+    done: counted(planned[..account.made], step),
+    wanted: counted(planned, step),
+    short: shortfalls(hair, members, had, bills.filter(bill => bill.step <= step), named[step]),
+    stopped_earlier: named[step].filter_map(other => other.stop.map(_ => other.section)),
+  })
+
   Route {
     section: index,
+    lengths: members.map(lock => millimeters(hair, lock)),
     wanted: List.filled_by(section.steps.size, step => counted(planned, step)),
-    spent: List.filled_by(section.steps.size, step => cost(paid.filter(bill => bill.step == step))),
+    spent: List.filled_by(section.steps.size, step => {
+      cost(paid.filter(bill => bill.step == step), locks.size + members_of(named[..step + 1]).size)
+    }),
     unwoven: unwoven(section.steps[..finished], planned),
-    stop: account.unfinished_step.map(step => stop_at(step, planned, bills, account.made)),
-    is_tucked: section.is_tucked and account.unfinished_step is none,
+    is_tucked: section.is_tucked and stop is none,
     moves: planned[..account.made],
+    hank: plan.hank,
     left: account.left,
+    stop,
     locks,
-    lengths,
+    named,
+    members,
   }
 }
 
-fn stop_at(step: Size, planned: [Move], bills: [Bill], made: Size) -> Stop {
-  Stop {
-    step,
-    done: counted(planned[..made], step),
-    wanted: counted(planned, step),
-    needed: cost(bills.filter(bill => bill.step <= step)).most.ceil_div(10),
+fn has_stop(among: [Route]) -> Bool { among.any(other => other.stop is not none) }
+
+fn members_of(named: [List<Route>]) -> List<Int> {
+  named.flat_map(others => others.flat_map(other => other.members))
+}
+
+fn hanks(named: [List<Route>]) -> List<List<Hank>> {
+  named.map(others => others.map(other => other.hank))
+}
+
+fn millimeters(hair: Hair, lock: Int) -> Size { Size(hair.locks[lock].length * 10) }
+
+// What each member has to spend. A named section has paid for its own steps already.
+fn unspent(hair: Hair, locks: [Int], named: [List<Route>]) -> List<Size> {
+  left = named.flat_map(others => others.flat_map(other => other.left))
+  locks.map(lock => millimeters(hair, lock)) + left.map(length => Size(length))
+}
+
+// The sections that have a lock which can't pay these bills. If one of the `named` has stopped, its
+// own stop speaks for all of its hair.
+fn shortfalls(
+  hair: Hair,
+  members: [Int],
+  had: [Size],
+  owed: [Bill],
+  named: [Route],
+) -> List<Shortfall> {
+  var found = List<Shortfall>()
+  for section in 0..hair.sections.size {
+    var needed = 0, is_short = false
+    for member, lock in members {
+      if hair.locks[lock].section != section { continue }
+      if named.any(other => other.stop is not none and other.members.has(lock)) { continue }
+      missing = owed.sum(bill => Int(bill.costs[member])) - had[member]
+      needed = max(needed, missing + millimeters(hair, lock))
+      if missing > 0 { is_short = true }
+    }
+
+    if is_short {
+      found.push(Shortfall { section, needed: needed.ceil_div(10) })
+    }
   }
+
+  found
 }
 
 fn unwoven(finished: [Step], planned: [Move]) -> List<Size> {
@@ -149,24 +246,45 @@ fn counted(among: [Move], step: Size) -> Size {
   among.count(move => move.step == step and move.counts)
 }
 
-fn cost(bills: [Bill]) -> Span {
-  first = bills.first() else return span([])
-  span(List.filled_by(first.costs.size, member => bills.sum(bill => Int(bill.costs[member]))))
+// What the first `count` members pay.
+fn cost(bills: [Bill], count: Size) -> Span {
+  span(List.filled_by(count, member => bills.sum(bill => Int(bill.costs[member]))))
 }
 
 pub fn span(lengths: [Int]) -> Span {
   Span { least: lengths.min() else 0, most: lengths.max() else 0 }
 }
 
-pub fn Route.radius(self) -> F64 { moves.bundle_radius(@locks.size) }
+// The routes that each finished step has taken.
+fn Route.joined(self) -> [List<Route>] { @named[..@stop?.step else @named.size] }
 
-// Growing evens a section up to its longest lock at least, so that no lock is cut.
-pub fn Route.grown_length(self, stop: Stop) -> Centimeters? {
-  claim if result is some(grown) {
-    grown >= stop.needed and @lengths.all(length => length <= grown * 10)
+// How many of the members the section ends up with. They come before those that it never took.
+pub fn Route.held(self) -> Size { @locks.size + members_of(@joined()).size }
+
+pub fn Route.radius(self) -> F64 { moves.bundle_radius(@held()) }
+
+pub fn Route.own_lengths(self) -> [Size] { @lengths[..@locks.size] }
+
+// The Join that has taken a section's hair, if one has.
+pub fn joined_at(all: [Route], section: Size) -> Joint? {
+  for found in all {
+    for step, others in found.joined() {
+      if others.any(other => other.section == section) {
+        return Joint { section: found.section, step }
+      }
+    }
   }
 
-  Centimeters.of(max(stop.needed, (@lengths.max() else 0).ceil_div(10)))
+  none
+}
+
+// Growing evens a section up to its longest lock at least, so that no lock is cut.
+pub fn Route.grown_length(self, needed: Int) -> Centimeters? {
+  claim if result is some(grown) {
+    grown >= needed and @own_lengths().all(length => length <= grown * 10)
+  }
+
+  Centimeters.of(max(needed, (@own_lengths().max() else 0).ceil_div(10)))
 }
 
 // So a change to one section's steps can't reach another's route.

@@ -1,4 +1,4 @@
-import ../helpers { alone }
+import ../helpers { add_steps, alone, halves, join_at_nape, look }
 import ../rules/scalp { Spot }
 import ../rules/style { Centimeters, Chain, Section }
 import ../rules/weave { Pattern }
@@ -66,8 +66,9 @@ test "the length that a stop asks for is the least that finishes the step" (
   length: Centimeters,
 ) {
   stop = whole_head(length, steps).stop else return
-  expect stop.needed > length
-  if Centimeters.of(stop.needed) is some(needed) {
+  [short] = stop.short else panic("there's one section")
+  expect short.needed > length
+  if Centimeters.of(short.needed) is some(needed) {
     expect (whole_head(needed, steps).stop?.step else 99) > stop.step
     expect whole_head(needed - 1, steps).stop?.step == stop.step
   }
@@ -149,4 +150,70 @@ test "a Join of gathered hair costs what a pin does, and the band's stem" (from:
 test "a braid that's longer than its way to a Join is kept whole, and only the band takes more" {
   found = whole_head(150, [:gather(crown), :braid(classic, 20), :join(nape, []), :tie(10)])
   expect found.spent[2..] == [Span { least: 16, most: 16 }, Span { least: 100, most: 100 }]
+}
+
+fn one_braid() -> Hair {
+  var hair = halves()
+  add_steps(edit hair, 0, [join_at_nape([1]), :braid(classic, 10)])
+  hair
+}
+
+test "two halves that are joined and braided use what a whole head does" {
+  all = routes(one_braid())
+  expect all[0].spent == whole_head(80, [:gather(nape), :braid(classic, 10)]).spent
+  expect all[0].held() == 192
+    and all.all(found => found.own_lengths() == List.filled(96, Size(800)))
+  expect joined_at(all, 1) == Joint { section: 0, step: 0 } and joined_at(all, 0) is none
+}
+
+test "a bundle stops when any section in it runs out, and each that's too short is named" {
+  var hair = one_braid()
+  hair.set_length(1, 50)
+  stop = route(hair, 0).stop else panic("B is too short")
+  expect (stop.step, stop.done) == (1, 5) and stop.short == [Shortfall { section: 1, needed: 66 }]
+
+  // A would last longer than B, but not to the end.
+  hair.set_length(0, 60)
+  expect route(hair, 0).stop?.short.map(short => Int(short.section)) == some([0, 1])
+}
+
+test "a Join waits for no section that has stopped, and then takes no hair at all" {
+  var hair = one_braid()
+  add_steps(edit hair, 1, [:braid(classic, 40)])
+  all = routes(hair)
+  expect all[1].stop?.done == 24
+    and all[1].stop?.short == some([Shortfall { section: 1, needed: 121 }])
+  expect all[0].stop == Stop { step: 0, done: 0, wanted: 0, short: [], stopped_earlier: [1] }
+  expect all[0].moves.is_empty() and all[0].held() == 96 and joined_at(all, 1) is none
+  hair.set_length(0, 10)
+  expect route(hair, 0).stop?.short == some([Shortfall { section: 0, needed: 32 }])
+}
+
+test "the steps before a Join are those of the section alone" {
+  var hair = look("Boxer Braids")
+  for section in 0..2 { hair.set_length(section, 100) }
+  apart = route(hair, 0)
+  add_steps(edit hair, 0, [join_at_nape([1])])
+  found = route(hair, 0)
+  expect found.stop is none and found.wanted == [13, 12, 0] and found.spent[..2] == apart.spent
+}
+
+test "a section with no locks adds nothing, and its Joins aren't done" {
+  var hair = halves()
+  expect hair.add_section([], Section {})
+  add_steps(edit hair, 2, [join_at_nape([1])])
+  add_steps(edit hair, 0, [join_at_nape([2])])
+  all = routes(hair)
+  expect all[0].stop is none and all[0].held() == 96 and all[2].held() == 0
+  expect joined_at(all, 1) is none and joined_at(all, 2) is none
+}
+
+test "a Join takes the sections that its sections have joined" {
+  var hair = look("Six Rivers")
+  for section in [0, 2, 4] { hair.set_length(section, 150) }
+  add_steps(edit hair, 2, [join_at_nape([4])])
+  add_steps(edit hair, 0, [join_at_nape([2])])
+  found = route(hair, 0)
+  expect found.stop is none and found.held() == 96
+  expect found.members == [0, 2, 4].flat_map(section => hair.locks_of(section))
 }
