@@ -5,7 +5,7 @@ import extra/sortable { Sortable }
 import ../rules/scalp
 import ../rules/steps { Kind, Step }
 import ../rules/style
-import ../shape/route { Route }
+import ../shape/route { joined_at }
 import ./editor { Editor }
 import ./salon
 import ./sections { Letter }
@@ -23,6 +23,7 @@ live rows = List.filled_by(salon.steps.size, index => {
 })
 
 live found = salon.routes[salon.section]
+live joint = joined_at(salon.routes, salon.section)
 
 fn open(index: Size) { salon.choose(salon.section, step: index) }
 
@@ -93,7 +94,13 @@ pub view LengthSlider(section: Size) {
 
 view Steps() {
   if @rows.is_empty() {
-    <p class="muted no-steps">"This hair hangs loose. Add a step to start its chain."</p>
+    if @joint is none {
+      <p class="muted no-steps">"This hair hangs loose. Add a step to start its chain."</p>
+    } else {
+      <p class="muted no-steps">"Add a step to work this hair before it's joined."</p>
+      <Ends/>
+    }
+
     return
   }
 
@@ -109,7 +116,14 @@ view Steps() {
     >
       view row(item) { <StepRow row={item}/> }
     </Sortable>
-    <div class="ends">
+    <Ends/>
+  </div>
+}
+
+// Once hair is joined, the section that took it decides whether it's tucked in.
+view Ends() {
+  <div class="ends">
+    if @joint is none {
       <label>
         <input
           type="checkbox"
@@ -118,8 +132,10 @@ view Steps() {
         />
         "Tuck in the ends"
       </label>
-      <span class="left">{words.ends(@found)}</span>
-    </div>
+    } else {
+      <span>"Ends"</span>
+    }
+    <span class="left">{words.ends(@found, @joint)}</span>
   </div>
 }
 

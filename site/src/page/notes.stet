@@ -1,7 +1,7 @@
 // The words that go under the views on a sheet: how to make each section.
 import ../rules/scalp
 import ../rules/style { Hair }
-import ../shape/route { Route }
+import ../shape/route { Route, joined_at }
 import ./words
 
 pub type Voice = heading | plain | warning
@@ -15,14 +15,14 @@ const line_length = 42
 pub fn blocks(hair: Hair, routes: [Route]) -> List<List<Line>> {
   var found = List<List<Line>>()
   for index, route in routes {
-    if not route.locks.is_empty() { found.push(block(hair, index, route).flat_map(wrapped)) }
+    if not route.locks.is_empty() { found.push(block(hair, index, routes).flat_map(wrapped)) }
   }
 
   found
 }
 
-fn block(hair: Hair, index: Size, route: Route) -> List<Line> {
-  section = hair.sections[index]
+fn block(hair: Hair, index: Size, routes: [Route]) -> List<Line> {
+  (section, route, joint) = (hair.sections[index], routes[index], joined_at(routes, index))
   var lines: List<Line> = [
     Line { text: "{words.letter(index)} · {scalp.region_name(route.locks)}", voice: :heading },
     Line { text: "{route.locks.size.with_noun("lock", "locks")} of {words.length(route)}" },
@@ -39,11 +39,11 @@ fn block(hair: Hair, index: Size, route: Route) -> List<Line> {
   }
 
   if route.stop is some(stop) {
-    lines.push(Line { text: "This section {words.stop(section, stop)}", voice: :warning })
+    lines.push(Line { text: "This section {words.stop(section, route, stop)}", voice: :warning })
   }
 
-  lines
-    + [Line { text: if section.steps.is_empty() { "Loose" } else { "Ends: {words.ends(route)}" } }]
+  is_loose = section.steps.is_empty() and joint is none
+  lines + [Line { text: if is_loose { "Loose" } else { "Ends: {words.ends(route, joint)}" } }]
 }
 
 fn wrapped(line: Line) -> List<Line> {

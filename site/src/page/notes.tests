@@ -1,6 +1,7 @@
 import json
 import test_tabs { css }
-import ../helpers { alone, open_salon, stops }
+import ../helpers { add_steps, alone, halves, join_at_nape, look, open_salon, random_joins, stops }
+import ../picture/portrait
 import ../rules/scalp { Spot }
 import ../rules/steps { Step }
 import ../rules/style { Centimeters, Chain, Section, Style }
@@ -35,7 +36,7 @@ test "the notes warn of a French braid that has no room, and leave out its seque
   var hair = Hair(100)
   french = Step.french_braid(Pattern.five.weave(), Spot { across: 0, back: 95 })
   hair.set_section(0, Section { steps: [:braid(Pattern.classic.weave(), 12), french] })
-  expect block(hair, 0, route.route(hair, 0))[2..] == [
+  expect block(hair, 0, route.routes(hair))[2..] == [
     Line { text: "1. Braid, 12 passes: left over, right over (44–63 cm)" },
     Line { text: "2. French braid, to the nape: not woven (none extra)" },
     Line { text: "This section has no room to weave step 2, French braid.", voice: :warning },
@@ -78,7 +79,7 @@ fn passes_told(line: Line, found: Route) -> List<Text> {
 
 fn expect_true_notes(hair: Hair) {
   found = route.route(hair, 1)
-  lines = block(hair, 1, found)
+  lines = block(hair, 1, route.routes(hair))
   told = lines.flat_map(line => passes_told(line, found))
   expect told == Pose(found, Air {}).slices.filter(slice => slice.is_woven()).map(read_pass)
 
@@ -141,7 +142,7 @@ test "the page and the sheet agree on every step and every warning" with test_ta
   tab = open_salon()
   for length in 5..=125 by 10 {
     hair = styled(15, length, steps)
-    lines = block(hair, 1, route.route(hair, 1))
+    lines = block(hair, 1, route.routes(hair))
     tab.store(:local, "style", json.encode(Style { hair }))
     names = tab.texts(css(".summary b"))
     (settings, outcomes) = (tab.texts(css(".summary small")), tab.texts(css(".outcome")))
@@ -163,10 +164,76 @@ test "wrapping the notes loses no word, and keeps each word's voice" (
   hair = styled(width, length, steps)
   routes = route.routes(hair)
   lines = blocks(hair, routes).last() else panic("section B has locks")
-  expect voiced_words(lines) == voiced_words(block(hair, 1, routes[1]))
+  expect voiced_words(lines) == voiced_words(block(hair, 1, routes))
   expect lines.all(line => line.text.char_count() <= 42)
 }
 
 fn voiced_words(lines: [Line]) -> List<(Text, Voice)> {
   lines.flat_map(line => line.text.words().list().map(word => (Text(word), line.voice)))
+}
+
+fn texts(hair: Hair, index: Size) -> List<Text> {
+  block(hair, index, route.routes(hair))[1..].map(line => line.text)
+}
+
+test "the notes give a Join's figures for the whole bundle, and say where a section's ends went" {
+  var hair = halves()
+  add_steps(edit hair, 0, [join_at_nape([1]), :braid(Pattern.classic.weave(), 10)])
+  expect texts(hair, 0) == [
+    "96 locks of 80 cm",
+    "1. Join, with B at the nape (3–31 cm)",
+    "2. Braid, 10 passes: left over, right over (34 cm)",
+    "Ends: 14–44 cm left free",
+  ]
+
+  expect texts(hair, 1) == ["96 locks of 80 cm", "Ends: joined to A at step 1"]
+  hair.set_length(1, 10)
+  expect texts(hair, 0)[3..] == [
+    "This section could not finish step 1, Join. Section B is too short for it.",
+    "Ends: 80 cm left free",
+  ]
+
+  expect texts(hair, 1) == ["96 locks of 10 cm", "Loose"]
+}
+
+test "two French braids end in one bun" {
+  var hair = look("Boxer Braids")
+  for section in 0..2 {
+    hair.set_length(section, 100)
+    hair.set_section(section, Section { steps: hair.sections[section].steps[..1] })
+  }
+
+  add_steps(edit hair, 0, [join_at_nape([1]), :coil(8)])
+  expect [0, 1].all(section => texts(hair, section)[1].starts_with("1. French braid, 13 passes"))
+  expect texts(hair, 0)[3] == "3. Coil, 2 turns (42 cm)"
+  expect texts(hair, 1)[2] == "Ends: joined to A at step 2"
+}
+
+test "a Join lists its sections, and its stop names each one that's at fault" {
+  var hair = look("Six Rivers")
+  for section in 0..6 { hair.set_section(section, Section {}) }
+  add_steps(edit hair, 0, [join_at_nape([1, 2]), join_at_nape([]), join_at_nape([3, 4, 5])])
+  expect texts(hair, 0)[1..4].map(text => Text(text.cut_text(" (").0)) == [
+    "1. Join, with B and C at the nape",
+    "2. Join, at the nape",
+    "3. Join, with D, E and F at the nape",
+  ]
+
+  for section in 3..6 { hair.set_length(section, 10) }
+  add_steps(edit hair, 4, [:tie(30)])
+  expect texts(hair, 0)[4]
+    == "This section could not finish step 3, Join. Section E stopped earlier. Sections D and F are too short for it."
+}
+
+test "joined hair has just the passes that each section's notes tell of" (seed: u64) {
+  set_time_limit(120s)
+  hair = random_joins(seed)
+  routes = route.routes(hair)
+  woven =
+    portrait.poses(routes, Air {}).flat_map(pose => pose.slices.filter(slice => slice.is_woven()))
+  for index, found in routes {
+    if found.locks.is_empty() { continue }
+    told = block(hair, index, routes).flat_map(line => passes_told(line, found))
+    expect told == woven.filter(slice => slice.section == index).map(read_pass)
+  }
 }

@@ -8,7 +8,7 @@ import ../rules/partings { Halving, Refusal }
 import ../rules/scalp
 import ../rules/style { Hair, Section }
 import ./words
-import ../shape/route { Route }
+import ../shape/route { Route, joined_at }
 import ./chart { Chart, Tool }
 import ./chart_layout
 import ./salon
@@ -108,6 +108,7 @@ pub view Sections() {
 
 view Row(section: Size, route: Route) {
   steps = salon.hair.sections.get(section) else return
+  outline = words.outline(steps, joined_at(salon.routes, section))
 
   <li>
     <button
@@ -121,7 +122,7 @@ view Row(section: Size, route: Route) {
       <span id="about-{section}" class="about">
         <b>{scalp.region_name(route.locks)}</b>
         " "
-        <small>"{route.locks.size.with_noun("lock", "locks")} · {words.outline(steps)}"</small>
+        <small>"{route.locks.size.with_noun("lock", "locks")} · {outline}"</small>
       </span>
       if route.stop is not none { <Icon class="danger" name={icons.triangle_alert}/> }
     </button>

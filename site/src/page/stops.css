@@ -2,8 +2,10 @@
 
 .stop {
   display: flex;
+  flex-wrap: wrap;
   align-items: center;
-  gap: 10px;
+  justify-content: end;
+  gap: 4px 10px;
   margin-top: 4px;
   padding: 6px 8px 6px 12px;
   border: 1px solid #d9988a;
@@ -15,6 +17,6 @@
   color-scheme: light;
 }
 
-.stop p { flex: 1; margin: 0 }
+.stop p { flex: 1 1 11em; margin: 0 }
 .stop small { max-width: 11em; color: inherit }
 .stop button { flex: none; background: #a23a26; color: #fff }

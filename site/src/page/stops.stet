@@ -2,6 +2,7 @@
 // also warns of each French braid that had no room, which more hair wouldn't help.
 import icons { Icon }
 import ../rules/style { Centimeters }
+import ../shape/route { Shortfall }
 import ./salon
 import ./words
 
@@ -12,13 +13,9 @@ pub view Stops() {
       section = salon.hair.sections.get(index) else continue
       <div class="stop">
         <Icon name={icons.scissors}/>
-        <p><b>"Section {words.letter(index)}"</b> " {words.stop(section, stop)}"</p>
+        <p><b>"Section {words.letter(index)}"</b> " {words.stop(section, found, stop)}"</p>
         for short in stop.short key short.section {
-          if salon.routes[short.section].grown_length(short.needed) is some(length) {
-            <GrowButton section={short.section} length={length}/>
-          } else {
-            <small>"It needs {short.needed} cm, and hair only grows to {style.longest}."</small>
-          }
+          <Remedy short={short} is_named={found.shares(stop.step)}/>
         }
       </div>
     }
@@ -38,12 +35,22 @@ pub view Stops() {
   </div>
 }
 
-pub view GrowButton(section: Size, length: Centimeters) {
-  <button
-    class="small"
-    aria-label="Grow to {length} cm in section {words.letter(section)}"
-    on.click={salon.change(it => it.hair.set_length(section, length))}
-  >
-    "Grow to {length} cm"
+// Where several sections share a step, each offer says which one it's for.
+view Remedy(short: Shortfall, is_named: Bool) {
+  found = salon.routes.get(short.section) else return
+
+  if found.grown_length(short.needed) is some(length) {
+    <GrowButton section={short.section} length={length} is_named={is_named}/>
+  } else {
+    subject = if is_named { "Section {words.letter(short.section)}" } else { "It" }
+    <small>"{subject} needs {short.needed} cm, and hair only grows to {style.longest}."</small>
+  }
+}
+
+pub view GrowButton(section: Size, length: Centimeters, is_named: Bool) {
+  label = "Grow to {length} cm in section {words.letter(section)}"
+
+  <button class="small" aria-label={label} on.click={salon.change(it => it.hair.set_length(section, length))}>
+    if is_named { {label} } else { "Grow to {length} cm" }
   </button>
 }

@@ -1,5 +1,6 @@
 // How a style is put into words, on the page and on the sheet.
 import ../rules/colors { Tag }
+import ../rules/joins { Joint }
 import ../rules/scalp { Spot }
 import ../rules/steps { Step }
 import ../rules/style { Percent, Section, Style }
@@ -30,10 +31,18 @@ pub fn gravity(percent: Percent) -> Text {
 
 pub fn letter(section: Size) -> Str { Tag.all[section].letter }
 
-// Such as "gather, braid, coil".
-pub fn outline(section: Section) -> Text {
-  if section.steps.is_empty() { return "loose" }
-  section.steps.map(step => step.kind().label.lower_ascii().replace("french", "French")).join(", ")
+// Such as "B, C and D".
+fn letters(sections: [Size]) -> Text {
+  last = sections.last() else return ""
+  if sections.size == 1 { return letter(last) }
+  "{sections[..sections.size - 1].map(section => Text(letter(section))).join(", ")} and {letter(last)}"
+}
+
+// Such as "gather, braid, coil", or "braid, joined to A".
+pub fn outline(section: Section, joint: Joint?) -> Text {
+  var parts = section.steps.map(step => step.kind().label.lower_ascii().replace("french", "French"))
+  if joint is some(taker) { parts.push("joined to {letter(taker.section)}") }
+  if parts.is_empty() { "loose" } else { parts.join(", ") }
 }
 
 // Lengths in millimeters, to the nearest centimeter, such as "12 cm" or "4–31 cm".
@@ -90,7 +99,8 @@ pub fn settings(found: Route, index: Size, step: Step) -> Text {
     :pin(spot, 0) => "at {place(spot)}"
     :pin(spot, slack) => "at {place(spot)}, with {slack} cm of slack"
     :tie(drop) => "{drop} cm further down"
-    :join(spot, _) => "at {place(spot)}"
+    :join(spot, []) => "at {place(spot)}"
+    :join(spot, named) => "with {letters(named)} at {place(spot)}"
   }
 }
 
@@ -104,23 +114,52 @@ pub fn outcome(found: Route, step: Size) -> Text {
 }
 
 // Such as "could not finish step 2, Braid. The first locks ran out after 9 of 17 passes."
-pub fn stop(section: Section, stopped: Stop) -> Text {
+pub fn stop(section: Section, found: Route, stopped: Stop) -> Text {
   step = section.steps[stopped.step]
-  progress = if stopped.done == 0 {
-    "The hair is too short for it"
-  } else if step is :coil(_) {
-    "The first locks ran out after {quarters(stopped.done)} of {turns(stopped.wanted)}"
-  } else {
-    "The first locks ran out after {stopped.done} of {passes(stopped.wanted)}"
+  var sentences: List<Text> = ["could not finish step {stopped.step + 1}, {step.kind().label}."]
+  if stopped.done > 0 {
+    progress = if step is :coil(_) {
+      "{quarters(stopped.done)} of {turns(stopped.wanted)}"
+    } else {
+      "{stopped.done} of {passes(stopped.wanted)}"
+    }
+
+    sentences.push("The first locks ran out after {progress}.")
   }
 
-  "could not finish step {stopped.step + 1}, {step.kind().label}. {progress}."
+  if found.shares(stopped.step) {
+    sentences.append(faults(stopped))
+  } else if stopped.done == 0 {
+    sentences.push("The hair is too short for it.")
+  }
+
+  sentences.join(" ")
+}
+
+// Such as "Section B stopped earlier." and "Sections A and C are too short for it."
+fn faults(stopped: Stop) -> List<Text> {
+  var sentences = List<Text>()
+  if not stopped.stopped_earlier.is_empty() {
+    sentences.push("{subject(stopped.stopped_earlier)} stopped earlier.")
+  }
+
+  short = stopped.short.map(it => it.section)
+  if not short.is_empty() {
+    sentences.push("{subject(short)} {if short.size == 1 { "is" } else { "are" }} too short for it.")
+  }
+
+  sentences
+}
+
+fn subject(sections: [Size]) -> Text {
+  "{if sections.size == 1 { "Section" } else { "Sections" }} {letters(sections)}"
 }
 
 pub fn no_room(step: Size) -> Text { "has no room to weave step {step + 1}, French braid." }
 
-// What becomes of the hair that no step used.
-pub fn ends(found: Route) -> Text {
+// What becomes of the hair that none of a section's steps used. `joint` is the Join that took it.
+pub fn ends(found: Route, joint: Joint?) -> Text {
+  if joint is some(taker) { return "joined to {letter(taker.section)} at step {taker.step + 1}" }
   left = centimeters(route.span(found.left[..found.held()]))
   if found.is_tucked and not found.moves.is_empty() {
     "{left} tucked in"

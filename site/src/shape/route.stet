@@ -261,6 +261,9 @@ fn Route.joined(self) -> [List<Route>] { @named[..@stop?.step else @named.size] 
 // How many of the members the section ends up with. They come before those that it never took.
 pub fn Route.held(self) -> Size { @locks.size + members_of(@joined()).size }
 
+// Whether a step works on the hair of other sections too.
+pub fn Route.shares(self, step: Size) -> Bool { @named[..step + 1].any(others => not others.is_empty()) }
+
 pub fn Route.radius(self) -> F64 { moves.bundle_radius(@held()) }
 
 pub fn Route.own_lengths(self) -> [Size] { @lengths[..@locks.size] }
