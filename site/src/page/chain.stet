@@ -2,6 +2,7 @@
 import icons { Icon }
 import json
 import extra/sortable { Sortable }
+import ../rules/joins { Joint }
 import ../rules/scalp
 import ../rules/steps { Kind, Step }
 import ../rules/style
@@ -75,7 +76,7 @@ pub view Chain() {
       <Steps/>
       <AddStep/>
       if salon.open_step is some(index) and salon.steps.get(index) is some(step) {
-        <Editor key={(section, index)} number={index + 1} step={step}/>
+        <Editor key={(section, index)} joint={Joint { section, step: index }} step={step}/>
       }
     }
   </section>

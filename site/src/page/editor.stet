@@ -1,6 +1,8 @@
 // The settings of the step that's open.
+import ../rules/joins { Joint }
 import ../rules/scalp { Spot }
 import ../rules/steps { Step }
+import ./join_editor { JoinEditor }
 import ./salon
 import ./slider { Slider }
 import ./weave_editor { WeaveEditor }
@@ -13,11 +15,14 @@ fn set(step: Step) {
   salon.settle()
 }
 
-pub view Editor(number: Size, step: Step) {
+pub view Editor(joint: Joint, step: Step) {
+  number = joint.step + 1
+
   <section class="editor" aria-label="Step {number}">
     <p><b>"{number}. {step.kind().label}."</b> " {step.kind().hint}."</p>
     match step {
-      :gather(_) | :join(_, _) => {}
+      :gather(_) => {}
+      :join(_, _) => <JoinEditor joint={joint} step={step} on.pick={set(value)}/>
       :braid(weave, passes) => {
         <WeaveEditor weave={weave} on.pick={set(:braid(value, passes))}/>
         <Slider

@@ -1,6 +1,6 @@
 // How a style is put into words, on the page and on the sheet.
 import ../rules/colors { Tag }
-import ../rules/joins { Joint }
+import ../rules/joins { Joint, Obstacle }
 import ../rules/scalp { Spot }
 import ../rules/steps { Step }
 import ../rules/style { Percent, Section, Style }
@@ -153,6 +153,14 @@ fn faults(stopped: Stop) -> List<Text> {
 
 fn subject(sections: [Size]) -> Text {
   "{if sections.size == 1 { "Section" } else { "Sections" }} {letters(sections)}"
+}
+
+// Why a Join in `section` can't name `other`.
+pub fn obstacle(section: Size, other: Size, why: Obstacle) -> Text {
+  match why {
+    :taken(taker) => "Already named by {letter(taker.section)} at step {taker.step + 1}."
+    :circle => "This would close a circle, since {letter(section)} is joined to {letter(other)}."
+  }
 }
 
 pub fn no_room(step: Size) -> Text { "has no room to weave step {step + 1}, French braid." }
