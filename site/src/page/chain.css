@@ -26,4 +26,5 @@ p { margin: 0 }
 .ends { display: flex; align-items: center; justify-content: space-between; padding-top: 8px; border-top: 1px solid var(--border) }
 .left { color: var(--muted-foreground) }
 
-.add { display: grid; grid-template-columns: repeat(3, auto); gap: 6px }
+.add { display: flex; flex-wrap: wrap; gap: 6px }
+.add button { flex: auto }

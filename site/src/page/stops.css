@@ -18,5 +18,9 @@
 }
 
 .stop p { flex: 1 1 11em; margin: 0 }
+
+/* Several offers go under the words. */
+.stop:has(> :nth-child(4)) p { flex-basis: 85% }
+
 .stop small { max-width: 11em; color: inherit }
 .stop button { flex: none; background: #a23a26; color: #fff }
