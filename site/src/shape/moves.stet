@@ -249,15 +249,13 @@ fn Planner.coil_height(self, turns: F64) -> F64 { @radius * 0.8 * turns }
 fn Planner.pin(edit self, place: Place, slack: F64) {
   claim @has_begun(old @step)
 
-  lift = pinned_lift(@radius)
+  lift = 0.5 + 0.8 * @radius
   from = @bundle()
   move = @lay(Leg { line: scalp_line(from, @lift, place, lift), slack })
   @moves.push(Move { ..move, fastener: :pin(@laid) })
   @anchor = place
   @lift = lift
 }
-
-fn pinned_lift(radius: F64) -> F64 { 0.5 + 0.8 * radius }
 
 fn Planner.tie(edit self, drop: F64) {
   claim @has_begun(old @step)
@@ -270,12 +268,10 @@ fn Planner.tie(edit self, drop: F64) {
 fn Planner.join(edit self, place: Place, others: [Hank]) {
   claim @has_begun(old @step)
 
-  hanks = [@hank()] + others
-
-  // The parts have to meet, so they all arrive as low as the lowest would.
-  lift = hanks.map(hank => hank.arriving_lift()).min() else panic("a section has hair of its own")
+  // All the parts come down to the foot of the band, as loose hair does at a gather.
+  lift = 0.5
   var roots = List<Place>(), parts = List<Part>(), runs = List<Run>()
-  for hank in hanks {
+  for hank in [@hank()] + others {
     parts.push(hank.carried(roots.size, place, lift))
     for root in hank.roots {
       if hank.anchor is none {
@@ -298,11 +294,6 @@ fn Planner.join(edit self, place: Place, others: [Hank]) {
 
 fn Planner.hank(self) -> Hank {
   Hank { roots: @roots, anchor: @anchor, lift: @lift, laid: @laid, reach: @reach }
-}
-
-// Loose hair would arrive as it does at a gather, and gathered hair as it does at a pin.
-fn Hank.arriving_lift(self) -> F64 {
-  if @anchor is none { 0.5 } else { pinned_lift(bundle_radius(@roots.size)) }
 }
 
 // Worked hair that's longer than the way becomes slack, so that all of it comes before the band.

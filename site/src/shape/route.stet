@@ -262,7 +262,9 @@ fn Route.joined(self) -> [List<Route>] { @named[..@stop?.step else @named.size] 
 pub fn Route.held(self) -> Size { @locks.size + members_of(@joined()).size }
 
 // Whether a step works on the hair of other sections too.
-pub fn Route.shares(self, step: Size) -> Bool { @named[..step + 1].any(others => not others.is_empty()) }
+pub fn Route.shares(self, step: Size) -> Bool {
+  @named[..step + 1].any(others => not others.is_empty())
+}
 
 pub fn Route.radius(self) -> F64 { moves.bundle_radius(@held()) }
 

@@ -142,9 +142,15 @@ test "a Join of loose hair costs what a gather does, and so do the steps after i
   expect joined.spent == gathered.spent and joined.left == gathered.left
 }
 
-test "a Join of gathered hair costs what a pin does, and the band's stem" (from: Spot, ring: Spot) {
+// The band's stem adds 16 mm, and the way is up to a tenth shorter, as it ends nearer the scalp.
+test "a Join of gathered hair costs about what a pin does, and later steps are as after a gather" (
+  from: Spot,
+  ring: Spot,
+) {
   pinned = whole_head(150, [:gather(from), :pin(ring, 0)]).spent[1].most
-  expect 15 <= whole_head(150, [:gather(from), :join(ring, [])]).spent[1].most - pinned <= 17
+  joined = whole_head(150, [:gather(from), :join(ring, []), :pin(nape, 0)])
+  expect pinned * 9 / 10 + 15 <= joined.spent[1].most <= pinned + 30
+  expect joined.spent[2] == whole_head(150, [:gather(ring), :pin(nape, 0)]).spent[1]
 }
 
 test "a braid that's longer than its way to a Join is kept whole, and only the band takes more" {
