@@ -7,7 +7,7 @@ h2, h3 { font-family: var(--font-heading); letter-spacing: 0 }
 h2, p { margin: 0 }
 h3 { margin: 18px 0 4px; font-size: 1.15rem }
 
-ul { display: grid; grid-template-columns: repeat(auto-fill, minmax(min(160px, 40%), 1fr)); gap: 14px; margin: 12px 0 0; padding: 0; list-style: none }
+ul { display: grid; grid-template-columns: repeat(auto-fill, minmax(min(145px, 40%), 1fr)); gap: 14px; margin: 12px 0 0; padding: 0; list-style: none }
 li { position: relative; min-width: 0; margin: 0 }
 
 .look { display: grid; gap: 4px; width: 100%; font: italic 600 1rem var(--font-heading); text-align: center; overflow-wrap: anywhere }

@@ -117,6 +117,30 @@ fn siren() -> Style {
   Style { title: "Siren in Orbit", hair, dye: :lagoon, complexion: :brown, curl: 30, gravity: 4 }
 }
 
+// Two French braids end in one bun.
+fn confluence() -> Style {
+  plait: List<Step> = [:french_braid(dutch, spot(16, 76))]
+  var hair = both_sides(90, Section { steps: plait })
+  hair.set_section(0, Section {
+    steps: plait + [:join(spot(0, 80), [1]), :coil(8)],
+    is_tucked: true,
+  })
+
+  add_tendrils(edit hair, 20)
+  Style { title: "Confluence", hair, dye: :honey, complexion: :tan, curl: 40 }
+}
+
+// A braid along her left side is worked into a high ponytail.
+fn tributary() -> Style {
+  var hair = whole_head(62, Section {})
+  _ = hair.add_section(block((10, 16), (0, 6)), Section {
+    steps: [:french_braid(dutch, spot(26, 50))],
+  })
+
+  hair.set_section(0, Section { steps: [:join(spot(6, 50), [1])] })
+  Style { title: "Tributary", hair, dye: :copper, complexion: :warm, curl: 25 }
+}
+
 pub fn blank() -> Style {
   Style { title: "Loose Hair", hair: Hair(60), dye: :chestnut, complexion: :warm }
 }
@@ -124,6 +148,6 @@ pub fn blank() -> Style {
 pub fn all() -> List<Style> {
   [
     first(), boxer(), harvest_crown(), siren(), ballerina(), cornrows(), fishtail(), bubbles(),
-    loops(), blank(),
+    loops(), confluence(), tributary(), blank(),
   ]
 }

@@ -8,3 +8,9 @@ test "every look has enough hair and room for all of its steps" {
     }
   }
 }
+
+test "two looks show off a Join" {
+  joined =
+    all().filter(look => route.routes(look.hair).any(found => found.held() > found.locks.size))
+  expect joined.map(look => look.title) == ["Confluence", "Tributary"]
+}
