@@ -1,4 +1,4 @@
-import ../helpers { alone }
+import ../helpers { alone, random_joins }
 import ../rules/looks
 import ../rules/scalp { Spot }
 import ../rules/steps { Step }
@@ -170,16 +170,18 @@ fn is_in_plain_view(pass: Slice, view: Camera) -> Bool {
     and view.facing((right - left).normalize_or_zero()).abs() < 0.8
 }
 
-fn misread_passes(hair: Hair) -> List<Int> {
-  found = route.route(hair, 1)
+fn misread_passes(hair: Hair, section: Size = 1) -> List<Int> {
+  routes = route.routes(hair)
+  found = routes[section]
   var told = List<Text>(), misread = List<Int>()
-  for index, step in hair.sections[1].steps {
+  for index, step in hair.sections[section].steps {
     if step is :braid(weave, _) | :french_braid(weave, _) {
       told.append(stated(weave, found.wanted[index]))
     }
   }
 
-  for number, pass in Pose(found, Air {}).slices.filter(slice => slice.is_woven()) {
+  slices = poses(routes, Air {}).flat_map(pose => pose.slices)
+  for number, pass in slices.filter(slice => slice.is_woven() and slice.section == section) {
     view = looking_at(pass.middle().at)
     if pass.middle().at.y < -5.0 or not is_in_plain_view(pass, view) { continue }
     picture = bundles.pieces(pass, view, copper.hair).flat_map(piece => piece.marks)
@@ -228,4 +230,22 @@ test "so does a braid that hangs from anywhere, on her chest or her back" {
       expect misread_below_the_shoulders(columns, spot(across, back)) == []
     }
   }
+}
+
+test "before a Join and after it, each pass that's in plain view on the head reads as stated" (
+  seed: u64,
+) {
+  set_time_limit(240s)
+  hair = random_joins(seed)
+  for section in 0..hair.sections.size { expect misread_passes(hair, section: section) == [] }
+}
+
+test "the colors of the sections follow the locks into a Join" {
+  hair = helpers.look("Tributary")
+  tints = palette.section_tints()
+  picture = marks(hair, poses(route.routes(hair), Air {}), Camera(270.0), copper, tints: tints)
+  braided = picture.count(mark => mark is :ribbon(_, _, color) and color == tints[1].tone(0.58))
+
+  // B's French braid has nine passes of three strands, and A has no braid.
+  expect braided >= 27
 }

@@ -1,8 +1,9 @@
 import math { pi }
 import random
-import ../helpers { alone, random_joins, random_step }
+import ../helpers { add_steps, alone, join_at_nape, look, random_joins, random_step }
 import ../picture/portrait
 import ../rules/scalp { Spot }
+import ../rules/steps { Step }
 import ../rules/style { Centimeters, Chain, Hair, Percent, Section }
 import ../rules/weave { Pattern, Weave }
 
@@ -276,4 +277,42 @@ test "however sections are joined, each lock is posed once, from its root and at
   }
 
   expect_whole_locks(hair, air)
+}
+
+test "two hanging braids loop back up to their Join, and one ponytail falls from there" {
+  var hair = look("Boxer Braids")
+  for section in 0..2 { hair.set_length(section, 100) }
+  add_steps(edit hair, 0, [join_at_nape([1])])
+  pose = Pose(route.route(hair, 0), Air {})
+  ring = body.on_scalp(Spot { across: 0, back: 90 }.place())
+  for section in 0..2 {
+    passes = pose.slices.filter(slice => slice.is_woven() and slice.section == section)
+    expect passes.size == 13 + 12 and passes.any(pass => pass.middle().at.y < ring.y - 6.0)
+    expect (passes[24].frames[6].at - ring).length() < 1.0
+  }
+
+  expect pose.locks.size == 192
+  expect pose.locks.all(
+    lock => lock.end is :tail(tress) and (tress.points[0] - ring).length() < 3.5
+  )
+}
+
+test "eight sections of eight steps, each joined to the next, keep every lock whole" {
+  set_time_limit(120s)
+  var hair = Hair(150)
+  for section in 1..8 {
+    expect hair.add_section(List.filled_by(24, i => 24 * section + i), Section {})
+  }
+
+  between = each<Step>(:braid(Pattern.rope.weave(), 1), :tie(2), join_at_nape([]))
+  for section in 0..8 {
+    add_steps(edit hair, section, [
+      between,
+      join_at_nape(if section < 7 { [section + 1] } else { [] }),
+    ])
+    for _ in 0..3 { add_steps(edit hair, section, [between, join_at_nape([])]) }
+  }
+
+  expect route.route(hair, 3).held() == 120
+  expect_whole_locks(hair, Air { gravity: each(1.0, 0.0) })
 }

@@ -1,7 +1,9 @@
-import ../helpers { add_steps, alone, halves, join_at_nape, look }
+import ../helpers { add_steps, alone, halves, join_at_nape, look, random_joins }
+import ../picture/portrait
 import ../rules/scalp { Spot }
 import ../rules/style { Centimeters, Chain, Section }
 import ../rules/weave { Pattern }
+import ./drape { Air }
 
 const nape = Spot { across: 0, back: 90 }
 const crown = Spot { across: 0, back: 45 }
@@ -222,4 +224,71 @@ test "a Join takes the sections that its sections have joined" {
   found = route(hair, 0)
   expect found.stop is none and found.held() == 96
   expect found.members == [0, 2, 4].flat_map(section => hair.locks_of(section))
+}
+
+fn gets_through(hair: Hair, section: Size, step: Size) -> Bool {
+  (route(hair, section).stop?.step else 99) > step
+}
+
+test "growing just the sections that a stop names finishes its step, and a centimeter less doesn't" (
+  seed: u64,
+) {
+  set_time_limit(120s)
+  hair = random_joins(seed)
+  all = routes(hair)
+  for found in all {
+    stop = found.stop else continue
+    step = hair.sections[found.section].steps[stop.step]
+    expect stop.stopped_earlier == step.named().filter(other => all[other].stop is not none)
+    expect stop.short.size + stop.stopped_earlier.size > 0
+    expect stop.short.all(
+      short => short.section == found.section or all[short.section].stop is none
+    )
+    if not stop.stopped_earlier.is_empty()
+        or stop.short.any(short => short.needed > style.longest) {
+      continue
+    }
+
+    var grown = copy hair
+    for short in stop.short { grown.set_length(short.section, short.needed) }
+    expect gets_through(grown, found.section, stop.step)
+    for short in stop.short {
+      expect all[short.section].own_lengths().any(length => length < short.needed * 10)
+      var less = copy grown
+      less.set_length(short.section, short.needed - 1)
+      expect not gets_through(less, found.section, stop.step)
+    }
+  }
+}
+
+// Whether a line of Joins leads from one section to another.
+fn reaches(hair: Hair, from: Size, to: Size) -> Bool {
+  from == to
+    or hair.sections[from].steps.any(step => step.named().any(other => reaches(hair, other, to)))
+}
+
+test "a change to one section reaches only those that it's joined to" (
+  seed: u64,
+  section: u8,
+  length: Centimeters,
+) {
+  set_time_limit(120s)
+  before = random_joins(seed)
+  changed = Size(section) % before.sections.size
+  var after = copy before
+  after.set_length(changed, length)
+  add_steps(edit after, changed, [:coil(3)])
+  for other in 0..before.sections.size {
+    is_same = route(before, other) == route(after, other)
+    expect is_same or reaches(before, other, changed)
+  }
+}
+
+test "the section that joins decides whether the ends are tucked in" {
+  var hair = one_braid()
+  (own, other) = (each(true, false), each(true, false))
+  hair.set_section(0, Section { ..hair.sections[0], is_tucked: own })
+  hair.set_section(1, Section { is_tucked: other })
+  ends = portrait.poses(routes(hair), Air {}).flat_map(pose => pose.locks.map(lock => lock.end))
+  expect ends.count(end => end is :tucked(_)) == if own { 192 } else { 0 }
 }
