@@ -199,9 +199,8 @@ test "after any steps, each pass that's in plain view on the head reads as state
   expect misread_passes(styled(1 + width % scalp.columns, steps)) == []
 }
 
-// The passes that are misread, of those that hang on the chest or the back, seen from that side.
-fn misread_below_the_shoulders(columns: Int, band: Spot) -> List<Int> {
-  hair = styled(columns, [:gather(band), :braid(lopsided, 80)])
+// How many passes hang on the chest or the back, and which are misread from that side.
+fn read_below_the_shoulders(hair: Hair) -> (Int, List<Int>) {
   passes = Pose(route.route(hair, 1), Air {}).slices.filter(slice => slice.is_woven())
   told = stated(lopsided, passes.size)
   var misread = List<Int>(), seen = 0
@@ -214,6 +213,11 @@ fn misread_below_the_shoulders(columns: Int, band: Spot) -> List<Int> {
     if read_pass(painted_strands(picture, pass, view)) != told[number] { misread.push(number) }
   }
 
+  (seen, misread)
+}
+
+fn misread_below_the_shoulders(columns: Int, band: Spot) -> List<Int> {
+  (seen, misread) = read_below_the_shoulders(styled(columns, [:gather(band), :braid(lopsided, 80)]))
   expect seen >= 5
   misread
 }
@@ -230,6 +234,27 @@ test "so does a braid that hangs from anywhere, on her chest or her back" {
       expect misread_below_the_shoulders(columns, spot(across, back)) == []
     }
   }
+}
+
+test "so does a long braid that loops down to a Join, wherever its ring is" {
+  set_time_limit(120s)
+  columns = each(2, 8)
+  var seen = 0
+  for from in [spot(0, 0), spot(30, 94), spot(-46, 92), spot(45, 40), spot(0, 45), spot(0, 95)] {
+    for to in [spot(0, 90), spot(0, 45), spot(46, 92), spot(0, 10)] {
+      (read, misread) = read_below_the_shoulders(styled(columns, [
+        :gather(from),
+        :braid(lopsided, 45),
+        :join(to, []),
+      ]))
+
+      // The braid can turn edge on for one pass, where it doubles back.
+      expect misread.size <= 1
+      seen += read
+    }
+  }
+
+  expect seen >= 40
 }
 
 test "before a Join and after it, each pass that's in plain view on the head reads as stated" (

@@ -4,7 +4,13 @@ import ./route { Route }
 
 // Some hair that follows one spine. It's `count` of the route's members, from `first` on, and its
 // moves number them from there. `section` is the one whose steps shaped it.
-pub data Branch { section: Size, first: Size, count: Size, moves: List<Move> = [] }
+pub data Branch {
+  section: Size,
+  first: Size,
+  count: Size,
+  moves: List<Move> = [],
+  ends_at_a_join: Bool = false,
+}
 
 pub fn Branch.radius(self) -> F64 { moves.bundle_radius(@count) }
 
@@ -23,7 +29,9 @@ pub fn branches(route: Route, first: Size = 0) -> List<Branch> {
           found.append(branches(route.named[move.step][index - 1], first: first + part.first))
         }
 
-        found[found.size - 1].moves.push(Move { step: move.step, leg, stretch: part.stretch })
+        edit carried = found[found.size - 1]
+        carried.ends_at_a_join = true
+        carried.moves.push(Move { step: move.step, leg, stretch: part.stretch })
       }
 
       current = Branch { ..current, count: move.parts.sum(part => part.count), moves: [] }

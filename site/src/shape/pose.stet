@@ -36,8 +36,7 @@ pub fn End.points(self) -> List<Point> {
 pub fn Pose.new(route: Route, air: Air) -> Pose {
   var pose = Pose {}
   var entries = List.filled(route.held(), Entry {})
-  all = branches(route)
-  for index, branch in all {
+  for branch in branches(route) {
     line = Spine(branch, air)
     stretches = branch.moves.filter_map(move => move.stretch)
     for move in branch.moves {
@@ -54,8 +53,7 @@ pub fn Pose.new(route: Route, air: Air) -> Pose {
       }
     }
 
-    // The other branches end in a Join's band.
-    if index == all.size - 1
+    if not branch.ends_at_a_join
         and finishing(route, stretches[stretches.size - 1], line) is some(last) {
       pose.ornaments.push(last)
     }

@@ -22,8 +22,13 @@ pub fn Spine.new(branch: Branch, air: Air) -> Spine {
     if move.stretch is some(stretch) { reach = stretch.to }
   }
 
+  shoulder = if branch.ends_at_a_join {
+    shoulder_under(line)
+  } else {
+    shoulder_for(line[line.size - 1])
+  }
+
   // A little more is added than is needed, so that the last frame has a heading.
-  shoulder = shoulder_for(line[line.size - 1])
   line.append(free_end(line, reach - path.length(line) + 2.0, radius, air))
   var frames = frames_along(path.evenly_spaced(line, spacing), shoulder)
   for start in braid_starts(branch) { untwist_start(edit frames, start) }
@@ -76,6 +81,12 @@ fn free_end(laid: [Point], length: F64, radius: F64, air: Air) -> List<Point> {
 // A bundle that starts near an ear comes forward over the shoulder.
 pub fn shoulder_for(start: Point) -> F64 {
   if start.z > -5.5 and start.x.abs() > 6.0 { 1.0 } else { -1.0 }
+}
+
+// A branch with no free end lies on the side of her that its lowest loop is on.
+fn shoulder_under(line: [Point]) -> F64 {
+  lowest = line.min_by(at => at.y) else panic("a branch has a leg")
+  if lowest.z > body.cape.middle.z { 1.0 } else { -1.0 }
 }
 
 // A leg with slack bellies out between its ends, just far enough to use the slack up.
