@@ -50,7 +50,11 @@ view Remedy(short: Shortfall, is_named: Bool) {
 pub view GrowButton(section: Size, length: Centimeters, is_named: Bool) {
   label = "Grow to {length} cm in section {words.letter(section)}"
 
-  <button class="small" aria-label={label} on.click={salon.change(it => it.hair.set_length(section, length))}>
+  <button
+    class="small"
+    aria-label={label}
+    on.click={salon.change(it => it.hair.set_length(section, length))}
+  >
     if is_named { {label} } else { "Grow to {length} cm" }
   </button>
 }

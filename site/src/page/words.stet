@@ -51,7 +51,9 @@ pub fn centimeters(span: Span) -> Text {
   if low == high { "{low} cm" } else { "{low}–{high} cm" }
 }
 
-pub fn length(found: Route) -> Text { centimeters(route.span(found.own_lengths().map(it => Int(it)))) }
+pub fn length(found: Route) -> Text {
+  centimeters(route.span(found.own_lengths().map(it => Int(it))))
+}
 
 pub fn across(spot: Spot) -> Text {
   if spot.across == 0 { return "middle" }
@@ -145,7 +147,9 @@ fn faults(stopped: Stop) -> List<Text> {
 
   short = stopped.short.map(it => it.section)
   if not short.is_empty() {
-    sentences.push("{subject(short)} {if short.size == 1 { "is" } else { "are" }} too short for it.")
+    sentences.push(
+      "{subject(short)} {if short.size == 1 { "is" } else { "are" }} too short for it."
+    )
   }
 
   sentences
@@ -167,7 +171,10 @@ pub fn no_room(step: Size) -> Text { "has no room to weave step {step + 1}, Fren
 
 // What becomes of the hair that none of a section's steps used. `joint` is the Join that took it.
 pub fn ends(found: Route, joint: Joint?) -> Text {
-  if joint is some(taker) { return "joined to {letter(taker.section)} at step {taker.step + 1}" }
+  if joint is some(taker) {
+    return "joined to {letter(taker.section)} at step {taker.step + 1}"
+  }
+
   left = centimeters(route.span(found.left[..found.held()]))
   if found.is_tucked and not found.moves.is_empty() {
     "{left} tucked in"

@@ -2,7 +2,6 @@ import json
 import ../helpers { look }
 import ./partings
 import ./scalp { Spot }
-import ./steps { Step }
 import ./style { Hair }
 
 const nape = Spot { across: 0, back: 90 }

@@ -132,6 +132,7 @@ pub fn Hair.remove_section(edit self, section: Size) {
 
   _ = @sections.remove(section)
   @sections = @sections.map(kept => kept.without(section))
+  proof joins.removal_makes_no_circle(old @sections, @sections, section)
 }
 
 // Cuts or grows the locks of one section. Nothing else changes the length of a lock.
@@ -159,7 +160,7 @@ fn replaced(sections: [Section], index: Size, section: Section) -> List<Section>
   List.filled_by(sections.size, other => if other == index { section } else { sections[other] })
 }
 
-fn Section.without(self, removed: Size) -> Section {
+pub fn Section.without(self, removed: Size) -> Section {
   claim result == Section { ..self, steps: result.steps } and result.steps.size == @steps.size
   claim every index, step in @steps { result.steps[index] == step.without(removed) }
 
