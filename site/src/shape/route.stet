@@ -55,17 +55,73 @@ pub fn routes(hair: Hair) -> List<Route> {
   List.filled_by(hair.sections.size, section => route(hair, section))
 }
 
+// The route is its section's, made after the routes of just the sections that its steps take, and
+// so are those.
+spec fn is_route(found: Route, hair: Hair) -> Bool {
+  follows_its_named(found, hair) and every others in found.named {
+    every other in others { is_route(other, hair) }
+  }
+}
+
+spec fn follows_its_named(found: Route, hair: Hair) -> Bool {
+  found.section < hair.sections.size
+    and found.named.size == hair.sections[found.section].steps.size
+    and route_after(hair, found.section, found.named) returns _
+    and identical(found, route_after(hair, found.section, found.named))
+    and every number, step in hair.sections[found.section].steps {
+      taken(hair, found.section, step) returns _
+        and are_of(found.named[number], taken(hair, found.section, step))
+    }
+}
+
+spec fn are_of(others: [Route], sections: [Size]) -> Bool {
+  others.size == sections.size and every i, other in others { other.section == sections[i] }
+}
+
 // Each section that a Join names is routed first. This ends, since Hair has no circles.
 pub fn route(hair: Hair, index: Size) -> Route {
-  named = hair.sections[index].steps.map(
-    step => taken(hair, index, step).map(other => route(hair, other))
-  )
+  claim result.section == index and is_route(result, hair)
+  claim result.left.size == result.members.size
+
+  steps = hair.sections[index].steps
+  var named = List<List<Route>>()
+  for number, step in steps {
+    invariant named.size == number and every i, others in named {
+      taken(hair, index, steps[i]) returns _ and are_of(others, taken(hair, index, steps[i]))
+    }
+
+    invariant every others in named {
+      every other in others {
+        is_route(other, hair) and other.left.size == other.members.size
+      }
+    }
+
+    named.push(routes_of(hair, taken(hair, index, step)))
+  }
+
+  proof has_one_for_each(named)
   route_after(hair, index, named)
+}
+
+fn routes_of(hair: Hair, sections: [Size]) -> List<Route> {
+  claim are_of(result, sections)
+  claim every found in result {
+    is_route(found, hair) and found.left.size == found.members.size
+  }
+
+  var found = List<Route>()
+  for section in sections { found.push(route(hair, section)) }
+  found
 }
 
 // The sections whose hair a step takes. One with no locks adds nothing, and takes nothing.
 fn taken(hair: Hair, index: Size, step: Step) -> List<Size> {
-  all = List.filled_by(hair.sections.size, other => Size(other))
+  claim every other: Size {
+    result.has(other)
+      == (step.named().has(other) and has_locks(hair, other) and has_locks(hair, index))
+  }
+
+  all = List.filled_by(style.most_sections, other => Size(other))
   all.filter(other => step.named().has(other) and has_locks(hair, other) and has_locks(hair, index))
 }
 
@@ -92,6 +148,7 @@ fn route_after(hair: Hair, index: Size, take named: List<List<Route>>) -> Route 
   // The moves that are drawn are the first of the plan, and each lock has paid for just those.
   claim made <= every_move.size and identical(result.moves, every_move[..made])
   claim result.left.size == start.size
+  claim every member in 0..result.locks.size { start[member] == result.lengths[member] }
   claim every member, left in result.left {
     left >= 0 and ledger.total(charges[..made], member) + left == start[member]
   }
@@ -198,6 +255,30 @@ fn unspent(hair: Hair, locks: [Int], named: [List<Route>]) -> List<Size> {
   locks.map(lock => millimeters(hair, lock)) + left.map(length => Size(length))
 }
 
+proof fn has_one_for_each(named: [List<Route>]) {
+  require every others in named {
+    every other in others { other.left.size == other.members.size }
+  }
+
+  claim named.flat_map(others => others.flat_map(other => other.left)).size
+    == named.flat_map(others => others.flat_map(other => other.members)).size
+
+  prove every others in named {
+    others.flat_map(other => other.left).size == others.flat_map(other => other.members).size
+  } by {
+    has_one_each(others)
+  }
+
+  if named.size > 0 { has_one_for_each(named[..named.size - 1]) }
+}
+
+proof fn has_one_each(others: [Route]) {
+  require every other in others { other.left.size == other.members.size }
+  claim others.flat_map(other => other.left).size == others.flat_map(other => other.members).size
+
+  if others.size > 0 { has_one_each(others[..others.size - 1]) }
+}
+
 // The sections that have a lock which can't pay these bills. If one of the `named` has stopped, its
 // own stop speaks for all of its hair.
 fn shortfalls(
@@ -208,7 +289,7 @@ fn shortfalls(
   named: [Route],
 ) -> List<Shortfall> {
   var found = List<Shortfall>()
-  for section in 0..hair.sections.size {
+  for section in 0..style.most_sections {
     var needed = 0, is_short = false
     for member, lock in members {
       if hair.locks[lock].section != section { continue }
@@ -292,12 +373,44 @@ pub fn Route.grown_length(self, needed: Int) -> Centimeters? {
   Centimeters.of(max(needed, (@own_lengths().max() else 0).ceil_div(10)))
 }
 
-// So a change to one section's steps can't reach another's route.
-pub proof fn depends_on_its_own_section(a: Hair, b: Hair, index: Size) {
-  require index < a.sections.size and index < b.sections.size
-  require a.locks == b.locks and a.sections[index] == b.sections[index]
+// So a change to one section's steps can't reach the route of another that doesn't take its hair.
+// `group` has the section, and every section that a Join in the group names.
+pub proof fn depends_on_its_own_group(a: Hair, b: Hair, index: Size, group: [Size]) {
+  require group.has(index) and agree_on(a, b, group)
 
   claim if route(a, index) returns one {
     if route(b, index) returns other { identical(one, other) }
   }
+
+  if route(a, index) returns one {
+    if route(b, index) returns other { same_route(one, other, a, b, group) }
+  }
+}
+
+spec fn agree_on(a: Hair, b: Hair, group: [Size]) -> Bool {
+  a.locks == b.locks and every index in group {
+    index < a.sections.size
+      and index < b.sections.size
+      and a.sections[index] == b.sections[index]
+      and every step in a.sections[index].steps {
+        every name in step.named() { group.has(name) }
+      }
+  }
+}
+
+proof fn same_route(one: Route, other: Route, a: Hair, b: Hair, group: [Size]) {
+  require is_route(one, a) and is_route(other, b) and one.section == other.section
+  require group.has(one.section) and agree_on(a, b, group)
+  claim identical(one, other)
+
+  prove every step, others in one.named {
+    others.size == other.named[step].size
+      and every i, found in others { identical(found, other.named[step][i]) }
+  } by {
+    prove every i, found in others { identical(found, other.named[step][i]) } by {
+      same_route(found, other.named[step][i], a, b, group)
+    }
+  }
+
+  prove identical(one.named, other.named)
 }
