@@ -124,13 +124,10 @@ pub proof fn removal_makes_no_circle(before: [Section], after: [Section], remove
   prove every group in 1..1 << most_sections { not is_circle(after, u8(group)) } by {
     if is_circle(after, u8(group)) {
       spec earlier = before_removal(u8(group), removed)
-      prove not is_in(u8(group), most_sections - 1)
-      prove earlier > 0
       prove every was in 0..most_sections {
         if is_in(earlier, was) { was < before.size and names_one_of(before[was], earlier) }
       } by {
         spec member = if was < removed { was } else { was - 1 }
-        prove was != removed and is_in(u8(group), member)
         named_it_before(before[was], after[member], removed, u8(group))
       }
 
