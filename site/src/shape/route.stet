@@ -149,6 +149,10 @@ fn route_after(hair: Hair, index: Size, take named: List<List<Route>>) -> Route 
   claim made <= every_move.size and identical(result.moves, every_move[..made])
   claim result.left.size == start.size
   claim every member in 0..result.locks.size { start[member] == result.lengths[member] }
+  claim every i, left in result.named.flat_map(others => others.flat_map(other => other.left)) {
+    start[result.locks.size + i] == left
+  }
+
   claim every member, left in result.left {
     left >= 0 and ledger.total(charges[..made], member) + left == start[member]
   }
