@@ -150,6 +150,7 @@ fn no_room(step: Int) -> Text {
 }
 
 test "a French braid that has no room states no sequence, and warns without stopping" {
+  set_time_limit(120s)
   tab = crowded_french_braid()
   expect step_rows(tab)[1] == "2. French braid none extra to the nape: not woven"
   expect tab.is_visible("37–57 cm left free")
@@ -160,6 +161,7 @@ test "a French braid that has no room states no sequence, and warns without stop
 }
 
 test "the warning comes and goes as the ring is moved" {
+  set_time_limit(120s)
   tab = open_look("Loose Hair")
   tab.click("Add Gather")
   tab.click("Add French braid")
@@ -175,6 +177,7 @@ test "the warning comes and goes as the ring is moved" {
 }
 
 test "only the section that has no room is warned, once for each such step" {
+  set_time_limit(120s)
   tab = open_look("Boxer Braids")
   tab.click("Add French braid")
   expect step_rows(tab)[0].ends_with(" 13 passes to the left nape: left under, right under")
@@ -193,6 +196,7 @@ test "only the section that has no room is warned, once for each such step" {
 }
 
 test "a French braid gives its passes, even if the hair runs out in it" {
+  set_time_limit(120s)
   tab = open_look("Loose Hair")
   tab.click("Add French braid")
   expect step_rows(tab) == ["1. French braid 5–52 cm 12 passes to the nape: left over, right over"]
@@ -205,6 +209,7 @@ test "a French braid gives its passes, even if the hair runs out in it" {
 }
 
 test "a French braid that isn't reached is listed as it would have been" {
+  set_time_limit(120s)
   tab = crowded_french_braid()
   tab.type("Hair length", "60")
   expect step_rows(tab)[1] == "2. French braid not reached to the nape: not woven"

@@ -79,6 +79,15 @@ test "only the section that's too short for a shared step is named, and grown" {
   expect offers(tab) == ["Grow to 32 cm in section A", "Grow to 32 cm in section B"]
 }
 
+test "a shared step that no hair could finish says what each section needs" {
+  set_time_limit(120s)
+  tab = one_braid()
+  tab.type("Passes", "80")
+  expect offers(tab).is_empty()
+  expect tab.texts(css(".stop small")).map(text => Text(text.cut_text(" needs ").0))
+    == ["Section A", "Section B"]
+}
+
 test "a section that stopped earlier stops its Join, and neither message covers her" {
   set_time_limit(120s)
   tab = one_braid()

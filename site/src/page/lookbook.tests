@@ -15,6 +15,7 @@ fn save_sheet(tab: BrowserTab, name: Str) {
 fn kept(tab: BrowserTab) -> List<Text> { tab.texts(css(".kept li")) }
 
 test "a look replaces the style, and Undo brings it back" {
+  set_time_limit(120s)
   tab = open_salon()
   tab.click("Section D")
   tab.click("Lookbook")

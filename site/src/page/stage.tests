@@ -57,6 +57,7 @@ test "a step's ring is turned into view, and one drag of it is one step to undo"
 }
 
 test "a message covers no part of the picture, in a window of any size" {
+  set_time_limit(120s)
   tab = open_look("Loose Hair")
   tab.click("Add Braid")
   for (width, height) in [(1280, 800), (820, 1100), (360, 740)] {

@@ -46,3 +46,15 @@ test "saved hair is refused if a lock has no section" {
   expect json.try_decode<Hair>(saved) == Hair(60)
   expect json.try_decode<Hair>(saved.replace(`"section":0`, `"section":1`)) is none
 }
+
+test "a style that was saved before there were Joins still opens" {
+  locks = List.filled(lock_count, Text(`{"section":0,"length":70}`)).join(",")
+  steps = `[{"gather":{"across":0,"back":90}},{"pin":[{"across":5,"back":40},3]},{"coil":6}]`
+  saved = `{"title":"Old","hair":{"locks":[`
+    + locks
+    + `],"sections":[{"steps":`
+    + steps
+    + `,"is_tucked":true}]}}`
+  style = json.try_decode<Style>(saved) else panic("it's refused")
+  expect style.hair.sections[0].steps.map(step => step.kind()) == [:gather, :pin, :coil]
+}
