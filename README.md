@@ -39,10 +39,12 @@ They cover the calls that return, and don't show that nothing panics.
 - Proved: each lock belongs to a section that exists, and is in that section's list and no other,
   however the scalp is divided.
 - Proved: brushing and adding a section move just the chosen locks. Removing one gives its locks to
-  its neighbor in the list, and every other lock keeps its steps. A parting moves locks only from its
-  own section to a new one. Mirror moves just the locks of the section's image, and gives them and no
-  others the mirrored steps. A parting or a Mirror that's refused changes nothing.
-- Proved: changing one section's steps leaves the other sections, and their routes, alone.
+  its neighbor in the list, and every other lock keeps its steps, apart from a Join's names. A parting
+  moves locks only from its own section to a new one. Mirror moves just the locks of the section's
+  image, and gives them and no others the mirrored steps. A parting or a Mirror that's refused
+  changes nothing.
+- Proved: changing one section's steps leaves the other sections alone, and their routes too, unless
+  their Joins lead to it.
 - Checked at run time: a save that breaks the rule is refused as it's loaded.
 - Tested: which locks a parting picks, that it's made at all, and that each lock is posed once, from
   its own root.
@@ -106,9 +108,10 @@ of its locks runs out. A braid keeps its whole passes and a coil its whole quart
 aren't done, and the ends hang free. Other sections carry on.
 
 - Proved, of the route that the page and the sheet use: a section's work stops at the first move that
-  one of its own locks can't pay for, and at no other, and the step that's reported is that move's.
-  Every earlier step is finished, no later one is begun, and the ends aren't tucked in. If a section
-  has locks and doesn't stop, none of its steps is left out.
+  a lock of its own or of a named section can't pay for, or at a Join that names a section that
+  stopped, and nowhere else. The step that's reported is that move's. Every earlier step is finished,
+  no later one is begun, and the ends aren't tucked in. If a section has locks and doesn't stop, none
+  of its steps is left out.
 - Tested: how many moves a step has and what each costs, the words on the page and the sheet, and
   that the length which a stop asks for is the least that finishes its step.
 
@@ -127,10 +130,27 @@ Join, and all the hair stays as it was before it. In a later step, the whole bun
 lock runs out. The message names the sections at fault, and offers Grow for just those that are too
 short for that step. One that stopped earlier keeps its own message and Grow.
 
+- Proved: a section is routed after just the sections with locks that its Joins name, and their locks
+  start with what their own steps left. Hair that stopped is never taken.
+- Tested: what a Join costs, its slack, the figures, who tucks in the ends, and which sections a stop
+  names. Growing just those finishes the step, and a centimeter less for any of them doesn't. In
+  random joined styles, each lock is posed once, from its root and at its length, and each pass
+  that's in plain view on the head reads as stated.
+
 **A section is named by one Join at most, and is never joined to itself,** even through others. One
 that would break this can't be ticked, and the page says why. Removing a section drops it from any
 Join, and the other names keep meaning the same hair. Removing a Join frees its sections, and
 Mirror's copy of a Join names nobody. Sections that no Join connects don't affect each other.
+
+- Proved: no style has a section that's named by two Joins, a circle of Joins, or a name that has no
+  section. Removing a section and Mirror change the names just as above. While no lock is moved or
+  cut, a section's route depends only on its own steps and those of the sections that its Joins lead
+  to.
+- Checked at run time: a change to a section's steps is checked against the first rule on every call,
+  and a save that breaks it is refused as it's loaded.
+- Tested: the page refuses just the ticks that would break the rule. Cutting a section affects only
+  those that it's joined to. A hundred styles without a Join have the same totals for their figures,
+  stops and shapes as before there were Joins.
 
 ## Choices that the brief left open
 
@@ -138,10 +158,15 @@ Mirror's copy of a Join names nobody. Sections that no Join connects don't affec
 - A step that needs a bundle first gathers loose hair in the middle of its section.
 - A French braid in loose hair starts at the edge of its section that's opposite its ring, or at the
   front edge if the ring is in the very middle.
+- A new Join's ring is at the nape. Carried hair comes down to the scalp at the band, so its way is a
+  little shorter than a Pin's, and the band takes 1.6 cm more. Later steps are as after a Gather.
+- Until its Join is done, a named section hangs as its own steps leave it, and tucks in its own ends.
+- A Join in a section with no locks still holds its names. Remove that section to free them.
+- On the sheet, long hair gets a taller stand. The side that's chosen lasts until a reload.
 - A new coil tucks in its ends, which makes a small knot. Untick that to let them fall.
 - Curl spends length, so curly hair hangs shorter. It shapes only the free ends.
 - Hair falls around the mannequin, which is tested for loose locks and slack loops. A very large bun
-  at the nape can sink 2 cm into her, and sections can pass through each other.
+  at the nape can sink 2 cm into her, and sections and a Join's loops can pass through each other.
 
 ## Limits
 
@@ -160,11 +185,13 @@ The owner has chosen to keep these.
 
 | In site/src | |
 |-|-|
-| rules/ | The style, the weaves and the ledger of length, with most of the claims. |
+| rules/ | The style, the weaves, what a Join may name and the ledger of length, with most of the claims. |
 | shape/ | Turns steps into moves, and moves into lines in space. The stop's claims are in route.stet. |
 | picture/ | Turns those lines into flat marks, and paints them. |
 | page/ | The state, the views and the sheet. |
 
 The page uses Stet's look, icons, dialogs, menus, toasts, tooltips and shortcuts, and extra/sortable,
 extra/gestures and extra/undo. It leaves out extra/zoomable, since a drag here turns the head, and
-extra/data_table, since the steps are a list to put in order and not a table to sort.
+extra/data_table, since the steps are a list to put in order and not a table to sort. A Join's
+sections are plain checkboxes and not a MultiSelect, since there are seven at most, and each has to
+show why it can't be ticked.
