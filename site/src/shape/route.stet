@@ -116,6 +116,7 @@ fn routes_of(hair: Hair, sections: [Size]) -> List<Route> {
 
 // The sections whose hair a step takes. One with no locks adds nothing, and takes nothing.
 fn taken(hair: Hair, index: Size, step: Step) -> List<Size> {
+  claim every other in result { step.named().has(other) }
   claim every other: Size {
     result.has(other)
       == (step.named().has(other) and has_locks(hair, other) and has_locks(hair, index))
@@ -407,14 +408,34 @@ proof fn same_route(one: Route, other: Route, a: Hair, b: Hair, group: [Size]) {
   require group.has(one.section) and agree_on(a, b, group)
   claim identical(one, other)
 
+  // Both name the same sections, whose routes are the same by induction.
+  name_the_same(one, other, a, b, group)
   prove every step, others in one.named {
-    others.size == other.named[step].size
-      and every i, found in others { identical(found, other.named[step][i]) }
+    every i, found in others { identical(found, other.named[step][i]) }
   } by {
-    prove every i, found in others { identical(found, other.named[step][i]) } by {
-      same_route(found, other.named[step][i], a, b, group)
-    }
+    same_route(found, other.named[step][i], a, b, group)
   }
 
   prove identical(one.named, other.named)
+}
+
+proof fn name_the_same(one: Route, other: Route, a: Hair, b: Hair, group: [Size]) {
+  require follows_its_named(one, a) and follows_its_named(other, b) and one.section == other.section
+  require group.has(one.section) and agree_on(a, b, group)
+  claim one.named.size == other.named.size and every step, others in one.named {
+    others.size == other.named[step].size and every i, found in others {
+      found.section == other.named[step][i].section and group.has(found.section)
+    }
+  }
+
+  prove every step in a.sections[one.section].steps {
+    taken(a, one.section, step) == taken(b, one.section, step)
+  }
+
+  prove every number, step in a.sections[one.section].steps {
+    every i, found in one.named[number] { group.has(found.section) }
+  } by {
+    prove found.section == taken(a, one.section, step)[i]
+    prove step.named().has(found.section)
+  }
 }
