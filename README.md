@@ -18,6 +18,7 @@ It's written in Stet, whose pages are experimental, and has been tried only in C
 - **Give a section steps:** gather, braid, French braid, coil, pin, tie and join. Each lists the hair
   that it uses, from the least to the most that any lock spends. Drag a step's ring to move it on the
   head, and click an "over" or an "under" to change a braid's sequence.
+- **Tick "To the ends"** on a Braid, and it goes on until the hair is used up.
 - **Join sections** into one braid, ponytail or bun. Add a Join to one, and tick the others' letters.
 - **Set the curl and the gravity,** and then **ink a sheet**, with her right or her left as its side
   view. Saving it downloads a PNG, and keeps the style in the lookbook, beside twelve looks to start
@@ -151,6 +152,18 @@ Mirror's copy of a Join names nobody. Sections that no Join connects don't affec
 - Tested: the page refuses just the ticks that would break the rule. Cutting a section affects only
   those that it's joined to. A hundred styles without a Join have the same totals for their figures,
   stops and shapes as before there were Joins.
+
+**A braid to the ends has as many whole passes as all of its locks have hair for,** up to 80. After a
+Join, that's the whole bundle. It's a finished braid, drawn and charged just as one set by hand to
+that number, and it keeps no hair back for later steps. It reads like "11 passes to the ends", with no
+number if it isn't reached. Unticking brings back the number that was set, and Mirror copies the tick.
+
+If there's no hair for even one pass, the rule for short hair holds: the section stops at the braid,
+which is listed with no number, and Grow offers enough for one pass.
+
+A later step may run out too, and then longer hair makes a longer braid. Grow allows for that, and
+offers a length that really finishes the step. If growing the sections that are too short can't
+finish it, the message says so, and has no Grow for hair that goes through the braid.
 
 ## Choices that the brief left open
 
