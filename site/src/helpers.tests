@@ -117,3 +117,20 @@ pub fn random_joins(seed: u64) -> Hair {
 
   hair
 }
+
+// A random joined style in which about a third of the steps, Joins apart, are braids to the ends.
+pub fn random_ticks(seed: u64) -> Hair {
+  var rng = random.new(~seed), hair = random_joins(seed)
+  for index in 0..hair.sections.size {
+    var section = copy hair.sections[index]
+    for number in 0..section.steps.size {
+      if section.steps[number] is :join(_, _) or rng.below(3) > 0 { continue }
+      weave = Pattern.all[rng.below(Pattern.all.size)].weave()
+      section.steps[number] = :braid_to_ends(weave, 1 + rng.below(80))
+    }
+
+    hair.set_section(index, section)
+  }
+
+  hair
+}

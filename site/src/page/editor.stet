@@ -23,7 +23,7 @@ pub view Editor(joint: Joint, step: Step) {
     match step {
       :gather(_) => {}
       :join(_, _) => <JoinEditor joint={joint} step={step} on.pick={set(value)}/>
-      :braid(weave, passes) => {
+      :braid(weave, passes) | :braid_to_ends(weave, passes) => {
         <WeaveEditor weave={weave} on.pick={set(:braid(value, passes))}/>
         <Slider
           label="Passes"

@@ -69,6 +69,7 @@ fn passes_told(line: Line, found: Route) -> List<Text> {
   (step, outcome) = line.text.cut_text(" (")
   sequence = step.cut_text(": ").1 else return []
   if not sequence.starts_with("left") or outcome == "not reached)" { return [] }
+  if step.contains(", to the ends") and outcome == "ran out)" { return [] }
   stated = step.words().list().filter_map(word => word.to_int()).first()
     else panic("this has a sequence, but no number of passes: {line.text}")
   expect stated > 0

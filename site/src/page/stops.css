@@ -23,4 +23,5 @@
 .stop:has(> :nth-child(4)) p { flex-basis: 85% }
 
 .stop small { max-width: 11em; color: inherit }
+.stop small.long { max-width: 17em }
 .stop button { flex: none; background: #a23a26; color: #fff }

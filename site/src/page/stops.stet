@@ -2,7 +2,7 @@
 // also warns of each French braid that had no room, which more hair wouldn't help.
 import icons { Icon }
 import ../rules/style { Centimeters }
-import ../shape/route { Shortfall }
+import ../shape/offers { offers }
 import ./salon
 import ./words
 
@@ -14,9 +14,7 @@ pub view Stops() {
       <div class="stop">
         <Icon name={icons.scissors}/>
         <p><b>"Section {words.letter(index)}"</b> " {words.stop(section, found, stop)}"</p>
-        for short in stop.short key short.section {
-          <Remedy short={short} is_named={found.shares(stop.step)}/>
-        }
+        <Offers section={index} is_named={found.shares(stop.step)}/>
       </div>
     }
 
@@ -36,14 +34,28 @@ pub view Stops() {
 }
 
 // Where several sections share a step, each offer says which one it's for.
-view Remedy(short: Shortfall, is_named: Bool) {
-  found = salon.routes.get(short.section) else return
-
-  if found.grown_length(short.needed) is some(length) {
-    <GrowButton section={short.section} length={length} is_named={is_named}/>
+view Offers(section: Size, is_named: Bool) {
+  live offered = if section < salon.routes.size {
+    offers(salon.hair, salon.routes, section)
   } else {
-    subject = if is_named { "Section {words.letter(short.section)}" } else { "It" }
-    <small>"{subject} needs {short.needed} cm, and hair only grows to {style.longest}."</small>
+    []
+  }
+
+  live braided_away =
+    @offered.filter(offer => offer.remedy == :braided_away).map(offer => offer.section)
+
+  for offer in @offered key offer.section {
+    match offer.remedy {
+      :grow(length) => <GrowButton section={offer.section} length={length} is_named={is_named}/>
+      :too_long(needed) => {
+        subject = if is_named { "Section {words.letter(offer.section)}" } else { "It" }
+        <small>"{subject} needs {needed} cm, and hair only grows to {style.longest}."</small>
+      }
+      :braided_away => {}
+    }
+  }
+  if not @braided_away.is_empty() {
+    <small class="long">{words.braided_away(@braided_away, is_named)}</small>
   }
 }
 

@@ -88,13 +88,15 @@ pub fn turns(count: Size) -> Text {
 
 pub fn passes(count: Size) -> Text { count.with_noun("pass", "passes") }
 
-// What a step does, to follow its name. A French braid has as many passes as there's room for, so
-// only its route knows how many those are.
+// What a step does, to follow its name. A French braid has as many passes as there's room for, and
+// a braid to the ends as many as there's hair for, so only the route knows how many those are.
 pub fn settings(found: Route, index: Size, step: Step) -> Text {
   wanted = found.wanted[index]
   match step {
     :gather(spot) => "at {place(spot)}"
     :braid(weave, count) => "{passes(count)}: {weave.sequence()}"
+    :braid_to_ends(weave, _) if not found.has_finished(index) => "to the ends: {weave.sequence()}"
+    :braid_to_ends(weave, _) => "{passes(wanted)} to the ends: {weave.sequence()}"
     :french_braid(_, spot) if wanted == 0 => "to {place(spot)}: not woven"
     :french_braid(weave, spot) => "{passes(wanted)} to {place(spot)}: {weave.sequence()}"
     :coil(count) => turns(count)
@@ -165,6 +167,12 @@ pub fn obstacle(section: Size, other: Size, why: Obstacle) -> Text {
     :taken(taker) => "Already named by {letter(taker.section)} at step {taker.step + 1}."
     :circle => "This would close a circle, since {letter(section)} is joined to {letter(other)}."
   }
+}
+
+// Why these sections aren't offered longer hair.
+pub fn braided_away(sections: [Size], is_named: Bool) -> Text {
+  hair = if is_named { "just {letters(sections)}" } else { "it" }
+  "Growing {hair} wouldn't leave enough after a braid to the ends."
 }
 
 pub fn no_room(step: Size) -> Text { "has no room to weave step {step + 1}, French braid." }

@@ -175,7 +175,7 @@ fn misread_passes(hair: Hair, section: Size = 1) -> List<Int> {
   found = routes[section]
   var told = List<Text>(), misread = List<Int>()
   for index, step in hair.sections[section].steps {
-    if step is :braid(weave, _) | :french_braid(weave, _) {
+    if step is :braid(weave, _) | :braid_to_ends(weave, _) | :french_braid(weave, _) {
       told.append(stated(weave, found.wanted[index]))
     }
   }

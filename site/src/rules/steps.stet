@@ -16,7 +16,8 @@ pub type Slack = Int where 0 <= it <= most_slack
 pub type Drop = Int where least_drop <= it <= most_drop
 
 // Slack and drops are in centimeters, and a coil is counted in quarter turns. A Join names other
-// sections by their positions.
+// sections by their positions. A braid to the ends keeps the passes that were set by hand, for when
+// it's unticked.
 pub type Step =
   | gather(at: Spot)
   | braid(weave: Weave, passes: Passes)
@@ -25,6 +26,7 @@ pub type Step =
   | pin(at: Spot, slack: Slack)
   | tie(drop: Drop)
   | join(at: Spot, named: List<Size>)
+  | braid_to_ends(weave: Weave, passes_by_hand: Passes)
 
 pub Step is Json
 
@@ -41,7 +43,7 @@ pub table Kind | label: Str     | hint: Str {
 pub fn Step.kind(self) -> Kind {
   match self {
     :gather(_) => :gather
-    :braid(_, _) => :braid
+    :braid(_, _) | :braid_to_ends(_, _) => :braid
     :french_braid(_, _) => :french_braid
     :coil(_) => :coil
     :pin(_, _) => :pin
@@ -103,7 +105,7 @@ pub fn Step.mirrored(self) -> Step {
     :french_braid(weave, to) => :french_braid(weave, to.mirrored())
     :pin(at, slack) => :pin(at.mirrored(), slack)
     :join(at, _) => :join(at.mirrored(), [])
-    :braid(_, _) | :coil(_) | :tie(_) => self
+    :braid(_, _) | :braid_to_ends(_, _) | :coil(_) | :tie(_) => self
   }
 
   spot = @spot() else return self

@@ -113,6 +113,7 @@ pub fn plan(locks: [Int], chain: [Step], named: [List<Hank>]) -> Plan {
     match step {
       :gather(spot) => planner.gather(spot.place())
       :braid(weave, passes) => planner.braid(weave, passes)
+      :braid_to_ends(weave, _) => planner.braid(weave, steps.most_passes)
       :french_braid(weave, spot) => planner.french_braid(weave, spot.place())
       :coil(quarters) => planner.coil(quarters)
       :pin(spot, slack) => planner.pin(spot.place(), F64(slack))

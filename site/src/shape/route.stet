@@ -8,7 +8,8 @@ import ./moves { Hank, Move }
 // The least and the most that any of some locks has, or spends, in millimeters.
 pub data Span { least: Int, most: Int }
 
-// A section that's too short for a step. Locks of `needed` centimeters would have finished it.
+// A section that's too short for a step. Locks of `needed` centimeters would have finished it, if
+// the braids before it kept their passes.
 pub data Shortfall { section: Size, needed: Int }
 
 // The step that the hair ran out in. It made `done` of the passes or quarter turns that it
@@ -44,7 +45,7 @@ pub data Route {
   is_tucked: Bool,
 }
 
-spec fn Route.has_finished(self, step: Size) -> Bool {
+pub fn Route.has_finished(self, step: Size) -> Bool {
   not @locks.is_empty() and if @stop is some(stop) { step < stop.step } else { true }
 }
 
@@ -131,8 +132,9 @@ fn has_locks(hair: Hair, index: Size) -> Bool { hair.locks.any(lock => lock.sect
 // Routes a section, given the routes of those that each of its steps takes.
 fn route_after(hair: Hair, index: Size, take named: List<List<Route>>) -> Route {
   spec chain = hair.sections[index].steps
-  spec every_move = moves.plan(result.locks, chain, hanks(result.named)).moves
   spec start = unspent(hair, result.locks, result.named)
+  spec by_hand = numbered(result.locks, chain, hanks(result.named), start)
+  spec every_move = moves.plan(result.locks, by_hand, hanks(result.named)).moves
   spec charges = moves.bills(every_move, start.size)
   spec made = result.moves.size
 
@@ -207,7 +209,8 @@ fn route_after(hair: Hair, index: Size, take named: List<List<Route>>) -> Route 
   locks = hair.locks_of(index)
   members = locks + members_of(named)
   had = unspent(hair, locks, named)
-  plan = moves.plan(locks, section.steps, hanks(named))
+  others = hanks(named)
+  plan = moves.plan(locks, numbered(locks, section.steps, others, had), others)
   planned = plan.moves
   bills = moves.bills(planned, had.size)
   unblocked = planned.find_where(move => has_stop(named[move.step])) else planned.size
@@ -240,6 +243,26 @@ fn route_after(hair: Hair, index: Size, take named: List<List<Route>>) -> Route 
     named,
     members,
   }
+}
+
+// The chain with a plain Braid in place of each one to the ends, for members that start with `had`.
+// One that has no hair for a pass still asks for one, so that its section stops there.
+pub fn numbered(locks: [Int], chain: [Step], named: [List<Hank>], had: [Size]) -> List<Step> {
+  var found = chain.map(step => step)
+  for number, step in chain {
+    if step is :braid_to_ends(weave, _) {
+      found[number] = :braid(weave, max(passes_paid(locks, found[..number + 1], named, had), 1))
+    }
+  }
+
+  found
+}
+
+// How many passes of the chain's last step the hair gets through.
+fn passes_paid(locks: [Int], chain: [Step], named: [List<Hank>], had: [Size]) -> Size {
+  planned = moves.plan(locks, chain, named).moves
+  account = ledger.spend(had, moves.bills(planned, had.size))
+  counted(planned[..account.made], chain.size - 1)
 }
 
 fn has_stop(among: [Route]) -> Bool { among.any(other => other.stop is not none) }

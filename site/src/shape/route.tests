@@ -1,4 +1,4 @@
-import ../helpers { add_steps, alone, halves, join_at_nape, look, random_joins }
+import ../helpers { add_steps, alone, halves, join_at_nape, look, random_joins, random_ticks }
 import ../picture/portrait
 import ../rules/scalp { Spot }
 import ../rules/style { Centimeters, Chain, Section }
@@ -61,19 +61,6 @@ test "a French braid takes in every lock once, from the front to the back" {
   expect members.sorted() == found.locks
   expect members.first() == 0 and members.last() == 191
   expect found.moves.count(move => not move.runs.is_empty()) > 6
-}
-
-test "the length that a stop asks for is the least that finishes the step" (
-  steps: Chain,
-  length: Centimeters,
-) {
-  stop = whole_head(length, steps).stop else return
-  [short] = stop.short else panic("there's one section")
-  expect short.needed > length
-  if Centimeters.of(short.needed) is some(needed) {
-    expect (whole_head(needed, steps).stop?.step else 99) > stop.step
-    expect whole_head(needed - 1, steps).stop?.step == stop.step
-  }
 }
 
 test "a French braid whose ring is where it starts is unwoven, once the hair gets through it" {
@@ -291,4 +278,49 @@ test "the section that joins decides whether the ends are tucked in" {
   hair.set_section(1, Section { is_tucked: other })
   ends = portrait.poses(routes(hair), Air {}).flat_map(pose => pose.locks.map(lock => lock.end))
   expect ends.count(end => end is :tucked(_)) == if own { 192 } else { 0 }
+}
+
+test "a braid to the ends has the passes that its hair allows, whatever was set by hand" {
+  step = Step.braid_to_ends(classic, each(1, 12, 80))
+  found = [40, 60, 100].map(length => whole_head(length, [step]))
+  expect found.map(it => Int(it.wanted[0])) == [5, 11, 22]
+  expect found.all(it => it.stop is none and it.is_tucked)
+}
+
+test "a braid to the ends that has no hair for a pass stops, as one of a single pass does" {
+  length = each(5, 25)
+  found = whole_head(length, [:braid_to_ends(classic, 12), :tie(2)])
+  expect found.stop?.step == 0 and found == whole_head(length, [:braid(classic, 1), :tie(2)])
+}
+
+fn with_step(hair: Hair, index: Size, number: Size, step: Step) -> Hair {
+  var changed = copy hair, section = copy hair.sections[index]
+  section.steps[number] = step
+  changed.set_section(index, section)
+  changed
+}
+
+// All that's drawn or charged comes from the routes.
+test "a braid to the ends is routed as one set by hand, and one more pass wouldn't fit" (
+  seed: u64,
+) {
+  set_time_limit(120s)
+  hair = random_ticks(seed)
+  all = routes(hair)
+  for index, found in all {
+    if found.locks.is_empty() { continue }
+    for number, step in hair.sections[index].steps {
+      :braid_to_ends(weave, _) = step else continue
+      passes = found.wanted[number]
+      is_same = routes(with_step(hair, index, number, :braid(weave, passes))) == all
+      expect is_same
+      if passes < 80 {
+        expect not gets_through(
+          with_step(hair, index, number, :braid(weave, passes + 1)),
+          index,
+          number,
+        )
+      }
+    }
+  }
 }

@@ -1,0 +1,141 @@
+import ../helpers { add_steps, alone, halves, join_at_nape, random_joins, random_ticks }
+import ../rules/scalp { Spot }
+import ../rules/steps { Step }
+import ../rules/style { Chain, Section }
+import ../rules/weave { Pattern }
+
+const classic = Pattern.classic.weave()
+const to_ends = Step.braid_to_ends(classic, 12)
+
+fn remedies(hair: Hair, section: Size) -> List<Remedy> {
+  offers(hair, route.routes(hair), section).map(offer => offer.remedy)
+}
+
+fn whole_head(length: Centimeters, steps: [Step]) -> Hair {
+  var hair = Hair(length)
+  add_steps(edit hair, 0, steps)
+  hair
+}
+
+fn gets_through(hair: Hair, section: Size, step: Size) -> Bool {
+  (route.route(hair, section).stop?.step else 99) > step
+}
+
+// Tries every length of the `short` section that cuts no lock.
+fn least_length(hair: Hair, short: Size, section: Size, step: Size) -> Centimeters? {
+  var trial = copy hair
+  for length in style.shortest..=style.longest {
+    if hair.locks.any(lock => lock.section == short and lock.length > length) { continue }
+    trial.set_length(short, length)
+    if gets_through(trial, section, step) { return length }
+  }
+
+  none
+}
+
+test "the length that a stop asks for is the least that finishes the step" (
+  steps: Chain,
+  length: Centimeters,
+) {
+  set_time_limit(120s)
+  hair = whole_head(length, alone(Section { steps }).steps)
+  stop = route.route(hair, 0).stop else return
+  [remedy] = remedies(hair, 0) else panic("there's one section")
+  least = least_length(hair, 0, 0, stop.step)
+  match remedy {
+    :grow(needed) => expect needed > length and least == needed
+    :too_long(needed) => expect needed > style.longest and least is none
+    :braided_away =>
+      expect least is none and steps[..stop.step].any(step => step is :braid_to_ends(_, _))
+  }
+}
+
+test "a step after a braid to the ends is offered the least length that finishes it" {
+  set_time_limit(120s)
+  after = each<Step>(:tie(2), :coil(6), join_at_nape([]), :pin(Spot { across: 0, back: 0 }, 30))
+  for length in 30..=70 {
+    hair = whole_head(length, [to_ends, after])
+    least = least_length(hair, 0, 0, 1) else panic("some length finishes it")
+    expect remedies(hair, 0) == if least == length { [] } else { [Remedy.grow(least)] }
+  }
+}
+
+test "so is a French braid, though a longer braid before it leaves it less to weave" {
+  set_time_limit(120s)
+  braid = Step.braid_to_ends(each(Pattern.all).weave(), 12)
+  french = Step.french_braid(each(Pattern.all).weave(), Spot { across: 0, back: each(70, 90) })
+  var hair = Hair(20)
+  expect hair.add_section(List.filled_by(32, lock => Int(lock)), Section { steps: [braid, french] })
+  expect route.route(hair, 1).stop?.step == 1
+  expect_true_offers(hair)
+}
+
+// A pass of this braid takes 3.4 cm, so it never leaves 8.
+test "nothing is offered if the braid would use up any hair that's grown" {
+  expect remedies(whole_head(60, [to_ends, :tie(8)]), 0) == [:braided_away]
+}
+
+test "a thin braid has hair to spare once it has 80 passes" {
+  var hair = Hair(40)
+  expect hair.add_section([0, 1, 2, 3], Section { steps: [to_ends, :tie(8)] })
+  [:grow(length)] = remedies(hair, 1) else panic("there's an offer")
+  expect least_length(hair, 1, 1, 1) == length
+  hair.set_length(1, length)
+  expect route.route(hair, 1).wanted[0] == 80
+}
+
+test "a section that goes through no braid to the ends keeps its offer, beside one that does" {
+  var hair = halves()
+  add_steps(edit hair, 1, [to_ends])
+  add_steps(edit hair, 0, [join_at_nape([1]), :braid(classic, 10)])
+  hair.set_length(0, 50)
+  hair.set_length(1, least_length(hair, 1, 0, 0) else panic("B can reach the Join"))
+  expect remedies(hair, 0) == [:grow(66), :braided_away]
+}
+
+test "with no braid to the ends, each offer is just what the stop asks for" (seed: u64) {
+  set_time_limit(120s)
+  hair = random_joins(seed)
+  all = route.routes(hair)
+  for section, found in all {
+    expect remedies(hair, section) == (found.stop?.short else []).map(short => {
+      all[short.section].grown_length(short.needed).map(length => Remedy.grow(length))
+        else Remedy.too_long(short.needed)
+    })
+  }
+}
+
+fn expect_true_offers(hair: Hair) {
+  all = route.routes(hair)
+  for section, found in all {
+    stop = found.stop else continue
+    offered = offers(hair, all, section)
+    expect offered.map(offer => offer.section) == stop.short.map(short => short.section)
+    if not stop.stopped_earlier.is_empty() { continue }
+    lengths =
+      offered.filter_map(offer => if offer.remedy is :grow(length) { some(length) } else { none })
+    if offered is [only] {
+      expect lengths.first() == least_length(hair, only.section, section, stop.step)
+    }
+
+    if lengths.size < offered.size { continue }
+    var grown = copy hair
+    for i, offer in offered { grown.set_length(offer.section, lengths[i]) }
+    expect gets_through(grown, section, stop.step)
+    for lock, before in hair.locks { expect grown.locks[lock].length >= before.length }
+    for i, offer in offered {
+      // A section that's only evened up to its longest lock might have done with less.
+      if all[offer.section].own_lengths().has(Size(lengths[i] * 10)) { continue }
+      var less = copy grown
+      less.set_length(offer.section, lengths[i] - 1)
+      expect not gets_through(less, section, stop.step)
+    }
+  }
+}
+
+test "with braids to the ends, a stop's offers finish its step, and a centimeter less doesn't" (
+  seed: u64,
+) {
+  set_time_limit(240s)
+  expect_true_offers(random_ticks(seed))
+}
