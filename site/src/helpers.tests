@@ -49,6 +49,18 @@ pub fn step_rows(tab: BrowserTab) -> List<Text> { tab.texts(css(".chain .summary
 
 pub fn stops(tab: BrowserTab) -> List<Text> { tab.texts(css(".stop p")) }
 
+pub fn cut(tab: BrowserTab, section: Str, length: Int) {
+  tab.click("Section {section}")
+  tab.type("Hair length", "{length}")
+}
+
+pub fn ends(tab: BrowserTab, section: Str) -> Text {
+  tab.click("Section {section}")
+  tab.texts(css(".ends .left")).first() else "loose"
+}
+
+pub fn grow_buttons(tab: BrowserTab) -> List<Text> { tab.texts(css(".stop button")) }
+
 // A generated Join names sections that aren't there, which Hair refuses. This unticks them.
 pub fn alone(section: Section) -> Section {
   Section { ..section, steps: section.steps.map(step => step.naming([])) }

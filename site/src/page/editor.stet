@@ -1,7 +1,8 @@
 // The settings of the step that's open.
 import ../rules/joins { Joint }
 import ../rules/scalp { Spot }
-import ../rules/steps { Step }
+import ../rules/steps { Passes, Step }
+import ../rules/weave { Weave }
 import ./join_editor { JoinEditor }
 import ./salon
 import ./slider { Slider }
@@ -23,17 +24,11 @@ pub view Editor(joint: Joint, step: Step) {
     match step {
       :gather(_) => {}
       :join(_, _) => <JoinEditor joint={joint} step={step} on.pick={set(value)}/>
-      :braid(weave, passes) | :braid_to_ends(weave, passes) => {
-        <WeaveEditor weave={weave} on.pick={set(:braid(value, passes))}/>
-        <Slider
-          label="Passes"
-          reading={words.passes(passes)}
-          number={passes}
-          least={1}
-          most={steps.most_passes}
-          on.slide={salon.adjust_open_step(:braid(weave, value))}
-        />
-      }
+      :braid(weave, passes) | :braid_to_ends(weave, passes) => <BraidEditor
+        weave={weave}
+        passes={passes}
+        is_to_ends={step is :braid_to_ends(_, _)}
+      />
       :french_braid(weave, to) => <WeaveEditor
         weave={weave}
         on.pick={set(:french_braid(value, to))}
@@ -67,6 +62,28 @@ pub view Editor(joint: Joint, step: Step) {
       <SpotEditor spot={spot} on.move={salon.adjust_open_step(step.aimed_at(value))}/>
     }
   </section>
+}
+
+fn braid(weave: Weave, passes: Passes, is_to_ends: Bool) -> Step {
+  if is_to_ends { :braid_to_ends(weave, passes) } else { :braid(weave, passes) }
+}
+
+view BraidEditor(weave: Weave, passes: Passes, is_to_ends: Bool) {
+  <WeaveEditor weave={weave} on.pick={set(braid(value, passes, is_to_ends))}/>
+  <label>
+    <input type="checkbox" checked={is_to_ends} on.change={set(braid(weave, passes, checked))}/>
+    "To the ends"
+  </label>
+  if not is_to_ends {
+    <Slider
+      label="Passes"
+      reading={words.passes(passes)}
+      number={passes}
+      least={1}
+      most={steps.most_passes}
+      on.slide={salon.adjust_open_step(:braid(weave, value))}
+    />
+  }
 }
 
 view SpotEditor(spot: Spot, on.move: Spot) {

@@ -1,5 +1,5 @@
 import test_tabs { BrowserTab, css }
-import ../helpers { open_look, reading, section_rows, step_rows, stops }
+import ../helpers { cut, ends, grow_buttons, open_look, reading, section_rows, step_rows, stops }
 
 with test_tabs
 
@@ -9,18 +9,6 @@ fn add_join(tab: BrowserTab, section: Str, named: [Str]) {
   tab.click("Add Join")
   for other in named { tab.click("Join with {other}") }
 }
-
-fn cut(tab: BrowserTab, section: Str, length: Int) {
-  tab.click("Section {section}")
-  tab.type("Hair length", "{length}")
-}
-
-fn ends(tab: BrowserTab, section: Str) -> Text {
-  tab.click("Section {section}")
-  tab.texts(css(".ends .left")).first() else "loose"
-}
-
-fn offers(tab: BrowserTab) -> List<Text> { tab.texts(css(".stop button")) }
 
 // Both halves of 80 cm hair, in one braid from the nape.
 fn one_braid() -> BrowserTab {
@@ -65,25 +53,26 @@ test "only the section that's too short for a shared step is named, and grown" {
     "Section A could not finish step 2, Braid. The first locks ran out after 5 of 10 passes. Section B is too short for it.",
   ]
 
-  expect offers(tab) == ["Grow to 66 cm in section B"] and reading(tab, "Hair length") == "50 cm"
+  expect grow_buttons(tab) == ["Grow to 66 cm in section B"]
+    and reading(tab, "Hair length") == "50 cm"
   tab.click("Grow to 66 cm in section B")
   expect stops(tab).is_empty()
   cut(tab, "B", 65)
   expect stops(tab).size == 1
   cut(tab, "B", 10)
   expect stops(tab) == ["Section A could not finish step 1, Join. Section B is too short for it."]
-  expect offers(tab) == ["Grow to 32 cm in section B"]
+  expect grow_buttons(tab) == ["Grow to 32 cm in section B"]
   expect ends(tab, "B") == "loose" and ends(tab, "A") == "80 cm left free"
   expect reading(tab, "Hair length") == "80 cm"
   cut(tab, "A", 20)
-  expect offers(tab) == ["Grow to 32 cm in section A", "Grow to 32 cm in section B"]
+  expect grow_buttons(tab) == ["Grow to 32 cm in section A", "Grow to 32 cm in section B"]
 }
 
 test "a shared step that no hair could finish says what each section needs" {
   set_time_limit(120s)
   tab = one_braid()
   tab.type("Passes", "80")
-  expect offers(tab).is_empty()
+  expect grow_buttons(tab).is_empty()
   expect tab.texts(css(".stop small")).map(text => Text(text.cut_text(" needs ").0))
     == ["Section A", "Section B"]
 }
@@ -99,7 +88,7 @@ test "a section that stopped earlier stops its Join, and neither message covers 
     "Section B could not finish step 1, Braid. The first locks ran out after 24 of 40 passes.",
   ]
 
-  expect offers(tab) == ["Grow to 121 cm"] and tab.is_visible("Grow to 121 cm in section B")
+  expect grow_buttons(tab) == ["Grow to 121 cm"] and tab.is_visible("Grow to 121 cm in section B")
   expect ends(tab, "B").ends_with("left free") and ends(tab, "A") == "80 cm left free"
   expect tab.texts(css(".outcome")) == ["ran out", "not reached"]
   tab.resize(1280, 800)

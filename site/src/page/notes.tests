@@ -238,3 +238,23 @@ test "joined hair has just the passes that each section's notes tell of" (seed: 
     expect told == woven.filter(slice => slice.section == index).map(read_pass)
   }
 }
+
+test "the notes give a braid to the ends its passes, and no warning" {
+  var hair = look("Loose Hair")
+  add_steps(edit hair, 0, [:braid_to_ends(Pattern.classic.weave(), 12)])
+  expect block(hair, 0, route.routes(hair))[2..] == [
+    Line { text: "1. Braid, 11 passes to the ends: left over, right over (40–60 cm)" },
+    Line { text: "Ends: 0–20 cm left free" },
+  ]
+}
+
+test "a braid to the ends has no number if it has no hair for a pass, or isn't reached" {
+  var hair = Hair(25)
+  braid = Step.braid_to_ends(Pattern.classic.weave(), 12)
+  add_steps(edit hair, 0, [braid, braid])
+  expect texts(hair, 0)[1..4] == [
+    "1. Braid, to the ends: left over, right over (ran out)",
+    "2. Braid, to the ends: left over, right over (not reached)",
+    "This section could not finish step 1, Braid. The hair is too short for it.",
+  ]
+}

@@ -9,6 +9,11 @@ test "every look has enough hair and room for all of its steps" {
   }
 }
 
+test "no look has a braid to the ends" {
+  steps = all().flat_map(look => look.hair.sections.flat_map(section => section.steps))
+  expect not steps.any(step => step is :braid_to_ends(_, _))
+}
+
 test "two looks show off a Join" {
   joined =
     all().filter(look => route.routes(look.hair).any(found => found.held() > found.locks.size))

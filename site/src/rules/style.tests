@@ -58,3 +58,9 @@ test "a style that was saved before there were Joins still opens" {
   style = json.try_decode<Style>(saved) else panic("it's refused")
   expect style.hair.sections[0].steps.map(step => step.kind()) == [:gather, :pin, :coil]
 }
+
+test "a Braid that was saved before it had a tick box opens unticked" {
+  section =
+    json.try_decode<Section>(`{"steps":[{"braid":[{"left":["over"],"right":["over"]},17]}]}`)
+  expect section?.steps is some([:braid(_, 17)])
+}
