@@ -2,7 +2,8 @@
 //
 // A stop says what each short section would need if the braids kept their passes. But a braid to
 // the ends gets longer with its hair, so a length for hair that goes through one is found by trial.
-import ../rules/style { Centimeters, Hair }
+import ../rules/steps { Step }
+import ../rules/style { Centimeters, Hair, Lock }
 import ./moves { Hank }
 import ./route { Route, Stop }
 
@@ -17,7 +18,12 @@ pub fn offers(hair: Hair, routes: [Route], section: Size) -> List<Offer> {
   stop = found.stop else return []
   braided = braided_before(hair, found, stop.step)
   is_any_braided = stop.short.any(short => braided.has(short.section))
-  tried = if is_any_braided { lengths_by_trial(hair, routes, found, stop, braided) } else { none }
+  tried = if is_any_braided {
+    Search { hair, routes, found, stop, braided }.lengths()
+  } else {
+    none
+  }
+
   stop.short.map(short => {
     remedy: Remedy = if braided.has(short.section) {
       if tried is some(lengths) { :grow(lengths[short.section]) } else { :braided_away }
@@ -51,36 +57,68 @@ fn sections_in(found: Route) -> List<Size> {
   [found.section] + found.named.flat_map(others => others.flat_map(sections_in))
 }
 
-// A length for each section that gets all the `braided` ones through the stop's step, if growing
-// just those that it names can do that.
-fn lengths_by_trial(
-  hair: Hair,
+// A search for lengths that get all the `braided` sections through the step that `found` stopped
+// at.
+data Search {
+  hair: read Hair,
   routes: [Route],
-  found: Route,
-  stop: Stop,
+  found: read Route,
+  stop: read Stop,
   braided: [Size],
-) -> List<Centimeters>? {
-  var lengths: List<Centimeters> = routes.map(_ => style.shortest)
-  loop {
-    var wanted = routes.map(_ => 0)
-    for member, left in trial(hair, found, stop.step + 1, lengths).left {
-      lock = hair.locks[found.members[member]]
-      if left >= 0 or not braided.has(lock.section) { continue }
+}
 
-      // A longer braid can make a French braid after it cheaper, so adding all that's missing could
-      // skip the least length.
-      stride = max((-left).ceil_div(10) / 2, 1)
-      wanted[lock.section] =
-        max(wanted[lock.section], max(lock.length, lengths[lock.section]) + stride)
+// A length for each section, if it's enough to grow just those that the stop names.
+fn Search.lengths(self) -> List<Centimeters>? {
+  // A longer braid leaves a French braid after it less to weave, which can take less hair in all.
+  // Adding all that's missing could then skip the least length.
+  could_overshoot = @braided.any(section => has_french_after_ends(@hair.sections[section].steps))
+  var lengths: List<Centimeters> = @routes.map(_ => style.shortest)
+  loop {
+    lacking = @short_locks(lengths)
+    if lacking.is_empty() { return @trimmed(lengths) }
+    var wanted = Map<Size, Int>()
+    for (lock, missing) in lacking {
+      stride = if could_overshoot { max(missing / 2, 1) } else { missing }
+      edit length = wanted.get_or_insert(lock.section, 0)
+      length = max(length, max(lock.length, lengths[lock.section]) + stride)
     }
 
-    if wanted.all(length => length == 0) { return lengths }
     for section, length in wanted {
-      if length == 0 { continue }
-      if not stop.short.any(short => short.section == section) { return none }
-      lengths[section] = try routes[section].grown_length(length)
+      if not @stop.short.any(short => short.section == section) { return none }
+      lengths[section] = try @routes[section].grown_length(length)
     }
   }
+}
+
+// Each move's cost is rounded, so a pass that's added late can save a millimeter. This gives back
+// any centimeter that turns out not to be needed.
+fn Search.trimmed(self, take lengths: List<Centimeters>) -> List<Centimeters> {
+  for short in @stop.short {
+    own = @routes[short.section].own_lengths()
+    less = lengths[short.section] - 1
+    is_growth = own.all(length => length <= less * 10) and own.any(length => length < less * 10)
+    if not is_growth { continue }
+    lengths[short.section] = less
+    if not @short_locks(lengths).is_empty() { lengths[short.section] = less + 1 }
+  }
+
+  lengths
+}
+
+// The braided locks that wouldn't get through the step, and the centimeters that each lacks.
+fn Search.short_locks(self, lengths: [Centimeters]) -> List<(Lock, Int)> {
+  var short = List<(Lock, Int)>()
+  for member, left in trial(@hair, @found, @stop.step + 1, lengths).left {
+    lock = @hair.locks[@found.members[member]]
+    if left < 0 and @braided.has(lock.section) { short.push((lock, (-left).ceil_div(10))) }
+  }
+
+  short
+}
+
+fn has_french_after_ends(chain: [Step]) -> Bool {
+  first = chain.find_where(step => step is :braid_to_ends(_, _)) else return false
+  chain[first..].any(step => step is :french_braid(_, _))
 }
 
 // `left` is in millimeters, for each member that takes part. It's negative for one that's short.

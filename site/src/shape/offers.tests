@@ -139,3 +139,10 @@ test "with braids to the ends, a stop's offers finish its step, and a centimeter
   set_time_limit(240s)
   expect_true_offers(random_ticks(seed))
 }
+
+// B needs 941 mm until A has 114 cm. That adds a pass, and then B needs 940.
+test "a millimeter that rounding saves isn't offered as a centimeter more" {
+  hair = random_ticks(22_591)
+  expect remedies(hair, 0) == [:grow(114), :grow(94)]
+  expect_true_offers(hair)
+}
