@@ -226,6 +226,13 @@ fn route_after(hair: Hair, index: Size, take named: List<List<Route>>) -> Route 
     stopped_earlier: named[step].filter_map(other => other.stop.map(_ => other.section)),
   })
 
+  // All of a finished step's moves were made.
+  prove every step in 0..finished {
+    counted(planned, step) == counted(planned[..account.made], step)
+  } by {
+    has_none_later(planned, account.made, step)
+  }
+
   Route {
     section: index,
     lengths: members.map(lock => millimeters(hair, lock)),
@@ -248,21 +255,44 @@ fn route_after(hair: Hair, index: Size, take named: List<List<Route>>) -> Route 
 // The chain with a plain Braid in place of each one to the ends, for members that start with `had`.
 // One that has no hair for a pass still asks for one, so that its section stops there.
 pub fn numbered(locks: [Int], chain: [Step], named: [List<Hank>], had: [Size]) -> List<Step> {
-  var found = chain.map(step => step)
-  for number, step in chain {
+  claim result.size == chain.size
+  claim every number, step in chain {
     if step is :braid_to_ends(weave, _) {
-      found[number] = :braid(weave, max(passes_paid(locks, found[..number + 1], named, had), 1))
+      result[number]
+        == :braid(weave, max(passes_paid(locks, result[..number], step, named, had), 1))
+    } else {
+      identical(result[number], step)
+    }
+  }
+
+  var found = List<Step>()
+  for step in chain {
+    if step is :braid_to_ends(weave, _) {
+      found.push(:braid(weave, max(passes_paid(locks, found, step, named, had), 1)))
+    } else {
+      found.push(step)
     }
   }
 
   found
 }
 
-// How many passes of the chain's last step the hair gets through.
-fn passes_paid(locks: [Int], chain: [Step], named: [List<Hank>], had: [Size]) -> Size {
-  planned = moves.plan(locks, chain, named).moves
+// How many passes of a step the hair gets through, after the steps `before` it.
+fn passes_paid(locks: [Int], before: [Step], step: Step, named: [List<Hank>], had: [Size]) -> Size {
+  spec every_move = moves.plan(locks, before + [step], named).moves
+  spec charges = moves.bills(every_move, had.size)
+  spec made = ledger.spend(had, charges).made
+
+  // Every lock can pay for those passes and all that's before them, and some lock can't pay for the
+  // next move, if there is one.
+  claim result == every_move[..made].count(move => move.step == before.size and move.counts)
+  claim every member, length in had { ledger.total(charges[..made], member) <= length }
+  claim made == charges.size
+    or any member, length in had { ledger.total(charges[..made + 1], member) > length }
+
+  planned = moves.plan(locks, before + [step], named).moves
   account = ledger.spend(had, moves.bills(planned, had.size))
-  counted(planned[..account.made], chain.size - 1)
+  counted(planned[..account.made], before.size)
 }
 
 fn has_stop(among: [Route]) -> Bool { among.any(other => other.stop is not none) }
@@ -353,6 +383,12 @@ fn unwoven(finished: [Step], planned: [Move]) -> List<Size> {
 
 fn counted(among: [Move], step: Size) -> Size {
   among.count(move => move.step == step and move.counts)
+}
+
+proof fn has_none_later(planned: [Move], made: Size, step: Size) {
+  require made <= planned.size and moves.are_in_order(planned)
+  require made == planned.size or step < planned[made].step
+  claim counted(planned, step) == counted(planned[..made], step)
 }
 
 // What the first `count` members pay.
