@@ -114,7 +114,7 @@ aren't done, and the ends hang free. Other sections carry on.
   no later one is begun, and the ends aren't tucked in. If a section has locks and doesn't stop, none
   of its steps is left out.
 - Tested: how many moves a step has and what each costs, the words on the page and the sheet, and
-  that the length which a stop asks for is the least that finishes its step.
+  that the length which a stop offers is the least that finishes its step.
 
 **A Join bands several sections as one bundle.** Each section that it names first finishes its own
 steps, and its own Joins. Loose hair is then combed to the ring, as by Gather, and gathered hair is
@@ -165,6 +165,14 @@ A later step may run out too, and then longer hair makes a longer braid. Grow al
 offers a length that really finishes the step. If growing the sections that are too short can't
 finish it, the message says so, and has no Grow for hair that goes through the braid.
 
+- Proved: a section's moves and charges are those of its chain with a plain Braid of the same weave in
+  place of each ticked one, and no other step changed. That Braid has the passes that the hair would
+  get through before some lock couldn't pay, or one if that's none. Mirror copies the tick.
+- Tested: the limit of 80, that such a braid is finished, and its words. In random joined styles, the
+  routes are the same with that number set by hand, and one more pass runs out. Their offers finish
+  the step, and where one section is short, its offer is the least length that does so and cuts no
+  lock. Undo, a reload and the lookbook keep the tick, and an old save opens unticked.
+
 ## Choices that the brief left open
 
 - A coil or a pin after a braid lays down the braid itself, and takes more hair only once that's used.
@@ -199,7 +207,7 @@ The owner has chosen to keep these.
 | In site/src | |
 |-|-|
 | rules/ | The style, the weaves, what a Join may name and the ledger of length, with most of the claims. |
-| shape/ | Turns steps into moves, and moves into lines in space. The stop's claims are in route.stet. |
+| shape/ | Turns steps into moves, and moves into lines in space. The stop's claims are in route.stet, and Grow's lengths come from offers.stet. |
 | picture/ | Turns those lines into flat marks, and paints them. |
 | page/ | The state, the views and the sheet. |
 

@@ -314,6 +314,7 @@ test "a braid to the ends is routed as one set by hand, and one more pass wouldn
       passes = found.wanted[number]
       is_same = routes(with_step(hair, index, number, :braid(weave, passes))) == all
       expect is_same
+      expect found.stop?.step != number or passes == 1
       if passes < 80 {
         expect not gets_through(
           with_step(hair, index, number, :braid(weave, passes + 1)),
