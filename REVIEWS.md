@@ -1,0 +1,49 @@
+# Reviews
+
+## 2027-01-09, at 51d170c
+
+One bug was found.
+
+**Tried in Chromium:** sheets of seventeen styles, with long loops, big buns and no gravity. Eight
+sections, with seven of eight steps each. Phone sizes, odd names, double clicks, Ctrl+Z from each kind
+of control, and 750 random steps. Two tabs, a full device, a save cut short, replacing a style and
+getting it back, and a lookbook of 200 portraits.
+
+**Tried by throwaway tests:** 12,000 styles made by random edits of the looks, at three gravities.
+No lock changed its length or broke README.md's limits of 3 and 10 cm, and nothing panicked. Pressing
+the Grow buttons one at a time cleared each of 21,000 stops. For 25 stops that refuse to grow two
+sections, no pair of lengths would have done.
+
+### Bug: Grow can remove the French braid that it offers to finish
+
+- **Input:** choose Loose Hair, at 60 cm. Add a Gather, and set "Hairline to nape" to 10. Add a Braid,
+  and tick "To the ends". Add a French braid. It reads "4 passes to the nape" and "ran out", and the
+  message offers "Grow to 75 cm". Press that.
+- **Right answer:** no Grow button, and a message that growing wouldn't leave enough, since no greater
+  length weaves this step. README.md says that after a braid to the ends, Grow "offers a length that
+  really finishes the step", and that there's no Grow if growing can't. It also gives no Grow to a
+  French braid with no room, since "longer hair wouldn't help".
+- **What it did:** the hair grew by 15 cm, and the French braid lost all its passes. It reads "to the
+  nape: not woven". The stop became "Section A has no room to weave step 3, French braid", which is
+  in red on the sheet too. Undo takes it back.
+- **How often:** for this chain, with both rings on the middle line and 20 to 100 cm of hair, 691 of
+  867 offers ended this way.
+
+### For the owner to decide
+
+- **Mirrored sides don't quite match.** In Lantern Loops, tick A's Braid and press Mirror: A has 24
+  passes and B has 23, though both are 75 cm. That happened at about one length in six, in each of
+  four looks. With no tick, cut B and C of Two Moons to 46 cm, and only C runs out. And on the sheet
+  of Lantern Loops as it comes, her left loop is open to the front, while her right one is edge on.
+- **A Tie after a braid to the ends can seldom be had.** On Loose Hair, no length finishes a Tie of 4
+  or 8 cm, and a new one is 8. The message says that growing won't help, but not what would.
+- **A large lookbook is slow to open.** With 200 portraits it took about 7 seconds each time, against
+  1 second with one. Choosing a look after any change adds a portrait.
+- **The four limits in README.md, which you've chosen to keep, are all still there.**
+  - Gather 100 cm of Loose Hair 70% of the way back, braid it to the ends, and set the gravity to 0:
+    10 of its 21 passes have their backs to the Back view.
+  - A braid to the ends has no hair to spare, so ordinary styles now get narrowed. Gather 65 cm of
+    Loose Hair 60% of the way back, and add a ticked Fishtail and a Coil: it's drawn at 65% of its
+    width.
+  - A braid from the nape lies on top of loose hair in the Back view, and under it in the side view.
+  - A save that's cut short opens as Two Moons, with no word.
