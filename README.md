@@ -31,9 +31,13 @@ one of the twelve looks.
 
 ## The rules
 
-The proofs are about whole numbers and lists: sections, lengths, passes, and the moves that make up a
-step. They stop where the geometry starts, so every distance, curve and painted mark is only tested.
-They cover the calls that return, and don't show that nothing panics.
+The page breaks each step into *moves*, such as one pass of a braid or a quarter turn of a coil, and
+charges each lock some of its length for each move. The proofs are about that bookkeeping: sections,
+lengths, passes and charges.
+
+For all the rules, these are only tested: how many moves a step has and how much hair each takes, the
+words and figures that are shown, everything that's drawn, and that each control makes the change
+that it should. Nor is it proved that the page never hits an error.
 
 **Every lock grows from exactly one section.** There are 192 locks, and up to eight sections.
 
@@ -44,24 +48,26 @@ They cover the calls that return, and don't show that nothing panics.
   moves locks only from its own section to a new one. Mirror moves just the locks of the section's
   image, and gives them and no others the mirrored steps. A parting or a Mirror that's refused
   changes nothing.
-- Proved: changing one section's steps leaves the other sections alone, and their routes too, unless
-  their Joins lead to it.
+- Proved: changing one section's steps leaves the other sections' steps alone. It doesn't change how
+  their hair is worked either, unless their Joins lead to it.
 - Checked at run time: a save that breaks the rule is refused as it's loaded.
-- Tested: which locks a parting picks, that it's made at all, and that each lock is posed once, from
-  its own root.
+- Tested: which locks a parting or the brush picks, that a parting is made at all, and that each lock
+  is drawn once, from its own root.
 
 **Every lock keeps its length.** Only the length slider and the Grow button cut or grow hair. A lock
 that's brushed or mirrored into another section takes its length with it.
 
 - Proved: adding, brushing, parting, mirroring and removing sections, and changing their steps, leave
-  every length alone. The length that Grow offers cuts no lock. What a lock is charged and what it
-  has left add up to its length, and it's never charged more than it has.
+  every length alone. What a lock is charged and what it has left add up to its length, and it's
+  never charged more than it has.
+- Partly proved: Grow cuts no lock. The length that it works out is never less than the section's
+  longest lock. After a braid to the ends it may then take off a centimeter, which is only tested.
 - Checked by the compiler: only the slider, Grow and the looks can reach the code that sets a length
   or makes new hair. A new method of Hair could still change one, so it needs a claim of its own.
   Undo, the lookbook and another tab's save replace the whole style.
-- Tested: the charges themselves. A lock's line, joined up from root to tip, measures its length at
-  any curl and gravity, apart from the 3 cm below. No jump between its parts is as long as its
-  bundle is wide. In the twelve looks, each lock is painted to its tip, unless that's tucked in.
+- Tested: a drawn lock measures its length from root to tip, at any curl and gravity, apart from the
+  3 cm below. No gap in it is as long as its bundle is wide. In the twelve looks, each lock is painted
+  to its tip, unless that's tucked in.
 
 The listed figures measure a braid as if it were straight, and leave out the way into and out of its
 strands. So the ends of a braid are usually drawn a few centimeters shorter than listed, and a lock
@@ -96,10 +102,10 @@ step is listed as "not woven", with no sequence. If its section gets through tha
 the sheet also warn of it. Longer hair wouldn't help, so there's no Grow button, and later steps are
 still done.
 
-- Proved: the number of passes that a route gives for a finished step is the number among its moves,
-  and it warns of just the finished French braids that have none. Once the sheet's views are drawn,
-  every line of the style's notes is handed to the pen.
-- Tested: every finished step that states a sequence is in the posed hair, in that sequence and for
+- Proved: the passes that are counted for a finished step are the passes that were made. A French
+  braid is marked for a warning just if the hair gets through it with no pass. The code that draws
+  the sheet skips no line of its notes.
+- Tested: every finished step that states a sequence is in the drawn hair, in that sequence and for
   just that many passes. The page and the sheet have the same words for each step, and the same
   warnings. Each line of one sheet's notes is found on the canvas, with the warnings in red. That
   test looks for ink, and doesn't read the letters.
@@ -108,13 +114,12 @@ still done.
 of its locks runs out. A braid keeps its whole passes and a coil its whole quarter turns, later steps
 aren't done, and the ends hang free. Other sections carry on.
 
-- Proved, of the route that the page and the sheet use: a section's work stops at the first move that
-  a lock of its own or of a named section can't pay for, or at a Join that names a section that
-  stopped, and nowhere else. The step that's reported is that move's. Every earlier step is finished,
-  no later one is begun, and the ends aren't tucked in. If a section has locks and doesn't stop, none
-  of its steps is left out.
-- Tested: how many moves a step has and what each costs, the words on the page and the sheet, and
-  that the length which a stop offers is the least that finishes its step.
+- Proved: a section stops at the first move that one of its locks, or of those joined to it, is too
+  short for. It also stops at a Join that names a section that stopped, and nowhere else.
+- Proved: the stop names the step that it happened in. Every earlier step is finished, no later one is
+  begun, and the ends aren't tucked in. If a section has locks and doesn't stop, none of its steps is
+  left out.
+- Tested: the length that Grow offers is the least that gets the hair through that step.
 
 **A Join bands several sections as one bundle.** Each section that it names first finishes its own
 steps, and its own Joins. Loose hair is then combed to the ring, as by Gather, and gathered hair is
@@ -131,11 +136,11 @@ Join, and all the hair stays as it was before it. In a later step, the whole bun
 lock runs out. The message names the sections at fault, and offers Grow for just those that are too
 short for that step. One that stopped earlier keeps its own message and Grow.
 
-- Proved: a section is routed after just the sections with locks that its Joins name, and their locks
-  start with what their own steps left. Hair that stopped is never taken.
+- Proved: a Join is given the hair of just the sections that it names, and each lock comes with what
+  its own section's steps left. Hair that stopped is never taken.
 - Tested: what a Join costs, its slack, the figures, who tucks in the ends, and which sections a stop
   names. Growing just those finishes the step, and a centimeter less for any of them doesn't. In
-  random joined styles, each lock is posed once, from its root and at its length, and each pass
+  random joined styles, each lock is drawn once, from its root and at its length, and each pass
   that's in plain view on the head reads as stated.
 
 **A section is named by one Join at most, and is never joined to itself,** even through others. One
@@ -145,8 +150,8 @@ Mirror's copy of a Join names nobody. Sections that no Join connects don't affec
 
 - Proved: no style has a section that's named by two Joins, a circle of Joins, or a name that has no
   section. Removing a section and Mirror change the names just as above. While no lock is moved or
-  cut, a section's route depends only on its own steps and those of the sections that its Joins lead
-  to.
+  cut, how a section is worked depends only on its own steps and those of the sections that its Joins
+  lead to.
 - Checked at run time: a change to a section's steps is checked against the first rule on every call,
   and a save that breaks it is refused as it's loaded.
 - Tested: the page refuses just the ticks that would break the rule. Cutting a section affects only
@@ -165,13 +170,14 @@ A later step may run out too, and then longer hair makes a longer braid. Grow al
 offers a length that really finishes the step. If growing the sections that are too short can't
 finish it, the message says so, and has no Grow for hair that goes through the braid.
 
-- Proved: a section's moves and charges are those of its chain with a plain Braid of the same weave in
-  place of each ticked one, and no other step changed. That Braid has the passes that the hair would
-  get through before some lock couldn't pay, or one if that's none. Mirror copies the tick.
-- Tested: the limit of 80, that such a braid is finished, and its words. In random joined styles, the
-  routes are the same with that number set by hand, and one more pass runs out. Their offers finish
-  the step, and where one section is short, its offer is the least length that does so and cuts no
-  lock. Undo, a reload and the lookbook keep the tick, and an old save opens unticked.
+- Proved: a ticked Braid is worked and charged as a plain Braid of the same weave, and no other step's
+  settings change. Mirror copies the tick.
+- Tested: that its number is the right one. In random joined styles, the braid is finished, it has 80
+  passes at most, and below that one more pass runs out.
+- Tested: Grow's offers get the hair through the step, and where one section is short, its offer is
+  the least length that does so. But a French braid can be left with no room, and "not woven", which
+  REVIEWS.md lists as a bug.
+- Tested: Undo, a reload and the lookbook keep the tick, and an old save opens unticked.
 
 ## Choices that the brief left open
 
