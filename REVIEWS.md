@@ -47,3 +47,50 @@ sections, no pair of lengths would have done.
     width.
   - A braid from the nape lies on top of loose hair in the Back view, and under it in the side view.
   - A save that's cut short opens as Two Moons, with no word.
+
+## 2027-01-09, at 2a4b526
+
+A second review, which looked where the first didn't. One new bug was found. The code hasn't changed
+since the first, so its bug is still open.
+
+**Tried in Chromium, in real time:** twelve window sizes, with four, six and eight sections. Taps,
+the brush and partings, aimed at where each lock is drawn. Rings dragged by touch at the edges of the
+scalp, steps dragged among their twins, and Undo in the middle of a drag. Closing the sheet while it
+saves, reloading just after choosing a look, and putting back three portraits. Mirror and Remove
+among Joins, and Grow along a chain of six joined sections with braids to the ends.
+
+**Tried by a throwaway test:** 4,000 styles whose rings share two spots, often at the scalp's corners,
+with sections as small as one lock, and Joins up to seven deep. Each lock was posed once, within
+README.md's 3 cm of its length, and nothing panicked.
+
+### Bug: in a laptop's window, the chart chooses, brushes and parts the wrong locks
+
+- **Input:** make the page's area 1366 by 650, which is about what a browser leaves of a 1366 by 768
+  screen, and choose Six Rivers. Do each of these from that start.
+  1. Click the letter A on the chart.
+  2. Choose Section C in the list, and then Brush. Click the letter A.
+  3. With Part, drag a level line across the middle of A, from its outer edge to its inner one.
+- **Right answer:** the chart acts on what's under the pointer, as its hints and README.md say, and as
+  it does at 1366 by 950. There, A is chosen, A gives two locks to C, and A is parted into 18 and 18.
+- **What it did:** B was chosen, B gave two locks to C, and B was parted into 27 and 9, near the nape.
+  A was never touched, and there was no message. Undo takes the changes back.
+- **How often:** whenever the chart is drawn less than 260 pixels tall in the three-column layout,
+  which happens sooner with more sections. A click on the middle of each of the 192 locks missed its
+  section 106 times in that window, and 34 times at 1280 by 720. At 1280 by 800, with A and F each
+  parted front from back to make eight sections, it missed 56 times.
+- **The chart can vanish, too.** With those eight sections it's 57 pixels tall at 1366 by 650, and 7
+  at 1280 by 600.
+
+### For the owner to decide
+
+- **A kept portrait doesn't keep its floating pose.** Ink Siren in Orbit twice, a few seconds apart,
+  and the hair lies quite differently. The lookbook keeps only the style. So once the sheet is
+  closed, you can't get the same pose again, to fix its name or to add her other side.
+- **The sheet can name a section that isn't on it.** Tick a section with no locks in a Join, and the
+  sheet reads "Join, with C at the nape", with no C in its key or its notes. If C had a Join of its
+  own, the sections that it named hang loose and can't be ticked, while C's panel shows no step to
+  untick. README.md says to remove C, but the page doesn't.
+- **The sheet's key letters only one patch of a section.** In Ballerina and Confluence, one of the two
+  tendrils has no letter, and the key has no colors to say whose it is.
+- **Removing a Coil leaves the ends tucked in.** On Loose Hair, add a Coil, remove it, and add a
+  Gather. The ponytail is "38–57 cm tucked in", until you untick a box that you never ticked.
