@@ -44,6 +44,21 @@ pub fn reading(tab: BrowserTab, slider: Str) -> Text {
 // Each row of the list of sections, such as "Front 20 locks · loose".
 pub fn section_rows(tab: BrowserTab) -> List<Text> { tab.texts(css(".sections .about")) }
 
+pub fn start_stroke(tab: BrowserTab, from: (F64, F64), to: (F64, F64)) {
+  tab.point_at(css("#chart"), from.0, from.1)
+  tab.pointer_down()
+  tab.point_at(css("#chart"), to.0, to.1)
+}
+
+pub fn stroke(tab: BrowserTab, from: (F64, F64), to: (F64, F64)) {
+  start_stroke(tab, from, to)
+  tab.pointer_up()
+}
+
+pub fn chosen(tab: BrowserTab) -> List<Text> {
+  tab.texts(css(".sections li [aria-pressed=true] .letter"))
+}
+
 // Each row of the chosen section's chain, such as "2. Tie 8 cm 8 cm further down".
 pub fn step_rows(tab: BrowserTab) -> List<Text> { tab.texts(css(".chain .summary")) }
 

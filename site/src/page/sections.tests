@@ -1,6 +1,6 @@
 import json
 import test_tabs { BrowserTab, css }
-import ../helpers { is_copper, open_salon, section_rows, stage_color }
+import ../helpers { chosen, is_copper, open_salon, section_rows, stage_color, start_stroke, stroke }
 import ../rules/style { Style }
 
 with test_tabs
@@ -11,21 +11,6 @@ const first_rows: List<Text> = [
   "Right front 38 locks · gather, braid, coil",
   "Front 20 locks · loose",
 ]
-
-fn start_stroke(tab: BrowserTab, from: (F64, F64), to: (F64, F64)) {
-  tab.point_at(css("#chart"), from.0, from.1)
-  tab.pointer_down()
-  tab.point_at(css("#chart"), to.0, to.1)
-}
-
-fn stroke(tab: BrowserTab, from: (F64, F64), to: (F64, F64)) {
-  start_stroke(tab, from, to)
-  tab.pointer_up()
-}
-
-fn chosen(tab: BrowserTab) -> List<Text> {
-  tab.texts(css(".sections li [aria-pressed=true] .letter"))
-}
 
 test "a line parts the section that it's drawn across, and Undo joins it again" {
   tab = open_salon()
