@@ -1,5 +1,8 @@
+import json
 import test_tabs { BrowserTab, css }
-import ../helpers { chosen, open_look, section_rows, stroke }
+import ../helpers { chosen, open_look, open_salon, section_rows, stroke }
+import ../rules/style { Hair, Section, Style }
+import ./words
 
 with test_tabs
 
@@ -54,4 +57,36 @@ test "with eight sections, each lock can be clicked, and each control can be rea
   expect chosen(tab) == ["G"]
   tab.click("Remove")
   expect section_rows(tab).size == 7
+}
+
+// The sections take turns along each row, and no lock is in the same one as any of its neighbors.
+fn checkered(count: Size) -> Hair {
+  var hair = Hair(20)
+  for section in 1..count {
+    locks = hair.locks_of(0).filter(lock => (lock + lock / columns * 2) % count == section)
+    expect hair.add_section(locks, Section {})
+  }
+
+  hair
+}
+
+// The browser says where each lock is drawn, so this takes nothing from the chart's own sums.
+test "in any window, the chart has room, and a click or a tap chooses the lock that's drawn there" {
+  set_time_limit(240s)
+  hair = checkered(each(4, 8))
+  tab = open_salon()
+  tab.store(:local, "style", json.encode(Style { hair }))
+  for width in [240, 320, 699, 700, 1099, 1100, 1920] {
+    for height in [400, 650, 1080] {
+      tab.resize(width, height)
+      box = tab.bounding_box(css("#chart"))
+      expect (width, height, min(box.width, box.height) >= 200.0) == (width, height, true)
+      for lock in [0, 15, 177, 190] {
+        cell = css("#chart polygon:nth-of-type({lock + 1})")
+        if lock % 2 == 0 { tab.click(cell) } else { tab.tap(cell) }
+        expect (width, height, chosen(tab))
+          == (width, height, [Text(words.letter(hair.locks[lock].section))])
+      }
+    }
+  }
 }
