@@ -54,6 +54,13 @@ that it should. Nor is it proved that the page never hits an error.
 - Tested: which locks a parting or the brush picks, that a parting is made at all, and that each lock
   is drawn once, from its own root.
 
+**The chart acts on the locks that are drawn under the pointer, in any window.** It's at least 200
+pixels each way, and its panel scrolls if there isn't room for the rest.
+
+- Tested: its size and a few clicks and taps, in 21 windows from 240 to 1920 pixels wide. In four
+  more, a click on every lock, with eight sections. Anywhere in a lock's cell, a tap finds that lock
+  and the brush takes it.
+
 **Every lock keeps its length.** Only the length slider and the Grow button cut or grow hair. A lock
 that's brushed or mirrored into another section takes its length with it.
 

@@ -1,4 +1,5 @@
-svg { display: block; width: 100%; max-width: 260px; margin-inline: auto; cursor: crosshair; touch-action: none; user-select: none }
+/* The pointer is scaled by the width alone, so the chart must stay square. Its panel scrolls instead. */
+svg { display: block; flex: none; width: 100%; min-width: 200px; max-width: 260px; margin-inline: auto; cursor: crosshair; touch-action: none; user-select: none }
 
 polygon { stroke: #fbf3e2; stroke-width: 0.4 }
 text { fill: var(--muted-foreground); font-size: 11px; text-anchor: middle }

@@ -2,7 +2,7 @@
 import ../picture/camera { Dot, dot }
 import ../picture/roots
 import ../rules/colors { Tag }
-import ../rules/scalp { columns, lock_count, rows }
+import ../rules/scalp { columns, rows }
 import ./chart_layout { flatten, size }
 import ./salon
 import ./sections
@@ -31,10 +31,7 @@ live partings = roots.partings(salon.hair)
   .map(((from, to)) => "M{text(flatten(from))}L{text(flatten(to))}")
   .join("")
 
-const cells: List<Text> = List.filled_by(
-  lock_count,
-  lock => roots.cell(lock).map(corner => text(flatten(corner))).join(" "),
-)
+const cells: List<Text> = chart_layout.cells.map(corners => corners.map(text).join(" "))
 
 fn text(at: Dot) -> Text { "{at.x.to_fixed(1)},{at.y.to_fixed(1)}" }
 

@@ -1,6 +1,7 @@
 import json
 import test_tabs { BrowserTab, css }
 import ../helpers { chosen, open_look, open_salon, section_rows, stroke }
+import ../rules/scalp { lock_count }
 import ../rules/style { Hair, Section, Style }
 import ./words
 
@@ -11,6 +12,8 @@ fn six_rivers(width: Int, height: Int) -> BrowserTab {
   tab.resize(width, height)
   tab
 }
+
+fn cell(lock: Int) -> Text { css("#chart polygon:nth-of-type({lock + 1})") }
 
 fn lock_counts(tab: BrowserTab) -> List<Int> {
   section_rows(tab).filter_map(row => row.words().list().filter_map(word => word.to_int()).first())
@@ -47,8 +50,7 @@ test "with eight sections, each lock can be clicked, and each control can be rea
   // Each lock is five columns on from the last, so a click that did nothing would be noticed.
   for i in 0..lock_count {
     lock = i * 5 % lock_count
-    at = chart_layout.roots[lock]
-    stroke(tab, (at.x, at.y), (at.x, at.y))
+    tab.click(cell(lock))
     letters = if lock / columns < 6 { "GGGBBBCCDDEEEHHH" } else { "AAABBBCCDDEEEFFF" }
     expect (lock, chosen(tab)) == (lock, [Text(letters[lock % columns..][..1])])
   }
@@ -82,8 +84,7 @@ test "in any window, the chart has room, and a click or a tap chooses the lock t
       box = tab.bounding_box(css("#chart"))
       expect (width, height, min(box.width, box.height) >= 200.0) == (width, height, true)
       for lock in [0, 15, 177, 190] {
-        cell = css("#chart polygon:nth-of-type({lock + 1})")
-        if lock % 2 == 0 { tab.click(cell) } else { tab.tap(cell) }
+        if lock % 2 == 0 { tab.click(cell(lock)) } else { tab.tap(cell(lock)) }
         expect (width, height, chosen(tab))
           == (width, height, [Text(words.letter(hair.locks[lock].section))])
       }

@@ -1,5 +1,6 @@
 // Lays the scalp out flat, as if it were seen from above with her face toward the viewer.
 import ../picture/camera { Dot, dot }
+import ../picture/roots as scalp_picture
 import ../rules/scalp { Place, lock_count }
 import ../rules/style { Hair }
 
@@ -20,18 +21,27 @@ pub fn flatten(place: Place) -> Dot {
 
 pub const roots: List<Dot> = List.filled_by(lock_count, lock => flatten(scalp.root(lock)))
 
-// The locks that a stroke passes over.
+pub const cells: List<List<Dot>> =
+  List.filled_by(lock_count, lock => scalp_picture.cell(lock).map(flatten))
+
+// The locks that a stroke passes over, and the one that it ends on.
 pub fn brushed(from: Dot, to: Dot) -> List<Int> {
+  last = lock_at(to)
   List
     .filled_by(lock_count, lock => Int(lock))
-    .filter(lock => distance(roots[lock], from, to) < brush_radius)
+    .filter(lock => last == lock or distance(roots[lock], from, to) < brush_radius)
 }
 
-// The lock whose cell is at a point. No part of a cell is more than 13 from its root.
+// The lock whose cell is at a point, or the nearest if the point is just off the scalp.
 pub fn lock_at(at: Dot) -> Int? {
+  if cells.find_where(corners => is_inside(at, corners)) is some(lock) { return lock }
   near =
     List.filled_by(lock_count, lock => Int(lock)).filter(lock => (roots[lock] - at).length() < 13.0)
   near.min_by(lock => (roots[lock] - at).length())
+}
+
+fn is_inside(at: Dot, corners: [Dot]) -> Bool {
+  [0, 1, 2, 3].all(i => (corners[(i + 1) % 4] - corners[i]).cross(at - corners[i]) <= 0.0)
 }
 
 // A section's middle may be outside it, and then its letter goes on the nearest of its locks.

@@ -1,8 +1,6 @@
-import ../picture/roots { cell }
-
 // Points all over the cell that's drawn for a lock, out to just inside its corners.
 fn points_in(lock: Int) -> List<Dot> {
-  corners = cell(lock).map(flatten)
+  corners = cells[lock]
   shares = [0.01, 0.2, 0.5, 0.8, 0.99]
   shares.flat_map(across => {
     (near, far) = (corners[0].mix(corners[1], across), corners[3].mix(corners[2], across))

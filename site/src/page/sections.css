@@ -4,7 +4,7 @@ header { display: flex; align-items: center; justify-content: space-between }
 footer { display: flex; gap: 6px }
 footer > :global(*) { flex: 1 }
 
-.hint { min-height: 2.8em; margin: 0; font-size: 0.8rem; text-align: center }
+.hint { flex: none; min-height: 2.8em; margin: 0; font-size: 0.8rem; text-align: center }
 
 ul { display: grid; gap: 2px; margin: 0 -6px; padding: 0; list-style: none }
 li { min-width: 0; margin: 0 }
