@@ -143,3 +143,38 @@ test "Grow is offered for a first pass, and for a later step only if it finishes
   tab.click(css(".stop button"))
   expect stops(tab).is_empty()
 }
+
+// Loose Hair with a Gather at this level, a ticked Braid and a French braid, which is left open.
+fn french_after_ends(length: Int, level: Int) -> BrowserTab {
+  tab = open_look("Loose Hair")
+  cut(tab, "A", length)
+  tab.click("Add Gather")
+  tab.type("Hairline to nape", "{level}")
+  add_ticked_braid(tab)
+  tab.click("Add French braid")
+  tab
+}
+
+test "Grow isn't offered if a longer braid would leave the French braid no room" {
+  set_time_limit(120s)
+  tab = french_after_ends(60, 10)
+  expect step_rows(tab)[2] == "3. French braid ran out 4 passes to the nape: left over, right over"
+  expect stops(tab)
+    == ["Section A could not finish step 3, French braid. The hair is too short for it."]
+  expect grow_buttons(tab).is_empty()
+  expect tab.texts(css(".stop small"))
+    == ["Growing it wouldn't leave enough after a braid to the ends."]
+
+  tick(tab, "A", 2)
+  tab.type("Passes", "8")
+  tab.click("Grow to 73 cm in section A")
+  expect step_rows(tab)[2].contains(" 4 passes to the nape") and stops(tab).is_empty()
+}
+
+test "Grow is still offered if it leaves the French braid a pass" {
+  set_time_limit(120s)
+  tab = french_after_ends(40, 20)
+  tab.type("Hairline to nape", "80")
+  tab.click("Grow to 58 cm in section A")
+  expect step_rows(tab)[2].contains(" 1 pass to the nape") and stops(tab).is_empty()
+}
