@@ -1,4 +1,7 @@
-import ../helpers { add_steps, alone, halves, join_at_nape, random_joins, random_ticks }
+import random
+import ../helpers {
+  add_steps, alone, halves, join_at_nape, random_joins, random_step, random_ticks,
+}
 import ../rules/scalp { Spot }
 import ../rules/steps { Step }
 import ../rules/style { Chain, Section }
@@ -17,17 +20,20 @@ fn whole_head(length: Centimeters, steps: [Step]) -> Hair {
   hair
 }
 
-fn gets_through(hair: Hair, section: Size, step: Size) -> Bool {
-  (route.route(hair, section).stop?.step else 99) > step
+// A step that was listed with passes isn't finished by being left with none.
+fn finishes(hair: Hair, before: Route, step: Size) -> Bool {
+  after = route.route(hair, before.section)
+  after.has_finished(step) and (after.wanted[step] > 0 or before.wanted[step] == 0)
 }
 
 // Tries every length of the `short` section that cuts no lock.
 fn least_length(hair: Hair, short: Size, section: Size, step: Size) -> Centimeters? {
+  before = route.route(hair, section)
   var trial = copy hair
   for length in style.shortest..=style.longest {
     if hair.locks.any(lock => lock.section == short and lock.length > length) { continue }
     trial.set_length(short, length)
-    if gets_through(trial, section, step) { return length }
+    if finishes(trial, before, step) { return length }
   }
 
   none
@@ -118,17 +124,25 @@ fn expect_true_offers(hair: Hair) {
       expect lengths.first() == least_length(hair, only.section, section, stop.step)
     }
 
+    // Each button can be pressed by itself.
+    for offer in offered {
+      :grow(length) = offer.remedy else continue
+      var pressed = copy hair
+      pressed.set_length(offer.section, length)
+      expect route.route(pressed, section).wanted[stop.step] > 0 or found.wanted[stop.step] == 0
+    }
+
     if lengths.size < offered.size { continue }
     var grown = copy hair
     for i, offer in offered { grown.set_length(offer.section, lengths[i]) }
-    expect gets_through(grown, section, stop.step)
+    expect finishes(grown, found, stop.step)
     for lock, before in hair.locks { expect grown.locks[lock].length >= before.length }
     for i, offer in offered {
       // A section that's only evened up to its longest lock might have done with less.
       if all[offer.section].own_lengths().has(Size(lengths[i] * 10)) { continue }
       var less = copy grown
       less.set_length(offer.section, lengths[i] - 1)
-      expect not gets_through(less, section, stop.step)
+      expect not finishes(less, found, stop.step)
     }
   }
 }
@@ -145,4 +159,37 @@ test "a millimeter that rounding saves isn't offered as a centimeter more" {
   hair = random_ticks(22_591)
   expect remedies(hair, 0) == [:grow(114), :grow(94)]
   expect_true_offers(hair)
+}
+
+// The last section has a braid to the ends and then a French braid, among other steps. It may have
+// locks of two lengths, and may first join the rest of the hair. Few random styles are like this.
+fn french_after_ends(seed: u64) -> Hair {
+  var rng = random.new(seed), hair = Hair(30 + rng.below(40))
+  expect hair.add_section(List.filled_by(1 + rng.below(190), lock => Int(lock)), Section {})
+  hair.set_length(1, 25 + rng.below(40))
+  if rng.below(4) == 0 { hair.brush([190], 1) }
+  start = Spot { across: rng.below(101) - 50, back: rng.below(30) }
+  ring = Spot { across: rng.below(101) - 50, back: 60 + rng.below(41) }
+  weaves = List.filled_by(3, _ => Pattern.all[rng.below(Pattern.all.size)].weave())
+  between: List<List<Step>> = [[], [], [random_step(edit rng)], [:braid_to_ends(weaves[2], 12)]]
+  add_steps(edit hair, 1, [:join(start, if rng.below(3) == 0 { [0] } else { [] })])
+  add_steps(edit hair, 1, [:braid_to_ends(weaves[0], 12)])
+  add_steps(edit hair, 1, between[rng.below(between.size)])
+  add_steps(edit hair, 1, [:french_braid(weaves[1], ring)])
+  hair
+}
+
+test "a French braid after a braid to the ends is offered just the lengths that weave it" (
+  seed: u64,
+) {
+  set_time_limit(240s)
+  expect_true_offers(french_after_ends(seed))
+}
+
+test "a French braid that's already not woven keeps its offer" {
+  french = Step.french_braid(classic, Spot { across: 0, back: 95 })
+  hair = whole_head(74, [:gather(Spot { across: 0, back: 10 }), to_ends, french])
+  found = route.route(hair, 0)
+  expect found.stop?.step == 2 and found.wanted[2] == 0
+  expect remedies(hair, 0) == [:grow(75)]
 }
