@@ -177,13 +177,17 @@ A later step may run out too, and then longer hair makes a longer braid. Grow al
 offers a length that really finishes the step. If growing the sections that are too short can't
 finish it, the message says so, and has no Grow for hair that goes through the braid.
 
+Grow never leaves unwoven the French braid whose passes it offers to finish. A longer braid leaves it
+less room, so it may end up with fewer passes, and if it would have none, the message is the same. One
+that's already "not woven" is offered the length that gets the hair to its ring.
+
 - Proved: a ticked Braid is worked and charged as a plain Braid of the same weave, and no other step's
   settings change. Mirror copies the tick.
 - Tested: that its number is the right one. In random joined styles, the braid is finished, it has 80
   passes at most, and below that one more pass runs out.
 - Tested: Grow's offers get the hair through the step, and where one section is short, its offer is
-  the least length that does so. But a French braid can be left with no room, and "not woven", which
-  REVIEWS.md lists as a bug.
+  the least length that does so. A French braid that had passes still has one, whether one of its
+  stop's buttons is pressed or all of them.
 - Tested: Undo, a reload and the lookbook keep the tick, and an old save opens unticked.
 
 ## Choices that the brief left open

@@ -72,10 +72,10 @@ fn Search.lengths(self) -> List<Centimeters>? {
   // A longer braid leaves a French braid after it less to weave, which can take less hair in all.
   // Adding all that's missing could then skip the least length.
   could_overshoot = @braided.any(section => has_french_after_ends(@hair.sections[section].steps))
-  var lengths: List<Centimeters> = @routes.map(_ => style.shortest)
+  var lengths = @ungrown()
   loop {
     lacking = @short_locks(lengths)
-    if lacking.is_empty() { return @trimmed(lengths) }
+    if lacking.is_empty() { break }
     var wanted = Map<Size, Int>()
     for (lock, missing) in lacking {
       stride = if could_overshoot { max(missing / 2, 1) } else { missing }
@@ -88,7 +88,26 @@ fn Search.lengths(self) -> List<Centimeters>? {
       lengths[section] = try @routes[section].grown_length(length)
     }
   }
+
+  least = @trimmed(lengths)
+  if @stop.wanted == 0 or @keeps_a_pass(least) { least } else { none }
 }
+
+// A longer braid can leave a French braid no room, and then the hair gets through without weaving
+// it. Each section has a button of its own, so none may do that by itself either.
+fn Search.keeps_a_pass(self, lengths: [Centimeters]) -> Bool {
+  @wanted(lengths) > 0 and @stop.short.all(short => {
+    var alone = @ungrown()
+    alone[short.section] = lengths[short.section]
+    @wanted(alone) > 0
+  })
+}
+
+fn Search.wanted(self, lengths: [Centimeters]) -> Size {
+  trial(@hair, @found, @stop.step + 1, lengths).wanted
+}
+
+fn Search.ungrown(self) -> List<Centimeters> { @routes.map(_ => style.shortest) }
 
 // Each move's cost is rounded, so a pass that's added late can save a millimeter. This gives back
 // any centimeter that turns out not to be needed.
@@ -122,7 +141,8 @@ fn has_french_after_ends(chain: [Step]) -> Bool {
 }
 
 // `left` is in millimeters, for each member that takes part. It's negative for one that's short.
-data Trial { hank: Hank, left: List<Int> }
+// `wanted` counts the last step's passes or quarter turns.
+data Trial { hank: Hank, left: List<Int>, wanted: Size }
 
 // What a route's first `count` steps would leave, if each section were at least as long as this.
 fn trial(hair: Hair, found: Route, count: Size, lengths: [Centimeters]) -> Trial {
@@ -138,6 +158,7 @@ fn trial(hair: Hair, found: Route, count: Size, lengths: [Centimeters]) -> Trial
   bills = moves.bills(plan.moves, had.size)
   Trial {
     hank: plan.hank,
+    wanted: plan.moves.count(move => move.step + 1 == count and move.counts),
     left: List.filled_by(
       had.size,
       member => had[member] - bills.sum(bill => Int(bill.costs[member])),
