@@ -193,3 +193,13 @@ test "a French braid that's already not woven keeps its offer" {
   expect found.stop?.step == 2 and found.wanted[2] == 0
   expect remedies(hair, 0) == [:grow(75)]
 }
+
+// With 46 cm in A, the French braid would be a centimeter too much for B. With 62 it isn't.
+test "a length is offered though some shorter one would have left another section short" {
+  expect remedies(french_after_ends(16_716), 1) == [:grow(62)]
+}
+
+// With 56 cm, the braid would leave the French braid no room.
+test "evening a section up to its longest lock is offered, if that's enough" {
+  expect remedies(french_after_ends(121_911), 1) == [:grow(55)]
+}
