@@ -68,7 +68,7 @@ that's brushed or mirrored into another section takes its length with it.
   every length alone. What a lock is charged and what it has left add up to its length, and it's
   never charged more than it has.
 - Partly proved: Grow cuts no lock. The length that it works out is never less than the section's
-  longest lock. After a braid to the ends it may then take off a centimeter, which is only tested.
+  longest lock. After a braid to the ends it may then take some off again, which is only tested.
 - Checked by the compiler: only the slider, Grow and the looks can reach the code that sets a length
   or makes new hair. A new method of Hair could still change one, so it needs a claim of its own.
   Undo, the lookbook and another tab's save replace the whole style.

@@ -161,3 +161,21 @@ pub fn random_ticks(seed: u64) -> Hair {
 
   hair
 }
+
+// The last section has a braid to the ends and then a French braid, among other steps. It may have
+// locks of two lengths, and may first join the rest of the hair. Few random styles are like this.
+pub fn random_french(seed: u64) -> Hair {
+  var rng = random.new(seed), hair = Hair(30 + rng.below(40))
+  expect hair.add_section(List.filled_by(1 + rng.below(190), lock => Int(lock)), Section {})
+  hair.set_length(1, 25 + rng.below(40))
+  if rng.below(4) == 0 { hair.brush([190], 1) }
+  start = Spot { across: rng.below(101) - 50, back: rng.below(30) }
+  ring = Spot { across: rng.below(101) - 50, back: 60 + rng.below(41) }
+  weaves = List.filled_by(3, _ => Pattern.all[rng.below(Pattern.all.size)].weave())
+  between: List<List<Step>> = [[], [], [random_step(edit rng)], [:braid_to_ends(weaves[2], 12)]]
+  add_steps(edit hair, 1, [:join(start, if rng.below(3) == 0 { [0] } else { [] })])
+  add_steps(edit hair, 1, [:braid_to_ends(weaves[0], 12)])
+  add_steps(edit hair, 1, between[rng.below(between.size)])
+  add_steps(edit hair, 1, [:french_braid(weaves[1], ring)])
+  hair
+}

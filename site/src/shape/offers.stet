@@ -73,6 +73,11 @@ fn Search.lengths(self) -> List<Centimeters>? {
   // Adding all that's missing could then skip the least length.
   could_overshoot = @braided.any(section => has_french_after_ends(@hair.sections[section].steps))
   var lengths = @ungrown()
+  for short in @stop.short {
+    if not @braided.has(short.section) { continue }
+    lengths[short.section] = try Centimeters.of(@least_growth(short.section))
+  }
+
   loop {
     lacking = @short_locks(lengths)
     if lacking.is_empty() { break }
@@ -83,10 +88,10 @@ fn Search.lengths(self) -> List<Centimeters>? {
       length = max(length, max(lock.length, lengths[lock.section]) + stride)
     }
 
-    for section, length in wanted {
-      if not @stop.short.any(short => short.section == section) { return none }
-      lengths[section] = try @routes[section].grown_length(length)
-    }
+    // Another section may be short only for now, since the braid is still growing.
+    wanted.retain((section, _) => @stop.short.any(short => short.section == section))
+    if wanted.is_empty() { return none }
+    for section, length in wanted { lengths[section] = try @routes[section].grown_length(length) }
   }
 
   least = @trimmed(lengths)
@@ -109,16 +114,22 @@ fn Search.wanted(self, lengths: [Centimeters]) -> Size {
 
 fn Search.ungrown(self) -> List<Centimeters> { @routes.map(_ => style.shortest) }
 
+// The least length that grows some lock of a section, and cuts none.
+fn Search.least_growth(self, section: Size) -> Int {
+  own = @routes[section].own_lengths()
+  max((own.min() else 0) / 10 + 1, (own.max() else 0) / 10)
+}
+
 // Each move's cost is rounded, so a pass that's added late can save a millimeter. This gives back
 // any centimeter that turns out not to be needed.
 fn Search.trimmed(self, take lengths: List<Centimeters>) -> List<Centimeters> {
   for short in @stop.short {
-    own = @routes[short.section].own_lengths()
-    less = lengths[short.section] - 1
-    is_growth = own.all(length => length <= less * 10) and own.any(length => length < less * 10)
-    if not is_growth { continue }
-    lengths[short.section] = less
-    if not @short_locks(lengths).is_empty() { lengths[short.section] = less + 1 }
+    while lengths[short.section] > @least_growth(short.section) {
+      var less = copy lengths
+      less[short.section] -= 1
+      if not @short_locks(less).is_empty() { break }
+      lengths = less
+    }
   }
 
   lengths

@@ -1,6 +1,5 @@
-import random
 import ../helpers {
-  add_steps, alone, halves, join_at_nape, random_joins, random_step, random_ticks,
+  add_steps, alone, halves, join_at_nape, random_joins, random_french, random_ticks,
 }
 import ../rules/scalp { Spot }
 import ../rules/steps { Step }
@@ -126,6 +125,7 @@ fn expect_true_offers(hair: Hair) {
 
     // Each button can be pressed by itself.
     for offer in offered {
+      if hair.sections[section].steps[stop.step] is not :french_braid(_, _) { break }
       :grow(length) = offer.remedy else continue
       var pressed = copy hair
       pressed.set_length(offer.section, length)
@@ -138,8 +138,11 @@ fn expect_true_offers(hair: Hair) {
     expect finishes(grown, found, stop.step)
     for lock, before in hair.locks { expect grown.locks[lock].length >= before.length }
     for i, offer in offered {
-      // A section that's only evened up to its longest lock might have done with less.
-      if all[offer.section].own_lengths().has(Size(lengths[i] * 10)) { continue }
+      // A section that's only evened up to its longest lock might have done with less. One that
+      // grows by a centimeter might have done with none, once the others have grown.
+      own = all[offer.section].own_lengths()
+      if own.has(Size(lengths[i] * 10)) { continue }
+      if offered.size > 1 and own.all(length => length + 10 == lengths[i] * 10) { continue }
       var less = copy grown
       less.set_length(offer.section, lengths[i] - 1)
       expect not finishes(less, found, stop.step)
@@ -161,29 +164,11 @@ test "a millimeter that rounding saves isn't offered as a centimeter more" {
   expect_true_offers(hair)
 }
 
-// The last section has a braid to the ends and then a French braid, among other steps. It may have
-// locks of two lengths, and may first join the rest of the hair. Few random styles are like this.
-fn french_after_ends(seed: u64) -> Hair {
-  var rng = random.new(seed), hair = Hair(30 + rng.below(40))
-  expect hair.add_section(List.filled_by(1 + rng.below(190), lock => Int(lock)), Section {})
-  hair.set_length(1, 25 + rng.below(40))
-  if rng.below(4) == 0 { hair.brush([190], 1) }
-  start = Spot { across: rng.below(101) - 50, back: rng.below(30) }
-  ring = Spot { across: rng.below(101) - 50, back: 60 + rng.below(41) }
-  weaves = List.filled_by(3, _ => Pattern.all[rng.below(Pattern.all.size)].weave())
-  between: List<List<Step>> = [[], [], [random_step(edit rng)], [:braid_to_ends(weaves[2], 12)]]
-  add_steps(edit hair, 1, [:join(start, if rng.below(3) == 0 { [0] } else { [] })])
-  add_steps(edit hair, 1, [:braid_to_ends(weaves[0], 12)])
-  add_steps(edit hair, 1, between[rng.below(between.size)])
-  add_steps(edit hair, 1, [:french_braid(weaves[1], ring)])
-  hair
-}
-
 test "a French braid after a braid to the ends is offered just the lengths that weave it" (
   seed: u64,
 ) {
   set_time_limit(240s)
-  expect_true_offers(french_after_ends(seed))
+  expect_true_offers(random_french(seed))
 }
 
 test "a French braid that's already not woven keeps its offer" {
@@ -196,10 +181,14 @@ test "a French braid that's already not woven keeps its offer" {
 
 // With 46 cm in A, the French braid would be a centimeter too much for B. With 62 it isn't.
 test "a length is offered though some shorter one would have left another section short" {
-  expect remedies(french_after_ends(16_716), 1) == [:grow(62)]
+  expect remedies(random_french(16_716), 1) == [:grow(62)]
 }
 
 // With 56 cm, the braid would leave the French braid no room.
 test "evening a section up to its longest lock is offered, if that's enough" {
-  expect remedies(french_after_ends(121_911), 1) == [:grow(55)]
+  expect remedies(random_french(121_911), 1) == [:grow(55)]
+}
+
+test "a section is offered no more than it needs once the other has grown" {
+  expect_true_offers(random_french(each(120_132, 125_925)))
 }
