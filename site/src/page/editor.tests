@@ -178,3 +178,33 @@ test "Grow is still offered if it leaves the French braid a pass" {
   tab.click("Grow to 58 cm in section A")
   expect step_rows(tab)[2].contains(" 1 pass to the nape") and stops(tab).is_empty()
 }
+
+// A section's steps and ends, with her left and her right not told apart.
+fn listing(tab: BrowserTab, section: Str) -> List<Text> {
+  ending = ends(tab, section)
+  step_rows(tab).map(row => row.replace("the right ", "the left ")) + [ending]
+}
+
+test "mirrored sides have the same passes, figures and ends" {
+  set_time_limit(120s)
+  tab = open_look("Boxer Braids")
+  expect listing(tab, "A") == listing(tab, "B")
+  for control in ["Lookbook", "Lantern Loops"] { tab.click(control) }
+  tick(tab, "A", 2)
+  tab.click("Mirror")
+  expect listing(tab, "A") == listing(tab, "B")
+  expect passes(tab, "B") == "24 passes to the ends"
+}
+
+test "mirrored sides run out together, and are offered the same Grow" {
+  set_time_limit(120s)
+  tab = open_look("Two Moons")
+  for section in ["B", "C"] { cut(tab, section, 46) }
+  expect stops(tab).is_empty()
+  for section in ["B", "C"] { cut(tab, section, 45) }
+  expect stops(tab) == ["B", "C"].map(section => {
+    "Section {section} could not finish step 2, Braid. The first locks ran out after 16 of 17 passes."
+  })
+
+  expect grow_buttons(tab) == ["Grow to 46 cm", "Grow to 46 cm"]
+}

@@ -197,3 +197,31 @@ test "the back of her neck has no line across it" {
     expect tab.color_at(css("#sheet"), 1933.0 * scale, F64(y) * scale) == skin
   }
 }
+
+// How far the hair reaches to one side of a view's middle, at one level of the sheet.
+fn hair_reach(tab: BrowserTab, middle: F64, side: F64, y: F64) -> F64 {
+  scale = tab.bounding_box(css("#sheet")).width / 2400.0
+  paper = tab.color_at(css("#sheet"), 70.0 * scale, y * scale)
+  for offset in reverse 0..34 {
+    reach = 10.0 * F64(offset)
+    if tab.color_at(css("#sheet"), (middle + side * reach) * scale, y * scale) != paper {
+      return reach
+    }
+  }
+
+  0.0
+}
+
+// The braids aren't mirrored, so the bumps of their passes are at different places.
+test "the two loops of Lantern Loops have one outline, from the front and from the back" {
+  set_time_limit(120s)
+  tab = open_look("Lantern Loops")
+  tab.click("Ink a sheet")
+  wait(300ms)
+  for middle in [467.0, 1933.0] {
+    for y in [540.0, 660.0, 740.0] {
+      reach = hair_reach(tab, middle, 1.0, y)
+      expect reach > 200.0 and reach.is_near(hair_reach(tab, middle, -1.0, y), 20.0)
+    }
+  }
+}
