@@ -179,3 +179,36 @@ pub fn random_french(seed: u64) -> Hair {
   add_steps(edit hair, 1, [:french_braid(weaves[1], ring)])
   hair
 }
+
+// B and C mirror each other in locks, lengths and steps. Their locks are of two lengths, and may be
+// few or many, and on one side or on both. Many of their rings are on the middle line.
+pub fn random_mirrored(seed: u64) -> Hair {
+  var rng = random.new(seed), hair = Hair(40 + rng.below(111))
+  uneven = List.filled_by(rng.below(20), _ => Int(rng.below(scalp.lock_count)))
+  expect hair.add_section(uneven + uneven.map(scalp.opposite), Section {})
+  hair.set_length(1, 40 + rng.below(111))
+  hair.remove_section(1)
+
+  (spread, width) = ([2, 8, 300][rng.below(3)], [8, 16][rng.below(2)])
+  var locks = List<Int>()
+  for _ in 0..=rng.below(spread) {
+    lock = rng.below(scalp.rows) * scalp.columns + rng.below(width)
+    if not locks.has(scalp.opposite(lock)) { locks.push(lock) }
+  }
+
+  steps = List.filled_by(1 + rng.below(6), _ => {
+    step = random_step(edit rng)
+    ring = Spot { across: 0, back: rng.below(101) }
+    choices: List<Step> = [
+      step, step, step, step.aimed_at(ring), :pin(step.spot() else ring, rng.below(51)),
+      :join(step.spot() else ring, []),
+      :braid_to_ends(Pattern.all[rng.below(Pattern.all.size)].weave(), 12),
+    ]
+
+    choices[rng.below(choices.size)]
+  })
+
+  expect hair.add_section(locks, Section { steps, is_tucked: rng.below(2) == 0 })
+  _ = partings.mirror(edit hair, 1) catch _ { panic("no lock's opposite is in the section") }
+  hair
+}

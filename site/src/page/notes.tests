@@ -1,6 +1,8 @@
 import json
 import test_tabs { css }
-import ../helpers { add_steps, alone, halves, join_at_nape, look, open_salon, random_joins, stops }
+import ../helpers {
+  add_steps, alone, halves, join_at_nape, look, open_salon, random_joins, random_mirrored, stops,
+}
 import ../picture/portrait
 import ../rules/scalp { Spot }
 import ../rules/steps { Step }
@@ -8,6 +10,7 @@ import ../rules/style { Centimeters, Chain, Section, Style }
 import ../rules/weave { Pattern }
 import ../shape/bundle { Slice }
 import ../shape/drape { Air }
+import ../shape/offers { offers }
 import ../shape/pose { Pose }
 
 test "the notes give each step, and say where the hair ran out" {
@@ -257,4 +260,52 @@ test "a braid to the ends has no number if it has no hair for a pass, or isn't r
     "2. Braid, to the ends: left over, right over (not reached)",
     "This section could not finish step 1, Braid. The hair is too short for it.",
   ]
+}
+
+// A section's notes after its letter, with her left and her right not told apart.
+fn sideless_notes(hair: Hair, index: Size) -> List<Text> {
+  block(hair, index, route.routes(hair)).map(line => {
+    text = if line.voice == :heading { line.text.cut(' ').1 else "" } else { line.text }
+    text.replace("Right ", "Left ").replace("the right ", "the left ")
+  })
+}
+
+fn expect_listed_alike(hair: Hair, one: Size, other: Size) {
+  expect sideless_notes(hair, one) == sideless_notes(hair, other)
+  routes = route.routes(hair)
+  expect offers(hair, routes, one).map(offer => offer.remedy)
+    == offers(hair, routes, other).map(offer => offer.remedy)
+
+  // Each lock has just what its opposite has left, to the millimeter.
+  for member, lock in routes[one].locks {
+    opposite = routes[other].locks.find(scalp.opposite(lock)) else panic("these are mirrored")
+    expect routes[one].left[member] == routes[other].left[opposite]
+  }
+}
+
+test "mirrored sections are listed alike, but for left and right" (seed: u64) {
+  set_time_limit(120s)
+  expect_listed_alike(random_mirrored(seed), 1, 2)
+}
+
+test "so are two whose middles are both on the middle line" {
+  var hair = Hair(60)
+  steps: Chain = [:gather(Spot { across: 0, back: 90 }), :braid(Pattern.classic.weave(), 1)]
+  expect hair.add_section([0, 13, 14, 19], Section { steps })
+  expect hair.add_section([1, 2, 15, 28], Section { steps })
+  expect_listed_alike(hair, 1, 2)
+}
+
+test "so are the sides of Lantern Loops with braids to the ends, at every length" {
+  set_time_limit(120s)
+  var hair = look("Lantern Loops")
+  length = each(style.shortest..=style.longest)
+  for index in 0..2 {
+    var section = copy hair.sections[index]
+    section.steps[1] = :braid_to_ends(Pattern.classic.weave(), 17)
+    hair.set_section(index, section)
+    hair.set_length(index, length)
+  }
+
+  expect_listed_alike(hair, 0, 1)
 }

@@ -1,6 +1,8 @@
 import math { pi }
 import random
-import ../helpers { add_steps, alone, join_at_nape, look, random_joins, random_step }
+import ../helpers {
+  add_steps, alone, join_at_nape, look, random_joins, random_mirrored, random_step,
+}
 import ../picture/portrait
 import ../rules/scalp { Spot }
 import ../rules/steps { Step }
@@ -315,4 +317,26 @@ test "eight sections of eight steps, each joined to the next, keep every lock wh
 
   expect route.route(hair, 3).held() == 120
   expect_whole_locks(hair, Air { gravity: each(1.0, 0.0) })
+}
+
+fn is_mirrored(one: Point, other: Point) -> Bool {
+  (one - path.point(-other.x, other.y, other.z)).length() < 0.001
+}
+
+test "at full gravity, mirrored sections' bundles are mirror images, and their braids aren't" (
+  seed: u64,
+) {
+  set_time_limit(120s)
+  [_, one, other] = portrait.poses(route.routes(random_mirrored(seed)), Air {})
+    else panic("there are three sections")
+  expect one.slices.size == other.slices.size
+  for i, slice in one.slices {
+    image = other.slices[i]
+    for j, frame in slice.frames {
+      expect is_mirrored(frame.at, image.frames[j].at)
+        and is_mirrored(frame.normal, image.frames[j].normal)
+    }
+
+    expect slice.strands.map(strand => strand.level) == image.strands.map(strand => strand.level)
+  }
 }
