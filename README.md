@@ -162,8 +162,8 @@ Mirror's copy of a Join names nobody. Sections that no Join connects don't affec
 - Checked at run time: a change to a section's steps is checked against the first rule on every call,
   and a save that breaks it is refused as it's loaded.
 - Tested: the page refuses just the ticks that would break the rule. Cutting a section affects only
-  those that it's joined to. A hundred styles without a Join have the same totals for their figures,
-  stops and shapes as before there were Joins.
+  those that it's joined to. In a hundred styles without a Join, the sections that aren't on her
+  right have the same totals for their figures, stops and shapes as before there were Joins.
 
 **A braid to the ends has as many whole passes as all of its locks have hair for,** up to 80. After a
 Join, that's the whole bundle. It's a finished braid, drawn and charged just as one set by hand to
@@ -189,6 +189,17 @@ that's already "not woven" is offered the length that gets the hair to its ring.
   the least length that does so. A French braid that had passes still has one, whether one of its
   stop's buttons is pressed or all of them.
 - Tested: Undo, a reload and the lookbook keep the tick, and an old save opens unticked.
+
+**Mirrored sections are listed alike, but for left and right.** Two that mirror each other in locks,
+lengths and steps, and are joined to no other, have the same passes, figures, stop and Grow. At full
+gravity their bundles, slack loops included, hang as mirror images.
+
+Both keep the stated sequence, unmirrored. So the bumps of their passes are at different places, and
+if a braid has to be drawn narrower, the two may differ a little in width. Free ends needn't match.
+
+- Tested: in random mirrored pairs, the notes and Grow's offers are the same, each lock has just what
+  its opposite has left, and the middle lines of the bundles are mirror images. The outlines of
+  Lantern Loops are compared on its sheet, at three levels.
 
 ## Choices that the brief left open
 

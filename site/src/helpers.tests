@@ -200,7 +200,11 @@ pub fn random_mirrored(seed: u64) -> Hair {
     step = random_step(edit rng)
     ring = Spot { across: 0, back: rng.below(101) }
     choices: List<Step> = [
-      step, step, step, step.aimed_at(ring), :pin(step.spot() else ring, rng.below(51)),
+      step,
+      step,
+      step,
+      step.aimed_at(ring),
+      :pin(step.spot() else ring, rng.below(51)),
       :join(step.spot() else ring, []),
       :braid_to_ends(Pattern.all[rng.below(Pattern.all.size)].weave(), 12),
     ]
@@ -208,7 +212,8 @@ pub fn random_mirrored(seed: u64) -> Hair {
     choices[rng.below(choices.size)]
   })
 
-  expect hair.add_section(locks, Section { steps, is_tucked: rng.below(2) == 0 })
-  _ = partings.mirror(edit hair, 1) catch _ { panic("no lock's opposite is in the section") }
+  section = Section { steps, is_tucked: rng.below(2) == 0 }
+  expect hair.add_section(locks, section)
+  expect hair.add_section(locks.map(scalp.opposite), section.mirrored())
   hair
 }

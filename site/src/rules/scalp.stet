@@ -69,6 +69,13 @@ pub fn middle(locks: [Int]) -> Place {
   }
 }
 
+// Of some locks and their mirror image, just one is on her right, unless they're the same locks. If
+// both have their middle on the middle line, their numbers decide. `locks` are in order.
+pub fn is_on_her_right(locks: [Int]) -> Bool {
+  across = middle(locks).across
+  if across == 0.0 { locks < locks.map(opposite).sorted() } else { across < 0.0 }
+}
+
 // What a hairdresser would call the part of the head that these locks cover.
 pub fn region_name(locks: [Int]) -> Text {
   if locks.is_empty() { return "No hair" }

@@ -4,6 +4,10 @@
 // is fixed to the head, and `reach` is how much has been worked in any way. A braid adds to the
 // reach and hangs free, so a coil or a pin that comes next lays down the braid itself, and takes
 // more hair only once it has passed the braid's end. A Join starts a new spine at its band.
+//
+// Some choices favor one side: which lock goes in which strand, how a loop bows, and how a coil on
+// the middle line winds. A section on her right makes each the other way, so that it matches its
+// mirror image. Its weaves aren't mirrored, so opposite locks take the same course through a braid.
 import math { tau }
 import ../rules/ledger { Bill }
 import ../rules/scalp { Place }
@@ -17,8 +21,9 @@ import ./strands { Pass }
 // position among the section's own, which are followed by those that it joins, in the order taken.
 pub data Run { member: Size, line: List<Point> }
 
-// A piece of the spine that's fixed to the head. With slack, only its ends are.
-pub data Leg { line: List<Point>, slack: F64 = 0.0 }
+// A piece of the spine that's fixed to the head. With slack, only its ends are, and its loop is
+// mirrored if its section is on her right.
+pub data Leg { line: List<Point>, slack: F64 = 0.0, is_mirrored: Bool = false }
 
 // In a woven stretch, `slots` has the slot that each member starts the pass in.
 pub type Texture = smooth | bubble | woven(pass: Pass, slots: List<Int>)
@@ -58,6 +63,7 @@ pub fn bundle_radius(lock_count: Size) -> F64 { 0.45 + 0.135 * F64(lock_count).s
 // anchor.
 pub type Hank {
   roots: List<Place> = [],
+  is_mirrored: Bool = false,
   anchor: Place? = none,
   lift: F64 = 0.0,
   laid: F64 = 0.0,
@@ -68,6 +74,7 @@ pub data Plan { moves: List<Move>, hank: Hank }
 
 type Planner {
   roots: List<Place>,
+  is_mirrored: Bool,
   home: Place,
   radius: F64,
   moves: List<Move> = [],
@@ -104,6 +111,7 @@ pub fn plan(locks: [Int], chain: [Step], named: [List<Hank>]) -> Plan {
   if locks.is_empty() { return Plan { moves: [], hank: Hank {} } }
   var planner = Planner {
     roots: locks.map(scalp.root),
+    is_mirrored: scalp.is_on_her_right(locks),
     home: scalp.middle(locks),
     radius: bundle_radius(locks.size),
   }
@@ -229,7 +237,8 @@ fn Planner.coil(edit self, quarters: Quarters) {
   base = body.on_scalp(place, @lift)
   axis = body.skull.outward(base)
   side = path.across(axis, path.up)
-  other_side = axis.cross(side) * (if place.across < 0.0 { -1.0 } else { 1.0 })
+  is_reversed = if place.across == 0.0 { @is_mirrored } else { place.across < 0.0 }
+  other_side = axis.cross(side) * (if is_reversed { -1.0 } else { 1.0 })
   for quarter in 0..quarters {
     line = path.trace(8, share => {
       turn = (F64(quarter) + share) / 4.0
@@ -252,7 +261,7 @@ fn Planner.pin(edit self, place: Place, slack: F64) {
 
   lift = 0.5 + 0.8 * @radius
   from = @bundle()
-  move = @lay(Leg { line: scalp_line(from, @lift, place, lift), slack })
+  move = @lay(Leg { line: scalp_line(from, @lift, place, lift), slack, is_mirrored: @is_mirrored })
   @moves.push(Move { ..move, fastener: :pin(@laid) })
   @anchor = place
   @lift = lift
@@ -283,6 +292,8 @@ fn Planner.join(edit self, place: Place, others: [Hank]) {
     }
   }
 
+  // A bundle of several sections belongs to neither side.
+  if not others.is_empty() { @is_mirrored = false }
   @radius = bundle_radius(roots.size)
   @roots = roots
   @anchor = place
@@ -294,7 +305,14 @@ fn Planner.join(edit self, place: Place, others: [Hank]) {
 }
 
 fn Planner.hank(self) -> Hank {
-  Hank { roots: @roots, anchor: @anchor, lift: @lift, laid: @laid, reach: @reach }
+  Hank {
+    roots: @roots,
+    is_mirrored: @is_mirrored,
+    anchor: @anchor,
+    lift: @lift,
+    laid: @laid,
+    reach: @reach,
+  }
 }
 
 // Worked hair that's longer than the way becomes slack, so that all of it comes before the band.
@@ -304,7 +322,7 @@ fn Hank.carried(self, first: Size, place: Place, lift: F64) -> Part {
   to = @laid + path.length(line)
   Part {
     ..part,
-    leg: Leg { line, slack: max(@reach - to, 0.0) },
+    leg: Leg { line, slack: max(@reach - to, 0.0), is_mirrored: @is_mirrored },
     stretch: if to > @reach + 0.001 {
       Stretch { from: @reach, to, texture: :smooth }
     } else {
@@ -325,9 +343,15 @@ fn Planner.extend(edit self, to: F64, texture: Texture) -> Stretch? {
   Stretch { from: replace(edit @reach, to), to, texture }
 }
 
-// The locks are dealt into strands like cards.
+// The locks are dealt into strands like cards, a row at a time. Mirrored, each row is dealt from
+// its other end.
 fn Planner.first_slots(self, weave: Weave) -> List<Int> {
-  List.filled_by(@roots.size, member => member % weave.strands())
+  var turns = List.filled_by(@roots.size, member => Int(member))
+  if @is_mirrored {
+    turns.sort_by(member => (@roots[member].back, -@roots[member].across))
+  }
+
+  turns.map(turn => turn % weave.strands())
 }
 
 // How far along the way from `from` to `to` a place lies, where `to` is 1.

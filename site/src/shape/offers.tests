@@ -184,9 +184,9 @@ test "a length is offered though some shorter one would have left another sectio
   expect remedies(random_french(16_716), 1) == [:grow(62)]
 }
 
-// With 56 cm, the braid would leave the French braid no room.
+// With 63 cm, the braid would leave the French braid no room.
 test "evening a section up to its longest lock is offered, if that's enough" {
-  expect remedies(random_french(121_911), 1) == [:grow(55)]
+  expect remedies(random_french(116_668), 1) == [:grow(62)]
 }
 
 test "a section is offered no more than it needs once the other has grown" {

@@ -218,12 +218,13 @@ fn unjoined(seed: u64) -> Hair {
   hair
 }
 
-// The totals were taken from the page as it was before it had Joins.
-test "styles without a Join have the figures, the stops and the hair that they always had" {
-  set_time_limit(120s)
+// Sums over a hundred styles, for the sections that are on her right or for all the others.
+fn totals(is_on_her_right: Bool) -> (Int, Int, F64) {
   var figures = 0, stops = 0, shape = 0.0
   for seed in 0..100 {
     for found in route.routes(unjoined(u64(seed))) {
+      is_right = not found.locks.is_empty() and scalp.is_on_her_right(found.locks)
+      if is_right != is_on_her_right { continue }
       figures += found.left.sum()
         + found.wanted.sum()
         + found.spent.sum(it => it.least + 2 * it.most)
@@ -238,7 +239,21 @@ test "styles without a Join have the figures, the stops and the hair that they a
     }
   }
 
-  expect (figures, stops) == (12_127_373, 401_542) and shape.is_near(-68_186_386.766, 0.1)
+  (figures, stops, shape)
+}
+
+// The totals were taken when such sections were first made to match their mirror images.
+test "sections on her right keep their figures, stops and hair" {
+  set_time_limit(120s)
+  (figures, stops, shape) = totals(true)
+  expect (figures, stops) == (5_713_123, 194_745) and shape.is_near(-30_337_534.077, 0.1)
+}
+
+// These were taken from the page as it was before it had Joins.
+test "other sections without a Join have the figures, the stops and the hair that they always had" {
+  set_time_limit(120s)
+  (figures, stops, shape) = totals(false)
+  expect (figures, stops) == (6_412_133, 208_528) and shape.is_near(-37_840_374.337, 0.1)
 }
 
 fn expect_whole_locks(hair: Hair, air: Air) {

@@ -93,7 +93,7 @@ fn shoulder_under(line: [Point]) -> F64 {
 fn slackened(leg: Leg, radius: F64, air: Air) -> List<Point> {
   if leg.slack == 0.0 { return leg.line }
   wanted = path.length(leg.line) + leg.slack
-  sagged = of_length(wanted, depth => bellied(leg.line, depth, radius, air))
+  sagged = of_length(wanted, depth => bellied(leg, depth, radius, air))
 
   // No depth is right if the loop slips round the head just there, so it stands out to use the
   // rest.
@@ -115,14 +115,16 @@ fn of_length(wanted: F64, bent_by: fn(F64) -> List<Point>) -> List<Point> {
   bent_by(low)
 }
 
-fn bellied(line: [Point], depth: F64, radius: F64, air: Air) -> List<Point> {
+fn bellied(leg: Leg, depth: F64, radius: F64, air: Air) -> List<Point> {
+  line = leg.line
   (first, last) = (line[0], line[line.size - 1])
   out = body.outward(line[line.size / 2])
   drift = (1.0 - air.gravity) * 0.25 * (air.time * 0.7 + first.x).sin()
   sag = (out * (1.25 - air.gravity) + up * (drift - 1.3 * air.gravity.powi(2))).normalize() else out
 
   // The two sides bow apart, or a loop that came back to its start would lie on itself.
-  apart = path.across(sag, first - last + out.cross(up) * 2.0) * min(0.25 * depth, 2.0 * radius)
+  sideways = out.cross(up) * (if leg.is_mirrored { -2.0 } else { 2.0 })
+  apart = path.across(sag, first - last + sideways) * min(0.25 * depth, 2.0 * radius)
   loop_line = List.filled_by(line.size, i => {
     share = F64(i) / F64(line.size - 1)
     belly = (pi * share).sin()
