@@ -4,6 +4,7 @@ import ../helpers {
   add_steps, alone, halves, join_at_nape, look, open_salon, random_joins, random_mirrored, stops,
 }
 import ../picture/portrait
+import ../rules/looks
 import ../rules/scalp { Spot }
 import ../rules/steps { Step }
 import ../rules/style { Centimeters, Chain, Section, Style }
@@ -170,6 +171,14 @@ test "wrapping the notes loses no word, and keeps each word's voice" (
   lines = blocks(hair, routes).last() else panic("section B has locks")
   expect voiced_words(lines) == voiced_words(block(hair, 1, routes))
   expect lines.all(line => line.text.char_count() <= 42)
+}
+
+test "in no look does a line of the notes begin with cm" {
+  for style in looks.all() {
+    for line in blocks(style.hair, route.routes(style.hair)).flat_map(lines => lines) {
+      expect (style.title, line.text.trim().starts_with("cm")) == (style.title, false)
+    }
+  }
 }
 
 fn voiced_words(lines: [Line]) -> List<(Text, Voice)> {

@@ -15,6 +15,7 @@ import ../shape/pose { Pose }
 import ../shape/route
 import ./chart_layout { flatten }
 import ./notes { Line }
+import ./sheet_key
 import ./words
 
 // These are all in pixels.
@@ -140,9 +141,9 @@ fn draw_key(context: Pen, hair: Hair) {
     roots.partings(hair).map(((from, to)) => List.filled_by(2, end => flatten([from, to][end])))
   chart: List<Mark> = [:polygons(cells, "#e6dcc6"), :lines(partings, sheet_ink, 2.0)]
   pen.paint(context, chart, Framing { origin: corner, scale: 1.0 })
-  for section in 0..hair.sections.size {
-    at = corner + (chart_layout.label_position(hair.locks_of(section)) else continue)
-    write(context, words.letter(section), at.x, at.y + 8.0, "600 22px", align: :center)
+  for letter in sheet_key.letters(hair) {
+    at = corner + letter.at
+    write(context, words.letter(letter.section), at.x, at.y + 8.0, "600 {letter.size}px", align: :center)
   }
 
   write(
