@@ -173,6 +173,15 @@ test "wrapping the notes loses no word, and keeps each word's voice" (
   expect lines.all(line => line.text.char_count() <= 42)
 }
 
+test "wherever a figure falls in a line, it stays with its cm" {
+  figure = each("(4–32 cm)", "8 cm", "150 cm,")
+  for before in 1..line_length {
+    lines = wrapped(Line { text: "{"x".repeat(before)} {figure} of slack" })
+    expect lines.count(line => line.text.contains(figure)) == 1
+    expect lines.all(line => line.text.char_count() <= line_length)
+  }
+}
+
 test "in no look does a line of the notes begin with cm" {
   for style in looks.all() {
     for line in blocks(style.hair, route.routes(style.hair)).flat_map(lines => lines) {
