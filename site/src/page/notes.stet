@@ -48,7 +48,7 @@ fn block(hair: Hair, index: Size, routes: [Route]) -> List<Line> {
 
 fn wrapped(line: Line) -> List<Line> {
   var lines = List<Line>(), text = ""
-  for word in line.text.words() {
+  for word in unbroken_words(line.text) {
     if text.char_count() + 1 + word.char_count() > line_length {
       lines.push(Line { text: replace(edit text, "   "), voice: line.voice })
     }
@@ -57,4 +57,18 @@ fn wrapped(line: Line) -> List<Line> {
   }
 
   lines + [Line { text, voice: line.voice }]
+}
+
+// A figure and its "cm" count as one word.
+fn unbroken_words(text: Str) -> List<Text> {
+  var found = List<Text>()
+  for word in text.words() {
+    if word.starts_with("cm") and found.pop() is some(figure) {
+      found.push("{figure} {word}")
+    } else {
+      found.push(word)
+    }
+  }
+
+  found
 }
