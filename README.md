@@ -201,6 +201,14 @@ if a braid has to be drawn narrower, the two may differ a little in width. Free 
   its opposite has left, and the middle lines of the bundles are mirror images. The outlines of
   Lantern Loops are compared on its sheet, at three levels.
 
+**The sheet's key letters every patch,** which is locks of one section that touch along a side. Where
+patches are crowded, letters that would touch are drawn smaller until they don't, and none is left
+out. In the notes, a figure stays on one line with its "cm".
+
+- Tested: on random scalps, each patch holds just one letter, which is its section's, overlaps no
+  other and is at least half the full size. In the twelve looks, all are of full size and clear of the
+  partings. Confluence's are found on the canvas, with the wash on and off, by their ink alone.
+
 ## Choices that the brief left open
 
 - A coil or a pin after a braid lays down the braid itself, and takes more hair only once that's used.

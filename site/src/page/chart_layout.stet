@@ -62,7 +62,8 @@ pub fn is_left_of(lock: Int, from: Dot, to: Dot) -> Bool {
   (to - from).cross(roots[lock] - from) < 0.0
 }
 
-fn distance(at: Dot, from: Dot, to: Dot) -> F64 {
+// How far a point is from the nearest part of a line.
+pub fn distance(at: Dot, from: Dot, to: Dot) -> F64 {
   stroke = to - from
   share = if from == to { 0.0 } else { (at - from).dot(stroke) / stroke.length_squared() }
   (at - from.mix(to, share.clamp(0.0, 1.0))).length()

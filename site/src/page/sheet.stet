@@ -8,7 +8,6 @@ import ../picture/palette { Finish, Palette, paper, sheet_ink }
 import ../picture/pen { Pen }
 import ../picture/portrait { Side }
 import ../picture/roots
-import ../rules/scalp
 import ../rules/style { Hair, Style }
 import ../shape/drape { Air }
 import ../shape/pose { Pose }
@@ -135,26 +134,27 @@ fn draw_views(context: Pen, style: Style, poses: [Pose], finish: Finish, profile
 
 // A small chart of the scalp shows which section is which.
 fn draw_key(context: Pen, hair: Hair) {
-  corner = dot(margin - 10.0, notes_top - 40.0)
-  cells = List.filled_by(scalp.lock_count, lock => roots.cell(lock).map(flatten))
+  (corner, scale, ground) = (dot(margin - 34.0, notes_top - 76.0), 1.35, "#e6dcc6")
   partings =
     roots.partings(hair).map(((from, to)) => List.filled_by(2, end => flatten([from, to][end])))
-  chart: List<Mark> = [:polygons(cells, "#e6dcc6"), :lines(partings, sheet_ink, 2.0)]
-  pen.paint(context, chart, Framing { origin: corner, scale: 1.0 })
+  chart: List<Mark> = [:polygons(chart_layout.cells, ground), :lines(partings, pencil, 1.5)]
+  pen.paint(context, chart, Framing { origin: corner, scale })
+
+  // A parting that comes too near a letter stops at its rim, and is too pale to be read as part of it.
+  context.stroke_style = ground
+  context.line_join = :round
   for letter in sheet_key.letters(hair) {
-    at = corner + letter.at
-    write(context, words.letter(letter.section), at.x, at.y + 8.0, "600 {letter.size}px", align: :center)
+    (text, size) = (words.letter(letter.section), letter.size * scale)
+    at = corner + letter.at * scale + dot(0.0, 0.34 * size)
+    context.font = "600 {size}px {serif}"
+    context.text_align = :center
+    context.line_width = 0.25 * size
+    context.stroke_text(text, at.x, at.y)
+    write(context, text, at.x, at.y, "600 {size}px", align: :center)
   }
 
-  write(
-    context,
-    "forehead",
-    corner.x + 130.0,
-    corner.y + 262.0,
-    "italic 20px",
-    color: pencil,
-    align: :center,
-  )
+  caption = corner + dot(130.0, 256.0) * scale
+  write(context, "forehead", caption.x, caption.y, "italic 20px", color: pencil, align: :center)
 }
 
 // The blocks go four to a row, and a row is as tall as its longest.

@@ -122,6 +122,30 @@ test "every line of the notes is painted on the sheet, and the warnings are in r
   }
 }
 
+// Looks along a level of the key for a letter's ink, which is darker than a parting's pencil.
+fn has_letter(tab: BrowserTab, x: F64, y: F64) -> Bool {
+  scale = tab.bounding_box(css("#sheet")).width / 2400.0
+  for offset in -9..=9 {
+    if tab.color_at(css("#sheet"), (x + F64(offset)) * scale, y * scale).g < 80 { return true }
+  }
+
+  false
+}
+
+test "the key's letters are inked on both halves and both tendrils, with the wash on and off" {
+  set_time_limit(120s)
+  tab = open_look("Confluence")
+  tab.click("Ink a sheet")
+  for _ in 0..2 {
+    wait(300ms)
+    for (x, y) in [(171.0, 1370.0), (312.0, 1370.0), (164.0, 1495.0), (319.0, 1495.0)] {
+      expect has_letter(tab, x, y) and not has_letter(tab, x, y - 30.0)
+    }
+
+    tab.click("Color wash")
+  }
+}
+
 test "undoing a slider leaves the name that was typed before it" {
   tab = open_salon()
   tab.click("Ink a sheet")

@@ -40,7 +40,7 @@ fn expect_lettered(hair: Hair) {
   expect under.map(lock => numbers[lock]).sorted()
     == List.filled_by(lock_count, lock => Int(lock)).filter(lock => numbers[lock] == lock)
   for i, letter in found {
-    expect letter.section == hair.locks[under[i]].section and letter.size >= 10.0
+    expect letter.section == hair.locks[under[i]].section and letter.size >= full_size / 2.0
 
     // A letter fits in a square of its size.
     for other in found[..i] {

@@ -59,6 +59,12 @@ pub fn opposite(lock: Int) -> Int {
   lock - lock % columns + (columns - 1 - lock % columns)
 }
 
+// The locks whose cells share a side with this one's.
+pub fn neighbors(lock: Int) -> List<Int> {
+  along = [lock - 1, lock + 1].filter(other => other.floor_div(columns) == lock / columns)
+  along + [lock - columns, lock + columns].filter(other => 0 <= other < lock_count)
+}
+
 pub fn middle(locks: [Int]) -> Place {
   require not locks.is_empty()
 
