@@ -1,5 +1,5 @@
 import test_tabs { BrowserTab, css }
-import ../helpers { open_look, open_salon, reading, section_rows, step_rows, stops }
+import ../helpers { ends, open_look, open_salon, reading, section_rows, step_rows, stops }
 
 with test_tabs
 
@@ -237,4 +237,24 @@ test "each section that stops is named, and growing one leaves the other's stop"
 
   tab.click("Grow to 46 cm in section B")
   expect stops(tab) == [other]
+}
+
+test "removing the only Coil lets the ends out, and one Undo brings back both" {
+  set_time_limit(120s)
+  tab = open_look("Loose Hair")
+  for control in ["Add Coil", "Remove step 1", "Add Gather"] { tab.click(control) }
+  expect ends(tab, "A") == "38–57 cm left free"
+  for control in ["Lookbook", "Ballerina", "Section A", "Remove step 2"] { tab.click(control) }
+  expect ends(tab, "A") == "54–72 cm left free" and not tab.is_checked("Tuck in the ends")
+  tab.click("Undo")
+  expect names(tab) == ["1. Gather", "2. Coil"] and tab.is_checked("Tuck in the ends")
+}
+
+test "removing one of two Coils, or a Pin, leaves the ends tucked in" {
+  set_time_limit(120s)
+  tab = open_look("Ballerina")
+  for control in ["Add Coil", "Remove step 3"] { tab.click(control) }
+  expect names(tab).size == 2 and tab.is_checked("Tuck in the ends")
+  for control in ["Lookbook", "Harvest Crown", "Section A", "Remove step 5"] { tab.click(control) }
+  expect names(tab).size == 4 and tab.is_checked("Tuck in the ends")
 }
