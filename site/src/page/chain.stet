@@ -43,19 +43,19 @@ fn add(kind: Kind) {
 
 fn remove(index: Size) {
   kept = @rows.filter(row => row.index != index)
-  arrange(kept)
+  rearrange(kept, it => it.remove_step(index))
 }
 
 fn reorder(move: sortable.Move<Text>) {
   var moved = copy @rows
   move.apply(edit moved, row => row.id)
-  arrange(moved)
+  rearrange(moved, it => it.steps = moved.map(row => row.step))
 }
 
-// The step that was open stays open, wherever it has gone.
-fn arrange(arranged: [Row]) {
+// Makes a change that leaves these rows. The step that was open stays open, wherever it has gone.
+fn rearrange(arranged: [Row], make: fn(edit style.Section)) {
   still_open = arranged.find_where(row => salon.open_step == row.index)
-  salon.change_section(it => it.steps = arranged.map(row => row.step))
+  salon.change_section(make)
   salon.choose(salon.section, step: still_open)
 }
 

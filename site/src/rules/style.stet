@@ -167,6 +167,17 @@ pub fn Section.without(self, removed: Size) -> Section {
   Section { ..self, steps: @steps.map(step => step.without(removed)) }
 }
 
+pub fn Section.remove_step(edit self, index: Size) {
+  require index < @steps.size
+  spec was_only_coil = every number, step in old @steps { (step is :coil(_)) == (number == index) }
+  claim @steps == (old @steps)[..index] + (old @steps)[index + 1..]
+
+  // The only Coil takes the tick with it, and any other step leaves it alone.
+  claim @is_tucked == (old @is_tucked and not was_only_coil)
+
+  _ = @steps.remove(index)
+}
+
 pub fn Section.mirrored(self) -> Section {
   claim result == Section { ..self, steps: result.steps } and result.steps.size == @steps.size
   claim every index, step in @steps { result.steps[index] == step.mirrored() }
