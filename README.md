@@ -209,6 +209,12 @@ out. In the notes, a figure stays on one line with its "cm".
   other and is at least half the full size. In the twelve looks, all are of full size and clear of the
   partings. Confluence's are found on the canvas, with the wash on and off, by their ink alone.
 
+**Removing a section's only Coil unticks "Tuck in the ends",** whoever ticked it, and one Undo brings
+back both. Removing any other step leaves the box alone.
+
+- Proved: removing a step takes out just that step, and unticks the box just if it was the only Coil.
+- Tested: the button that does it, and Undo.
+
 ## Choices that the brief left open
 
 - A coil or a pin after a braid lays down the braid itself, and takes more hair only once that's used.

@@ -175,7 +175,8 @@ pub fn Section.remove_step(edit self, index: Size) {
   // The only Coil takes the tick with it, and any other step leaves it alone.
   claim @is_tucked == (old @is_tucked and not was_only_coil)
 
-  _ = @steps.remove(index)
+  removed = @steps.remove(index)
+  if removed is :coil(_) and not @steps.any(step => step is :coil(_)) { @is_tucked = false }
 }
 
 pub fn Section.mirrored(self) -> Section {
