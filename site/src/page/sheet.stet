@@ -140,7 +140,7 @@ fn draw_key(context: Pen, hair: Hair) {
   chart: List<Mark> = [:polygons(chart_layout.cells, ground), :lines(partings, pencil, 1.5)]
   pen.paint(context, chart, Framing { origin: corner, scale })
 
-  // A parting that comes too near a letter stops at its rim, and is too pale to be read as part of it.
+  // A parting that comes too near a letter stops at its rim, and is too pale to be misread.
   context.stroke_style = ground
   context.line_join = :round
   for letter in sheet_key.letters(hair) {

@@ -95,16 +95,18 @@ fn Search.lengths(self) -> List<Centimeters>? {
   }
 
   least = @trimmed(lengths)
-  if @stop.wanted == 0 or @keeps_a_pass(least) { least } else { none }
+  if @unweaves(least) { none } else { least }
 }
 
 // A longer braid can leave a French braid no room, and then the hair gets through without weaving
 // it. Each section has a button of its own, so none may do that by itself either.
-fn Search.keeps_a_pass(self, lengths: [Centimeters]) -> Bool {
-  @wanted(lengths) > 0 and @stop.short.all(short => {
+fn Search.unweaves(self, lengths: [Centimeters]) -> Bool {
+  step = @hair.sections[@found.section].steps[@stop.step]
+  if step is not :french_braid(_, _) or @stop.wanted == 0 { return false }
+  @wanted(lengths) == 0 or @stop.short.any(short => {
     var alone = @ungrown()
     alone[short.section] = lengths[short.section]
-    @wanted(alone) > 0
+    @wanted(alone) == 0
   })
 }
 
