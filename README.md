@@ -243,6 +243,11 @@ The owner has chosen to keep these.
   hair that falls on it in the back view, but is hidden by that hair in the side view.
 - **The page doesn't say when it can't read a save.** It opens at the first look, or leaves the
   portrait out. Only another version of the page or an edit by hand makes one.
+- **A braid to the ends keeps no hair back.** So a Tie or a Join after it may run out, with no Grow.
+- **A kept portrait doesn't keep its floating pose.** The lookbook has only the style, so light hair
+  lies differently each time that it's inked.
+- **A large lookbook opens slowly.** With 200 portraits, it takes about 7 seconds.
+- **A Join is listed with every section that it names,** even an empty one, which isn't on the sheet.
 
 ## The code
 
