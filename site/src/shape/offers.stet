@@ -72,6 +72,8 @@ fn Search.lengths(self) -> List<Centimeters>? {
   // A longer braid leaves a French braid after it less to weave, which can take less hair in all.
   // Adding all that's missing could then skip the least length.
   could_overshoot = @braided.any(section => has_french_after_ends(@hair.sections[section].steps))
+
+  // Any Grow evens a section up to its longest lock, which may be enough by itself.
   var lengths = @ungrown()
   for short in @stop.short {
     if not @braided.has(short.section) { continue }
