@@ -1,5 +1,5 @@
 import test_tabs { BrowserTab, wait }
-import ../helpers { is_copper, open_salon, reading, stage_color }
+import ../helpers/driving { is_copper, open_salon, reading, stage_color }
 
 with test_tabs
 

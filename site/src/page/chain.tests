@@ -1,5 +1,5 @@
 import test_tabs { BrowserTab, css }
-import ../helpers { ends, open_look, open_salon, reading, section_rows, step_rows, stops }
+import ../helpers/driving { ends, open_look, open_salon, reading, section_rows, step_rows, stops }
 
 with test_tabs
 

@@ -1,6 +1,6 @@
 import json
 import test_tabs { BrowserTab, css }
-import ../helpers { chosen, open_look, open_salon, section_rows, stroke }
+import ../helpers/driving { chosen, open_look, open_salon, section_rows, stroke }
 import ../rules/scalp { lock_count }
 import ../rules/style { Hair, Section, Style }
 import ./words

@@ -1,5 +1,7 @@
 import test_tabs { BrowserTab, css }
-import ../helpers { cut, ends, grow_buttons, open_look, reading, section_rows, step_rows, stops }
+import ../helpers/driving {
+  cut, ends, grow_buttons, open_look, reading, section_rows, step_rows, stops,
+}
 
 with test_tabs
 

@@ -1,5 +1,5 @@
 import test_tabs { BrowserTab, becomes_true, css, wait }
-import ../helpers { open_salon, reading, section_rows }
+import ../helpers/driving { open_salon, reading, section_rows }
 
 with test_tabs
 

@@ -1,8 +1,8 @@
 import json
 import test_tabs { css }
-import ../helpers {
-  add_steps, alone, halves, join_at_nape, look, open_salon, random_joins, random_mirrored, stops,
-}
+import ../helpers/driving { open_salon, stops }
+import ../helpers/random_styles { random_joins, random_mirrored }
+import ../helpers/styles { add_steps, alone, halves, join_at_nape, look }
 import ../picture/portrait
 import ../rules/looks
 import ../rules/scalp { Spot }

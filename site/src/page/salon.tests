@@ -1,5 +1,5 @@
 import test_tabs { BrowserTab, css }
-import ../helpers { open_salon }
+import ../helpers/driving { open_salon }
 
 with test_tabs
 

@@ -1,6 +1,8 @@
 import json
 import test_tabs { BrowserTab, css }
-import ../helpers { chosen, is_copper, open_salon, section_rows, stage_color, start_stroke, stroke }
+import ../helpers/driving {
+  chosen, is_copper, open_salon, section_rows, stage_color, start_stroke, stroke,
+}
 import ../rules/style { Style }
 
 with test_tabs

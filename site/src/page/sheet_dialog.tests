@@ -1,6 +1,6 @@
 import json
 import test_tabs { BrowserTab, TestColor, css, wait }
-import ../helpers { open_look, open_salon }
+import ../helpers/driving { open_look, open_salon }
 import ../rules/scalp { Spot }
 import ../rules/steps { Step }
 import ../rules/style { Hair, Section, Style }

@@ -1,5 +1,6 @@
 import random
-import ../helpers { look, random_joins }
+import ../helpers/random_styles { random_joins }
+import ../helpers/styles { look }
 import ../picture/roots
 import ../rules/looks
 import ../rules/scalp { columns, lock_count }

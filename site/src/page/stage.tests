@@ -1,5 +1,7 @@
 import test_tabs { css, open_tab, wait }
-import ../helpers { is_copper, is_fair_skin, open_look, open_salon, reading, stage_color, stops }
+import ../helpers/driving {
+  is_copper, is_fair_skin, open_look, open_salon, reading, stage_color, stops,
+}
 
 with test_tabs
 

@@ -1,4 +1,5 @@
-import ../helpers { alone, random_joins }
+import ../helpers/random_styles { random_joins }
+import ../helpers/styles { alone, look }
 import ../rules/looks
 import ../rules/scalp { Spot }
 import ../rules/steps { Step }
@@ -266,7 +267,7 @@ test "before a Join and after it, each pass that's in plain view on the head rea
 }
 
 test "the colors of the sections follow the locks into a Join" {
-  hair = helpers.look("Tributary")
+  hair = look("Tributary")
   tints = palette.section_tints()
   picture = marks(hair, poses(route.routes(hair), Air {}), Camera(270.0), copper, tints: tints)
   braided = picture.count(mark => mark is :ribbon(_, _, color) and color == tints[1].tone(0.58))

@@ -1,5 +1,5 @@
 import json
-import ../helpers { look }
+import ../helpers/styles { look }
 import ./partings
 import ./scalp { Spot }
 import ./style { Hair }

@@ -1,6 +1,5 @@
-import ../helpers {
-  add_steps, alone, halves, join_at_nape, random_joins, random_french, random_ticks,
-}
+import ../helpers/random_styles { random_french, random_joins, random_ticks }
+import ../helpers/styles { add_steps, alone, halves, join_at_nape }
 import ../rules/scalp { Spot }
 import ../rules/steps { Step }
 import ../rules/style { Chain, Section }

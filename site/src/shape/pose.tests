@@ -1,8 +1,7 @@
 import math { pi }
 import random
-import ../helpers {
-  add_steps, alone, join_at_nape, look, random_joins, random_mirrored, random_step,
-}
+import ../helpers/random_styles { random_joins, random_mirrored, random_step }
+import ../helpers/styles { add_steps, alone, join_at_nape, look }
 import ../picture/portrait
 import ../rules/scalp { Spot }
 import ../rules/steps { Step }

@@ -1,4 +1,5 @@
-import ../helpers { add_steps, alone, halves, join_at_nape, look, random_joins, random_ticks }
+import ../helpers/random_styles { random_joins, random_ticks }
+import ../helpers/styles { add_steps, alone, halves, join_at_nape, look }
 import ../picture/portrait
 import ../rules/scalp { Spot }
 import ../rules/style { Centimeters, Chain, Section }
