@@ -2,7 +2,7 @@ import json
 import test_tabs { css }
 import ../helpers/driving { open_salon, stops }
 import ../helpers/random_styles { random_joins, random_mirrored }
-import ../helpers/styles { add_steps, alone, halves, join_at_nape, look }
+import ../helpers/styles { Columns, add_steps, halves, join_at_nape, look, strip }
 import ../picture/portrait
 import ../rules/looks
 import ../rules/scalp { Spot }
@@ -48,16 +48,8 @@ test "the notes warn of a French braid that has no room, and leave out its seque
   ]
 }
 
-// Section B has the first few locks of each row, so that bundles of many sizes are tried.
-fn styled(width: u8, length: Centimeters, steps: Chain) -> Hair {
-  var hair = Hair(length)
-  locks = hair.locks_of(0).filter(lock => lock % scalp.columns <= width % scalp.columns)
-  _ = hair.add_section(locks, alone(Section { steps }))
-  hair
-}
-
 // Reads a pass from the strands that are handed to the painter, such as "right under over".
-fn read_pass(slice: Slice) -> Text {
+fn pass_from_levels(slice: Slice) -> Text {
   crossing = slice.strands.filter(strand => strand.is_crossing)
   (side, inward) = if crossing[0].level == 0 {
     ("left", crossing)
@@ -86,7 +78,7 @@ fn expect_true_notes(hair: Hair) {
   found = route.route(hair, 1)
   lines = block(hair, 1, route.routes(hair))
   told = lines.flat_map(line => passes_told(line, found))
-  expect told == Pose(found, Air {}).slices.filter(slice => slice.is_woven()).map(read_pass)
+  expect told == Pose(found, Air {}).slices.filter(slice => slice.is_woven()).map(pass_from_levels)
 
   // A finished step has a length or "none extra" for its outcome.
   unwoven = lines.filter(line => {
@@ -102,11 +94,11 @@ fn expect_true_notes(hair: Hair) {
 }
 
 test "the hair has just the passes that the notes tell of" (
-  width: u8,
+  columns: Columns,
   length: Centimeters,
   steps: Chain,
 ) {
-  expect_true_notes(styled(width, length, steps))
+  expect_true_notes(strip(columns, length, Section { steps }))
 }
 
 // Generated steps seldom come close to a French braid's least room, so this walks up to it.
@@ -124,7 +116,7 @@ test "the notes stay true as a French braid's ring nears the work before it" {
   weave = each(Pattern.classic, Pattern.five).weave()
   for back in 30..=70 by 2 {
     french = Step.french_braid(weave, Spot { ..start, back })
-    expect_true_notes(styled(2, 60, before + [french, :braid(rope, 1)]))
+    expect_true_notes(strip(3, 60, Section { steps: before + [french, :braid(rope, 1)] }))
   }
 }
 
@@ -146,7 +138,7 @@ test "the page and the sheet agree on every step and every warning" with test_ta
   // The page opens at section B. As the hair grows, the stop moves down the chain and then goes.
   tab = open_salon()
   for length in 5..=125 by 10 {
-    hair = styled(15, length, steps)
+    hair = strip(16, length, Section { steps })
     lines = block(hair, 1, route.routes(hair))
     tab.store(:local, "style", json.encode(Style { hair }))
     names = tab.texts(css(".summary b"))
@@ -162,11 +154,11 @@ test "the page and the sheet agree on every step and every warning" with test_ta
 }
 
 test "wrapping the notes loses no word, and keeps each word's voice" (
-  width: u8,
+  columns: Columns,
   length: Centimeters,
   steps: Chain,
 ) {
-  hair = styled(width, length, steps)
+  hair = strip(columns, length, Section { steps })
   routes = route.routes(hair)
   lines = blocks(hair, routes).last() else panic("section B has locks")
   expect voiced_words(lines) == voiced_words(block(hair, 1, routes))
@@ -256,7 +248,7 @@ test "joined hair has just the passes that each section's notes tell of" (seed: 
   for index, found in routes {
     if found.locks.is_empty() { continue }
     told = block(hair, index, routes).flat_map(line => passes_told(line, found))
-    expect told == woven.filter(slice => slice.section == index).map(read_pass)
+    expect told == woven.filter(slice => slice.section == index).map(pass_from_levels)
   }
 }
 

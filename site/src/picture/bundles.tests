@@ -1,3 +1,4 @@
+import ../helpers/passes { read_pass }
 import ../rules/scalp { Spot }
 import ../rules/style { Hair, Section }
 import ../rules/weave { Lay, Weave }
@@ -5,24 +6,13 @@ import ../shape/drape { Air }
 import ../shape/pose { Pose }
 import ../shape/route
 
-// Reads a pass back from its marks alone: which side's outer strand moves in, and whether it's
-// painted over or under each strand that it crosses.
-fn read_pass(slice: Slice, view: Camera) -> Text {
-  painted = pieces(slice, view, colors).flat_map(piece => piece.marks).filter_map(mark => {
+// Where each strand of a hanging pass starts and ends, in the order that they're painted.
+fn painted_strands(slice: Slice, view: Camera) -> List<(F64, F64)> {
+  pieces(slice, view, colors).flat_map(piece => piece.marks).filter_map(mark => {
     :ribbon(left, right, color) = mark else return none
     if color != colors.tone(0.58) { return none }
     (left[0].x + right[0].x, left[left.size - 1].x + right[right.size - 1].x)
   })
-
-  from_left = List.filled_by(painted.size, i => Int(i)).sorted_by(i => painted[i].0)
-  found = [("left", from_left), ("right", from_left.reversed())].map(((side, order)) => {
-    (outer, others) = (order[0], order[1..])
-    crossed =
-      others.filter(i => (painted[i].0 < painted[outer].0) != (painted[i].1 < painted[outer].1))
-    side + crossed.map(i => if outer > i { " over" } else { " under" }).join("")
-  })
-
-  found.first_where(words => words.contains(" ")) else "nothing"
 }
 
 const colors = HairColors(20, 50, 50, :painted)
@@ -36,12 +26,12 @@ fn passes(weave: Weave) -> List<Slice> {
 
 test "a braid is painted in its stated sequence" (weave: Weave) {
   view = Camera(each(165.0, 180.0, 195.0))
-  read = passes(weave).map(slice => read_pass(slice, view))
+  read = passes(weave).map(slice => read_pass(painted_strands(slice, view)))
   expect (if weave.right.is_empty() { read[0] } else { read.join(", ") }) == weave.sequence()
 }
 
 test "from behind, a braid's sides swap and its overs are unders" {
   weave = Weave { left: [:over], right: [:under, :under] }
-  expect passes(weave).map(slice => read_pass(slice, Camera(0.0)))
+  expect passes(weave).map(slice => read_pass(painted_strands(slice, Camera(0.0))))
     == ["right under", "left over over"]
 }

@@ -1,5 +1,6 @@
+import ../helpers/passes { read_pass }
 import ../helpers/random_styles { random_joins }
-import ../helpers/styles { alone, look }
+import ../helpers/styles { Columns, alone, look, spot, strip }
 import ../rules/looks
 import ../rules/scalp { Spot }
 import ../rules/steps { Step }
@@ -59,13 +60,8 @@ test "each look's locks are painted from their roots to their tips" {
 
 const copper = Palette(:copper, :fair, :painted)
 
-// Section B has the first few locks of each row, so that bundles of many sizes are tried.
-fn styled(columns: Int, steps: Chain) -> Hair {
-  var hair = Hair(5)
-  locks = hair.locks_of(0).filter(lock => lock % scalp.columns < columns)
-  _ = hair.add_section(locks, alone(Section { steps, is_tucked: true }))
-  hair.set_length(1, 150)
-  hair
+fn tucked(columns: Columns, steps: Chain) -> Hair {
+  strip(columns, 150, Section { steps, is_tucked: true })
 }
 
 // The viewer looks at the head from outside it, and never from below. This doesn't ask the braid
@@ -96,20 +92,6 @@ fn painted_strands(picture: [Mark], pass: Slice, view: Camera) -> List<(F64, F64
   })
 }
 
-// Reads a pass from those alone: which side's outer strand moves in, and whether it's painted over
-// or under each strand that it crosses.
-fn read_pass(ends: [(F64, F64)]) -> Text {
-  if ends.is_empty() { return "hidden" }
-  from_left = List.filled_by(ends.size, i => Int(i)).sorted_by(i => ends[i].0)
-  found = [("left", from_left), ("right", from_left.reversed())].map(((side, order)) => {
-    (outer, others) = (order[0], order[1..])
-    crossed = others.filter(i => (ends[i].0 < ends[outer].0) != (ends[i].1 < ends[outer].1))
-    side + crossed.map(i => if outer > i { " over" } else { " under" }).join("")
-  })
-
-  found.first_where(words => words.contains(" ")) else "nothing"
-}
-
 // Paints the whole portrait for each pass, and reads what's painted after the head.
 fn read_from_portraits(hair: Hair) -> List<Text> {
   posed = poses(route.routes(hair), Air {})
@@ -126,8 +108,6 @@ fn stated(weave: Weave, passes: Size) -> List<Text> {
   List.filled_by(passes, pass => Text(sides[pass % sides.size]))
 }
 
-fn spot(across: scalp.Across, back: scalp.Back) -> Spot { Spot { across, back } }
-
 // This reads differently in a mirror, from behind, and with its passes out of turn.
 const lopsided = Weave { left: [:over], right: [:over, :under] }
 
@@ -142,7 +122,7 @@ test "a French braid shows its stated sequence to someone who looks at the head"
     [:gather(spot(0, 95)), :gather(spot(0, 10)), :french_braid(lopsided, spot(0, 95))],
   )
 
-  hair = styled(each(3, 16), steps)
+  hair = tucked(each(3, 16), steps)
   passes = route.route(hair, 1).wanted[steps.size - 1]
   expect passes >= 4 and read_from_portraits(hair) == stated(lopsided, passes)
 }
@@ -159,7 +139,7 @@ test "so does a braid that's pinned, coiled, or hung from the front of the head"
     [:gather(spot(0, 0)), braid],
   )
 
-  expect read_from_portraits(styled(each(3, 16), steps)) == stated(lopsided, 10)
+  expect read_from_portraits(tucked(each(3, 16), steps)) == stated(lopsided, 10)
 }
 
 // Nobody could read a pass that turns a sharp corner, or that's seen from its end or its edge.
@@ -193,11 +173,11 @@ fn misread_passes(hair: Hair, section: Size = 1) -> List<Int> {
 }
 
 test "after any steps, each pass that's in plain view on the head reads as stated" (
-  width: u8,
+  columns: Columns,
   steps: Chain,
 ) {
   set_time_limit(120s)
-  expect misread_passes(styled(1 + width % scalp.columns, steps)) == []
+  expect misread_passes(tucked(columns, steps)) == []
 }
 
 // How many passes hang on the chest or the back, and which are misread from that side.
@@ -217,8 +197,8 @@ fn read_below_the_shoulders(hair: Hair) -> (Int, List<Int>) {
   (seen, misread)
 }
 
-fn misread_below_the_shoulders(columns: Int, band: Spot) -> List<Int> {
-  (seen, misread) = read_below_the_shoulders(styled(columns, [:gather(band), :braid(lopsided, 80)]))
+fn misread_below_the_shoulders(columns: Columns, band: Spot) -> List<Int> {
+  (seen, misread) = read_below_the_shoulders(tucked(columns, [:gather(band), :braid(lopsided, 80)]))
   expect seen >= 5
   misread
 }
@@ -243,7 +223,7 @@ test "so does a long braid that loops down to a Join, wherever its ring is" {
   var seen = 0
   for from in [spot(0, 0), spot(30, 94), spot(-46, 92), spot(45, 40), spot(0, 45), spot(0, 95)] {
     for to in [spot(0, 90), spot(0, 45), spot(46, 92), spot(0, 10)] {
-      (read, misread) = read_below_the_shoulders(styled(columns, [
+      (read, misread) = read_below_the_shoulders(tucked(columns, [
         :gather(from),
         :braid(lopsided, 45),
         :join(to, []),

@@ -1,19 +1,15 @@
 import math { pi }
 import random
 import ../helpers/random_styles { random_joins, random_mirrored, random_step }
-import ../helpers/styles { add_steps, alone, join_at_nape, look }
+import ../helpers/styles { Columns, add_steps, alone, join_at_nape, look, strip }
 import ../picture/portrait
 import ../rules/scalp { Spot }
 import ../rules/steps { Step }
 import ../rules/style { Centimeters, Chain, Hair, Percent, Section }
 import ../rules/weave { Pattern, Weave }
 
-// A section of the first few locks of each row, so that bundles of many sizes are tried.
-fn routed(width: u8, length: Centimeters, section: Section) -> Route {
-  var hair = Hair(length)
-  locks = hair.locks_of(0).filter(lock => lock % scalp.columns <= width % scalp.columns)
-  _ = hair.add_section(locks, alone(section))
-  route.route(hair, 1)
+fn routed(columns: Columns, length: Centimeters, section: Section) -> Route {
+  route.route(strip(columns, length, section), 1)
 }
 
 // All of a lock's parts from root to tip, as they're handed to the painter.
@@ -44,13 +40,13 @@ fn past_the_bundle(end: End) -> F64 {
 }
 
 test "every lock keeps its length" (
-  width: u8,
+  columns: Columns,
   length: Centimeters,
   section: Section,
   gravity: Percent,
   curl: Percent,
 ) {
-  found = routed(width, length, section)
+  found = routed(columns, length, section)
   pose = Pose(found, Air { gravity: F64(gravity) / 100.0, curl: F64(curl) / 100.0, swirl: 1.0 })
   expect pose.locks.map(lock => lock.number) == found.locks
   for member, lock in pose.locks {
@@ -64,12 +60,12 @@ test "every lock keeps its length" (
 // ledger measured straight, which takes from a strand on the outside and gives to one on the
 // inside. The ledger doesn't charge for jumps, so they're counted with the ends here.
 test "the ends are about as long as the ledger says" (
-  width: u8,
+  columns: Columns,
   length: Centimeters,
   section: Section,
   gravity: Percent,
 ) {
-  found = routed(width, length, section)
+  found = routed(columns, length, section)
   pose = Pose(found, Air { gravity: F64(gravity) / 100.0 })
   drawn = List.filled_by(pose.locks.size, member => {
     past_the_bundle(pose.locks[member].end) + jumps(pose, member).sum()
@@ -89,7 +85,7 @@ test "a lock that's used up by a bent braid isn't stretched to reach its end" {
   section = Section { steps: [:pin(Spot { across: 0, back: 10 }, 0), :braid(weave, 17)] }
   var spent_locks = 0
   for length in 60..=75 {
-    pose = Pose(routed(7, length, section), Air { gravity: 0.0, swirl: 1.0 })
+    pose = Pose(routed(8, length, section), Air { gravity: 0.0, swirl: 1.0 })
     spent_locks += pose.locks.count(lock => lock.end is :spent(_))
     for member in 0..pose.locks.size { expect measured(pose, member).is_near(F64(length), 0.001) }
   }
@@ -116,18 +112,18 @@ fn expect_within_limits(found: Route, air: Air) {
 }
 
 test "no lock gives out more than 3 cm early, and no end is 10 cm shorter than listed" (
-  width: u8,
+  columns: Columns,
   section: Section,
   gravity: Percent,
 ) {
   set_time_limit(120s)
   air = Air { gravity: F64(gravity) / 100.0, swirl: 1.0 }
-  long = routed(width, style.longest, section)
+  long = routed(columns, style.longest, section)
   expect_within_limits(long, air)
 
   // With all the spare hair cut off, the lock that has furthest to go only just gets there.
   shortest = max(style.longest - (long.left.min() else 0) / 10, style.shortest)
-  expect_within_limits(routed(width, shortest, section), air)
+  expect_within_limits(routed(columns, shortest, section), air)
 }
 
 // At its full width, this braid goes on for 13 cm after the first lock has given out.
@@ -143,7 +139,7 @@ test "a wide braid that's coiled twice is pulled tight, so that its locks reach 
   }
 
   for length in 130..=150 by 4 {
-    expect_within_limits(routed(13, length, section), Air { gravity: 0.0 })
+    expect_within_limits(routed(14, length, section), Air { gravity: 0.0 })
   }
 }
 
@@ -152,7 +148,7 @@ test "a braid that has hair to spare isn't pulled tight" {
     steps: [:gather(Spot { across: 0, back: 95 }), :braid(Pattern.classic.weave(), 12)],
   }
 
-  found = routed(15, 100, section)
+  found = routed(16, 100, section)
   [left, _, right] = Pose(found, Air {}).slices[6].strands else panic("this has three strands")
 
   // Three strands take up 2.7 times the bundle's radius, and these are the middles of the outer
@@ -161,12 +157,12 @@ test "a braid that has hair to spare isn't pulled tight" {
 }
 
 test "each lock stays in its own strand from one pass of a braid to the next" (
-  width: u8,
+  columns: Columns,
   weave: Weave,
   ring: Spot,
 ) {
   steps = each<Chain>([:braid(weave, 9), :pin(ring, 0)], [:french_braid(weave, ring)])
-  pose = Pose(routed(width, style.longest, Section { steps }), Air {})
+  pose = Pose(routed(columns, style.longest, Section { steps }), Air {})
   for member, lock in pose.locks {
     passes = pose.slices[lock.first_slice..].filter(slice => slice.is_woven())
     strands = passes.map(pass => pass.strands[pass.strand_of(member)].points)

@@ -1,16 +1,10 @@
-import ../rules/scalp { Spot }
-import ../rules/style { Chain, Hair, Section }
+import ../helpers/styles { Columns, spot, strip }
+import ../rules/style { Chain, Section }
 import ../rules/weave { Pattern }
 import ./route
 
-fn spot(across: scalp.Across, back: scalp.Back) -> Spot { Spot { across, back } }
-
-// The section is the first few locks of each row.
-fn routed(columns: Int, steps: Chain) -> Branch {
-  var hair = Hair(150)
-  locks = hair.locks_of(0).filter(lock => lock % scalp.columns < columns)
-  _ = hair.add_section(locks, Section { steps })
-  branches.branches(route.route(hair, 1))[0]
+fn first_branch(columns: Columns, steps: Chain) -> Branch {
+  branches.branches(route.route(strip(columns, 150, Section { steps }), 1))[0]
 }
 
 fn is_inside(at: Point) -> Bool {
@@ -18,7 +12,7 @@ fn is_inside(at: Point) -> Bool {
 }
 
 test "a slack loop on top of the head doesn't sink through it" {
-  line = Spine(routed(16, [:gather(spot(0, 20)), :pin(spot(0, 45), 50)]), Air {})
+  line = Spine(first_branch(16, [:gather(spot(0, 20)), :pin(spot(0, 45), 50)]), Air {})
   expect line.frames.count(frame => is_inside(frame.at)) == 0
 }
 
@@ -30,7 +24,7 @@ test "a loop between any two spots stays outside the mannequin, and ends at its 
   for from in spots {
     for to in spots {
       for slack in [6, 18, 33, 50] {
-        found = routed(columns, [:gather(from), :pin(to, slack)])
+        found = first_branch(columns, [:gather(from), :pin(to, slack)])
         line = Spine(found, air)
         expect line.frames.count(frame => is_inside(frame.at)) == 0
         (some(leg), some(:pin(distance))) =
@@ -46,7 +40,8 @@ test "below the chin, a braid that hangs from anywhere never climbs" {
   columns = each(2, 16)
   for across in -50..=50 by 10 {
     for back in 0..=100 by 10 {
-      found = routed(columns, [:gather(spot(across, back)), :braid(Pattern.classic.weave(), 40)])
+      found =
+        first_branch(columns, [:gather(spot(across, back)), :braid(Pattern.classic.weave(), 40)])
       low = Spine(found, Air {}).frames.filter(frame => frame.at.y < -11.0)
       expect not low.is_empty() and low.all(frame => frame.heading.y < 0.2)
     }
@@ -60,8 +55,11 @@ test "a braid of any length loops to its Join outside the mannequin, and ends at
   (columns, passes) = each((1, 12), (1, 80), (16, 12), (16, 32))
   for from in spots {
     for to in spots {
-      found =
-        routed(columns, [:gather(from), :braid(Pattern.classic.weave(), passes), :join(to, [])])
+      found = first_branch(columns, [
+        :gather(from),
+        :braid(Pattern.classic.weave(), passes),
+        :join(to, []),
+      ])
       line = Spine(found, air)
       expect found.moves.size == passes + 2
       expect line.frames.count(frame => is_inside(frame.at)) == 0
