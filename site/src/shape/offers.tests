@@ -1,11 +1,13 @@
 import ../helpers/random_styles { random_french, random_joins, random_ticks }
-import ../helpers/styles { add_steps, alone, halves, join_at_nape }
+import ../helpers/styles { add_steps, alone, halves, join_at_nape, spot }
 import ../rules/scalp { Spot }
 import ../rules/steps { Step }
 import ../rules/style { Chain, Section }
 import ../rules/weave { Pattern }
 
 const classic = Pattern.classic.weave()
+const dutch = Pattern.dutch.weave()
+const rope = Pattern.rope.weave()
 const to_ends = Step.braid_to_ends(classic, 12)
 
 fn remedies(hair: Hair, section: Size) -> List<Remedy> {
@@ -158,7 +160,11 @@ test "with braids to the ends, a stop's offers finish its step, and a centimeter
 
 // B needs 941 mm until A has 114 cm. That adds a pass, and then B needs 940.
 test "a millimeter that rounding saves isn't offered as a centimeter more" {
-  hair = random_ticks(22_591)
+  var hair = Hair(83)
+  expect hair.add_section(List.filled_by(7, i => 185 + i), Section {})
+  hair.set_length(1, 55)
+  fishtail = Step.braid_to_ends(Pattern.fishtail.weave(), 80)
+  add_steps(edit hair, 0, [join_at_nape([1]), fishtail, :coil(4), :coil(9)])
   expect remedies(hair, 0) == [:grow(114), :grow(94)]
   expect_true_offers(hair)
 }
@@ -178,16 +184,52 @@ test "a French braid that's already not woven keeps its offer" {
   expect remedies(hair, 0) == [:grow(75)]
 }
 
+// B has the first `count` locks and these steps, and A has the other locks and no steps. The styles
+// that are made with this are rare ones, which a long search turned up.
+fn front_and_rest(count: Size, front: Centimeters, rest: Centimeters, steps: [Step]) -> Hair {
+  var hair = Hair(rest)
+  expect hair.add_section(List.filled_by(count, lock => Int(lock)), Section {})
+  hair.set_length(1, front)
+  add_steps(edit hair, 1, steps)
+  hair
+}
+
 // With 46 cm in A, the French braid would be a centimeter too much for B. With 62 it isn't.
 test "a length is offered though some shorter one would have left another section short" {
-  expect remedies(random_french(16_716), 1) == [:grow(62)]
+  hair = front_and_rest(11, 46, 35, [
+    :join(spot(-16, 19), [0]),
+    :braid_to_ends(dutch, 12),
+    :french_braid(dutch, spot(2, 86)),
+  ])
+
+  expect remedies(hair, 1) == [:grow(62)]
 }
 
 // With 63 cm, the braid would leave the French braid no room.
 test "evening a section up to its longest lock is offered, if that's enough" {
-  expect remedies(random_french(116_668), 1) == [:grow(62)]
+  var hair = front_and_rest(128, 39, 62, [
+    :join(spot(-18, 10), []),
+    to_ends,
+    :french_braid(dutch, spot(31, 72)),
+  ])
+
+  hair.brush([190], 1)
+  expect remedies(hair, 1) == [:grow(62)]
 }
 
 test "a section is offered no more than it needs once the other has grown" {
-  expect_true_offers(random_french(each(120_132, 125_925)))
+  even = front_and_rest(18, 26, 67, [
+    :join(spot(-4, 5), [0]),
+    :braid_to_ends(Pattern.four.weave(), 12),
+    :french_braid(rope, spot(-7, 78)),
+  ])
+
+  var uneven = front_and_rest(113, 51, 35, [
+    :join(spot(-22, 25), [0]),
+    :braid_to_ends(rope, 12),
+    :french_braid(classic, spot(-38, 99)),
+  ])
+
+  uneven.brush([190], 1)
+  expect_true_offers(each(even, uneven))
 }
