@@ -298,7 +298,7 @@ test "mirrored sections are listed alike, but for left and right" (seed: u64) {
   expect_listed_alike(random_mirrored(seed), 1, 2)
 }
 
-test "so are two whose middles are both on the middle line" {
+test "mirrored sections are listed alike when both have their middle on the middle line" {
   var hair = Hair(60)
   steps: Chain = [:gather(Spot { across: 0, back: 90 }), :braid(Pattern.classic.weave(), 1)]
   expect hair.add_section([0, 13, 14, 19], Section { steps })
@@ -306,7 +306,7 @@ test "so are two whose middles are both on the middle line" {
   expect_listed_alike(hair, 1, 2)
 }
 
-test "so are the sides of Lantern Loops with braids to the ends, at every length" {
+test "with braids to the ends, the sides of Lantern Loops are listed alike at every length" {
   set_time_limit(120s)
   var hair = look("Lantern Loops")
   length = each(style.shortest..=style.longest)

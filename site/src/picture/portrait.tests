@@ -127,7 +127,7 @@ test "a French braid shows its stated sequence to someone who looks at the head"
   expect passes >= 4 and read_from_portraits(hair) == stated(lopsided, passes)
 }
 
-test "so does a braid that's pinned, coiled, or hung from the front of the head" {
+test "a braid that's pinned, coiled, or hung from the front of the head shows its stated sequence" {
   set_time_limit(120s)
   braid = Step.braid(lopsided, 10)
   steps = each<Chain>(
@@ -207,7 +207,7 @@ test "a thin braid from the forehead shows its stated sequence on her chest" {
   expect misread_below_the_shoulders(2, spot(0, 0)) == []
 }
 
-test "so does a braid that hangs from anywhere, on her chest or her back" {
+test "a braid that hangs from anywhere shows its stated sequence on her chest or her back" {
   set_time_limit(120s)
   columns = each(2, 16)
   for across in -50..=50 by 10 {
@@ -217,7 +217,7 @@ test "so does a braid that hangs from anywhere, on her chest or her back" {
   }
 }
 
-test "so does a long braid that loops down to a Join, wherever its ring is" {
+test "a long braid that loops down to a Join shows its stated sequence, wherever its ring is" {
   set_time_limit(120s)
   columns = each(2, 8)
   var seen = 0

@@ -66,7 +66,7 @@ test "a step after a braid to the ends is offered the least length that finishes
   }
 }
 
-test "so is a French braid, though a longer braid before it leaves it less to weave" {
+test "a French braid is offered the least length, though a longer braid leaves it less to weave" {
   set_time_limit(120s)
   braid = Step.braid_to_ends(each(Pattern.all).weave(), 12)
   french = Step.french_braid(each(Pattern.all).weave(), Spot { across: 0, back: each(70, 90) })
