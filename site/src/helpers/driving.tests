@@ -68,3 +68,21 @@ pub fn ends(tab: BrowserTab, section: Str) -> Text {
 }
 
 pub fn grow_buttons(tab: BrowserTab) -> List<Text> { tab.texts(css(".stop button")) }
+
+pub fn add_ticked_braid(tab: BrowserTab) {
+  tab.click("Add Braid")
+  tab.click("To the ends")
+}
+
+// Ticks or unticks "To the ends".
+pub fn tick(tab: BrowserTab, section: Str, step: Int) {
+  tab.click("Section {section}")
+  tab.click("Edit step {step}")
+  tab.click("To the ends")
+}
+
+// Such as "11 passes to the ends", for a section's second step.
+pub fn passes(tab: BrowserTab, section: Str) -> Text {
+  tab.click("Section {section}")
+  tab.texts(css(".summary small"))[1].cut(':').0
+}

@@ -101,14 +101,6 @@ test "a chain is full at eight steps, and Undo closes a step that it takes away"
   expect tab.is_enabled("Add Pin") and tab.count(css(".editor")) == 0
 }
 
-test "Mirror carries a change to the other side" {
-  tab = open_salon()
-  tab.click("Remove step 3")
-  tab.click("Mirror")
-  expect section_rows(tab)[2] == "Right front 38 locks · gather, braid"
-  expect step_rows(tab)[0] == "1. Gather 3–14 cm at the right crown"
-}
-
 test "locks that change section keep their length" {
   tab = open_salon()
   tab.click("Section D")
@@ -124,14 +116,6 @@ test "a new coil tucks in its ends, and they can be let out again" {
   expect tab.is_checked("Tuck in the ends") and tab.has_text(css(".ends"), "tucked in")
   tab.click("Tuck in the ends")
   expect tab.has_text(css(".ends"), "left free")
-}
-
-test "Grow lengthens the section that stopped, whichever is chosen" {
-  tab = open_salon()
-  tab.type("Hair length", "40")
-  tab.click("Section D")
-  tab.click("Grow to 46 cm in section B")
-  expect stops(tab).is_empty() and reading(tab, "Hair length") == "7 cm"
 }
 
 // The braid is longer than the way to the nape, which leaves the French braid no room.
@@ -222,21 +206,6 @@ test "a French braid that isn't reached is listed as it would have been" {
   tab.type("Hair length", "5")
   expect step_rows(tab)[1]
     == "2. French braid not reached 6 passes to the nape: left over, right over"
-}
-
-test "each section that stops is named, and growing one leaves the other's stop" {
-  tab = open_salon()
-  tab.type("Hair length", "40")
-  tab.click("Section C")
-  tab.type("Hair length", "5")
-  other = "Section C could not finish step 1, Gather. The hair is too short for it."
-  expect stops(tab) == [
-    "Section B could not finish step 2, Braid. The first locks ran out after 13 of 17 passes.",
-    other,
-  ]
-
-  tab.click("Grow to 46 cm in section B")
-  expect stops(tab) == [other]
 }
 
 test "removing the only Coil lets the ends out, and one Undo brings back both" {

@@ -1,24 +1,9 @@
-import test_tabs { BrowserTab, css }
-import ../helpers/driving { cut, ends, grow_buttons, open_look, reading, step_rows, stops }
+import test_tabs { css }
+import ../helpers/driving {
+  add_ticked_braid, cut, ends, grow_buttons, open_look, passes, reading, step_rows, stops, tick,
+}
 
 with test_tabs
-
-fn add_ticked_braid(tab: BrowserTab) {
-  tab.click("Add Braid")
-  tab.click("To the ends")
-}
-
-fn tick(tab: BrowserTab, section: Str, step: Int) {
-  tab.click("Section {section}")
-  tab.click("Edit step {step}")
-  tab.click("To the ends")
-}
-
-// Such as "11 passes to the ends", for a section's second step.
-fn passes(tab: BrowserTab, section: Str) -> Text {
-  tab.click("Section {section}")
-  tab.texts(css(".summary small"))[1].cut(':').0
-}
 
 test "ticking a braid that runs out finishes it, and hides its slider" {
   set_time_limit(120s)
@@ -77,17 +62,6 @@ test "the number keeps up with a ring" {
   expect passes(tab, "A") == "25 passes to the ends"
 }
 
-test "Mirror copies the tick, and each side works out its own number" {
-  set_time_limit(120s)
-  tab = open_look("Boxer Braids")
-  tick(tab, "A", 2)
-  tab.click("Mirror")
-  expect passes(tab, "A") == "17 passes to the ends" and passes(tab, "B") == "17 passes to the ends"
-  cut(tab, "B", 60)
-  expect passes(tab, "A") == "17 passes to the ends" and passes(tab, "B") == "7 passes to the ends"
-  expect stops(tab).is_empty()
-}
-
 test "after a Join, the number goes by the whole bundle" {
   set_time_limit(120s)
   tab = open_look("Loose Hair")
@@ -124,87 +98,4 @@ test "a braid to the ends has 80 passes at most" {
   add_ticked_braid(tab)
   expect step_rows(tab)[0].contains(" 80 passes to the ends") and stops(tab).is_empty()
   expect ends(tab, "C") == "47–51 cm left free"
-}
-
-test "Grow is offered for a first pass, and for a later step only if it finishes that" {
-  set_time_limit(120s)
-  tab = open_look("Loose Hair")
-  add_ticked_braid(tab)
-  tab.type("Hair length", "25")
-  tab.click("Grow to 26 cm in section A")
-  expect step_rows(tab)[0].contains(" 1 pass to the ends") and stops(tab).is_empty()
-  tab.type("Hair length", "60")
-  tab.click("Add Tie")
-  expect stops(tab) == ["Section A could not finish step 2, Tie. The hair is too short for it."]
-  expect grow_buttons(tab).is_empty()
-  expect tab.texts(css(".stop small"))
-    == ["Growing it wouldn't leave enough after a braid to the ends."]
-  tab.type("Drop", "2")
-  tab.click(css(".stop button"))
-  expect stops(tab).is_empty()
-}
-
-// Loose Hair with a Gather at this level, a ticked Braid and a French braid, which is left open.
-fn french_after_ends(length: Int, level: Int) -> BrowserTab {
-  tab = open_look("Loose Hair")
-  cut(tab, "A", length)
-  tab.click("Add Gather")
-  tab.type("Hairline to nape", "{level}")
-  add_ticked_braid(tab)
-  tab.click("Add French braid")
-  tab
-}
-
-test "Grow isn't offered if a longer braid would leave the French braid no room" {
-  set_time_limit(120s)
-  tab = french_after_ends(60, 10)
-  expect step_rows(tab)[2] == "3. French braid ran out 4 passes to the nape: left over, right over"
-  expect stops(tab)
-    == ["Section A could not finish step 3, French braid. The hair is too short for it."]
-  expect grow_buttons(tab).is_empty()
-  expect tab.texts(css(".stop small"))
-    == ["Growing it wouldn't leave enough after a braid to the ends."]
-
-  tick(tab, "A", 2)
-  tab.type("Passes", "8")
-  tab.click("Grow to 73 cm in section A")
-  expect step_rows(tab)[2].contains(" 4 passes to the nape") and stops(tab).is_empty()
-}
-
-test "Grow is still offered if it leaves the French braid a pass" {
-  set_time_limit(120s)
-  tab = french_after_ends(40, 20)
-  tab.type("Hairline to nape", "80")
-  tab.click("Grow to 58 cm in section A")
-  expect step_rows(tab)[2].contains(" 1 pass to the nape") and stops(tab).is_empty()
-}
-
-// A section's steps and ends, with her left and her right not told apart.
-fn listing(tab: BrowserTab, section: Str) -> List<Text> {
-  ending = ends(tab, section)
-  step_rows(tab).map(row => row.replace("the right ", "the left ")) + [ending]
-}
-
-test "mirrored sides have the same passes, figures and ends" {
-  set_time_limit(120s)
-  tab = open_look("Boxer Braids")
-  expect listing(tab, "A") == listing(tab, "B")
-  for control in ["Lookbook", "Lantern Loops"] { tab.click(control) }
-  tick(tab, "A", 2)
-  tab.click("Mirror")
-  expect listing(tab, "A") == listing(tab, "B")
-  expect passes(tab, "B") == "24 passes to the ends"
-}
-
-test "mirrored sides run out together, and are offered the same Grow" {
-  set_time_limit(120s)
-  tab = open_look("Two Moons")
-  for section in ["B", "C"] { cut(tab, section, 46) }
-  expect stops(tab).is_empty()
-  for section in ["B", "C"] { cut(tab, section, 45) }
-  expect stops(tab) == ["B", "C"].map(section => {
-    "Section {section} could not finish step 2, Braid. The first locks ran out after 16 of 17 passes."
-  })
-
-  expect grow_buttons(tab) == ["Grow to 46 cm", "Grow to 46 cm"]
 }

@@ -1,7 +1,8 @@
 import json
 import test_tabs { BrowserTab, css }
 import ../helpers/driving {
-  chosen, is_copper, open_salon, section_rows, stage_color, start_stroke, stroke,
+  chosen, cut, ends, grow_buttons, is_copper, open_look, open_salon, passes, section_rows,
+  stage_color, start_stroke, step_rows, stops, stroke, tick,
 }
 import ../rules/style { Style }
 
@@ -163,4 +164,53 @@ test "with Part, the keys choose a section and show the colors, as the pointer d
   expect fringe.b > fringe.r
   tab.press("tab")
   expect is_copper(stage_color(tab, 0.5, 0.27))
+}
+
+test "Mirror carries a change to the other side" {
+  tab = open_salon()
+  tab.click("Remove step 3")
+  tab.click("Mirror")
+  expect section_rows(tab)[2] == "Right front 38 locks · gather, braid"
+  expect step_rows(tab)[0] == "1. Gather 3–14 cm at the right crown"
+}
+
+test "Mirror copies the tick, and each side works out its own number" {
+  set_time_limit(120s)
+  tab = open_look("Boxer Braids")
+  tick(tab, "A", 2)
+  tab.click("Mirror")
+  expect passes(tab, "A") == "17 passes to the ends" and passes(tab, "B") == "17 passes to the ends"
+  cut(tab, "B", 60)
+  expect passes(tab, "A") == "17 passes to the ends" and passes(tab, "B") == "7 passes to the ends"
+  expect stops(tab).is_empty()
+}
+
+// A section's steps and ends, with her left and her right not told apart.
+fn listing(tab: BrowserTab, section: Str) -> List<Text> {
+  ending = ends(tab, section)
+  step_rows(tab).map(row => row.replace("the right ", "the left ")) + [ending]
+}
+
+test "mirrored sides have the same passes, figures and ends" {
+  set_time_limit(120s)
+  tab = open_look("Boxer Braids")
+  expect listing(tab, "A") == listing(tab, "B")
+  for control in ["Lookbook", "Lantern Loops"] { tab.click(control) }
+  tick(tab, "A", 2)
+  tab.click("Mirror")
+  expect listing(tab, "A") == listing(tab, "B")
+  expect passes(tab, "B") == "24 passes to the ends"
+}
+
+test "mirrored sides run out together, and are offered the same Grow" {
+  set_time_limit(120s)
+  tab = open_look("Two Moons")
+  for section in ["B", "C"] { cut(tab, section, 46) }
+  expect stops(tab).is_empty()
+  for section in ["B", "C"] { cut(tab, section, 45) }
+  expect stops(tab) == ["B", "C"].map(section => {
+    "Section {section} could not finish step 2, Braid. The first locks ran out after 16 of 17 passes."
+  })
+
+  expect grow_buttons(tab) == ["Grow to 46 cm", "Grow to 46 cm"]
 }
