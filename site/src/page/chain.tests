@@ -227,3 +227,13 @@ test "removing one of two Coils, or a Pin, leaves the ends tucked in" {
   for control in ["Lookbook", "Harvest Crown", "Section A", "Remove step 5"] { tab.click(control) }
   expect names(tab).size == 4 and tab.is_checked("Tuck in the ends")
 }
+
+test "a first step that gathers by itself lists the gather's hair as its own" {
+  set_time_limit(120s)
+  tab = open_look("Loose Hair")
+  tab.click("Add Tie")
+  expect tab.texts(css(".outcome")) == ["11–30 cm"] and ends(tab, "A") == "30–49 cm left free"
+  for control in ["Remove step 1", "Add Gather", "Add Tie"] { tab.click(control) }
+  expect tab.texts(css(".outcome")) == ["3–22 cm", "8 cm"]
+    and ends(tab, "A") == "30–49 cm left free"
+}

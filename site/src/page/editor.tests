@@ -1,6 +1,7 @@
 import test_tabs { css }
 import ../helpers/driving {
-  add_ticked_braid, cut, ends, grow_buttons, open_look, passes, reading, step_rows, stops, tick,
+  add_ticked_braid, cut, ends, grow_buttons, open_look, passes, reading, section_rows, step_rows,
+  stops, tick,
 }
 
 with test_tabs
@@ -98,4 +99,16 @@ test "a braid to the ends has 80 passes at most" {
   add_ticked_braid(tab)
   expect step_rows(tab)[0].contains(" 80 passes to the ends") and stops(tab).is_empty()
   expect ends(tab, "C") == "47–51 cm left free"
+}
+
+test "a braid has all of its strands, even in a section of one lock" {
+  set_time_limit(120s)
+  tab = open_look("Loose Hair")
+  for control in ["New", "Brush in a new section"] { tab.click(control) }
+  tab.press_in(css("#chart"), "space")
+  expect section_rows(tab)[1] == "Crown 1 lock · loose"
+  tab.click("Add Braid")
+  tab.type("Pattern", "Five-strand")
+  expect step_rows(tab) == ["1. Braid 10 cm 12 passes: left over under, right over under"]
+  expect ends(tab, "B") == "50 cm left free"
 }

@@ -160,3 +160,20 @@ test "a Join keeps its names when its ring is moved, and when it's moved in the 
   tab.drag(css(".steps li:nth-child(2) button:not(.plain, .ghost)"), css(".steps li:nth-child(1)"))
   expect last_step(tab, "A") == "with B at the crown" and ends(tab, "B") == "joined to A at step 2"
 }
+
+test "a Join says when there's no other section" {
+  set_time_limit(120s)
+  tab = open_look("Loose Hair")
+  tab.click("Add Join")
+  expect tab.is_visible("There's no other section to join yet. Part the scalp to make one.")
+}
+
+test "a Join lists an empty section that it names, which stays loose" {
+  set_time_limit(120s)
+  tab = open_look("Loose Hair")
+  for control in ["New", "Brush in a new section"] { tab.click(control) }
+  add_join(tab, "A", ["B"])
+  expect step_rows(tab) == ["1. Join 3–31 cm with B at the nape"]
+  expect ends(tab, "A") == "29–57 cm left free"
+  expect section_rows(tab)[1] == "No hair 0 locks · loose"
+}

@@ -1,7 +1,7 @@
 import json
 import test_tabs { BrowserTab, css }
 import ../helpers/driving {
-  chosen, cut, ends, grow_buttons, is_copper, open_look, open_salon, passes, section_rows,
+  chosen, cut, ends, grow_buttons, is_copper, open_look, open_salon, passes, reading, section_rows,
   stage_color, start_stroke, step_rows, stops, stroke, tick,
 }
 import ../rules/style { Style }
@@ -80,6 +80,20 @@ test "sections are removed down to the last, and made again from the menu" {
   tab.click("Part left from right")
   expect section_rows(tab)
     == ["Back 96 locks · loose", "Right front 48 locks · loose", "Left front 48 locks · loose"]
+}
+
+test "a ninth section is refused, and nothing else changes" {
+  set_time_limit(120s)
+  tab = open_look("Six Rivers")
+  for section in ["A", "F"] {
+    for control in ["Section {section}", "New", "Part front from back"] { tab.click(control) }
+  }
+
+  for control in ["New", "Brush in a new section"] { tab.click(control) }
+  expect tab.is_visible("There are eight sections already. Remove one to make room.")
+  expect chosen(tab) == ["H"] and tab.attribute("Part", "aria-pressed") == "true"
+  tab.click("Undo")
+  expect section_rows(tab).size == 7
 }
 
 test "the head shows the sections' colors while the pointer is on the chart" {
@@ -213,4 +227,23 @@ test "mirrored sides run out together, and are offered the same Grow" {
   })
 
   expect grow_buttons(tab) == ["Grow to 46 cm", "Grow to 46 cm"]
+}
+
+test "Mirror takes a ring and a slack loop to the other side, with the same figures" {
+  set_time_limit(120s)
+  tab = open_look("Loose Hair")
+  for control in ["New", "Part left from right", "Section A", "Add Gather"] { tab.click(control) }
+  tab.type("Across", "-46")
+  expect reading(tab, "Across") == "92% to her right"
+  tab.click("Add Pin")
+  tab.type("Slack", "20")
+  expect reading(tab, "Slack") == "a loop of 20 cm"
+  tab.click("Mirror")
+  for (section, side) in [("A", "right"), ("B", "left")] {
+    tab.click("Section {section}")
+    expect step_rows(tab) == [
+      "1. Gather 2–19 cm at the {side} ear",
+      "2. Pin 25 cm at the {side} nape, with 20 cm of slack",
+    ]
+  }
 }

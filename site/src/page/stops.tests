@@ -80,3 +80,20 @@ test "Grow is still offered if it leaves the French braid a pass" {
   tab.click("Grow to 58 cm in section A")
   expect step_rows(tab)[2].contains(" 1 pass to the nape") and stops(tab).is_empty()
 }
+
+test "Grow for a later step may leave an earlier French braid unwoven, and the page warns of it" {
+  set_time_limit(120s)
+  tab = french_after_ends(28, 45)
+  tab.type("Hairline to nape", "56")
+  tab.click("Add Coil")
+  expect step_rows(tab)[2].contains(" 1 pass to the back")
+  expect step_rows(tab)[3].starts_with("4. Coil ran out") and grow_buttons(tab) == ["Grow to 65 cm"]
+  tab.click("Grow to 65 cm in section A")
+  expect step_rows(tab)[1].contains(" 12 passes to the ends")
+  expect step_rows(tab)[2].ends_with("to the back: not woven")
+  expect step_rows(tab)[3].starts_with("4. Coil 3 cm")
+  expect stops(tab) == [
+    "Section A has no room to weave step 3, French braid. "
+      + "Move its ring further along, or shorten the steps before it.",
+  ]
+}
