@@ -1,4 +1,4 @@
-// Turns a section's steps into moves, each with its shape and its cost, as if hair had no end.
+// Turns a section's steps into moves, each with its shape, as if hair had no end.
 //
 // Gathered hair follows one line, its spine. Two marks advance along it: `laid` is how much of it
 // is fixed to the head, and `reach` is how much has been worked in any way. A braid adds to the
@@ -9,7 +9,6 @@
 // the middle line winds. A section on her right makes each the other way, so that it matches its
 // mirror image. Its weaves aren't mirrored, so opposite locks take the same course through a braid.
 import math { tau }
-import ../rules/ledger { Bill }
 import ../rules/scalp { Place }
 import ../rules/steps { Passes, Quarters, Step }
 import ../rules/weave { Weave }
@@ -378,48 +377,4 @@ fn comb(root: Place, to: Place, end_lift: F64) -> List<Point> {
     lift = rise * (1.0 - share.powi(4)) + end_lift * share
     body.on_scalp(root.mix(to, share), lift)
   })
-}
-
-// What each move takes from each member. A lock pays for a stretch only once it has joined.
-pub fn bills(moves: [Move], member_count: Size) -> List<Bill> {
-  claim result.size == moves.size
-  claim every i, bill in result {
-    bill.step == moves[i].step and bill.costs.size == member_count
-  }
-
-  var has_joined = List.filled(member_count, false), found = List<Bill>()
-  for move in moves {
-    var costs = List.filled(member_count, 0.0)
-    for run in move.runs {
-      has_joined[run.member] = true
-      costs[run.member] = path.length(run.line)
-    }
-
-    for part in move.parts {
-      for member in part.first..part.first + part.count {
-        has_joined[member] = true
-        if part.stretch is some(stretch) { costs[member] = stretch.to - stretch.from }
-      }
-    }
-
-    if move.stretch is some(stretch) {
-      for member, cost in stretch.costs(member_count) {
-        if has_joined[member] { costs[member] += cost }
-      }
-    }
-
-    found.push(Bill { step: move.step, costs: costs.map(millimeters) })
-  }
-
-  found
-}
-
-fn Stretch.costs(self, member_count: Size) -> List<F64> {
-  :woven(pass, slots) = @texture else return List.filled(member_count, @to - @from)
-  by_slot = List.filled_by(pass.weave.strands(), slot => pass.strand_length(slot, @to - @from))
-  slots.map(slot => by_slot[slot])
-}
-
-fn millimeters(centimeters: F64) -> Size {
-  Size((centimeters * 10.0).round().to_int(0, 1_000_000) else panic("a length is a small number"))
 }

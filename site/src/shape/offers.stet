@@ -4,6 +4,7 @@
 // the ends gets longer with its hair, so a length for hair that goes through one is found by trial.
 import ../rules/steps { Step }
 import ../rules/style { Centimeters, Hair, Lock }
+import ./billing
 import ./moves { Hank }
 import ./route { Route, Stop }
 
@@ -170,7 +171,7 @@ fn trial(hair: Hair, found: Route, count: Size, lengths: [Centimeters]) -> Trial
   steps = hair.sections[found.section].steps[..count]
   chain = route.numbered(found.locks, steps, hanks, had.map(length => Size(max(length, 0))))
   plan = moves.plan(found.locks, chain, hanks)
-  bills = moves.bills(plan.moves, had.size)
+  bills = billing.bills(plan.moves, had.size)
   Trial {
     hank: plan.hank,
     wanted: plan.moves.count(move => move.step + 1 == count and move.counts),

@@ -3,6 +3,7 @@ import ../rules/joins { Joint }
 import ../rules/ledger { Bill }
 import ../rules/steps { Step }
 import ../rules/style { Centimeters, Hair }
+import ./billing
 import ./moves { Hank, Move }
 
 // The least and the most that any of some locks has, or spends, in millimeters.
@@ -135,7 +136,7 @@ fn route_after(hair: Hair, index: Size, take named: List<List<Route>>) -> Route 
   spec start = unspent(hair, result.locks, result.named)
   spec by_hand = numbered(result.locks, chain, hanks(result.named), start)
   spec every_move = moves.plan(result.locks, by_hand, hanks(result.named)).moves
-  spec charges = moves.bills(every_move, start.size)
+  spec charges = billing.bills(every_move, start.size)
   spec made = result.moves.size
 
   // The route starts from the section's own locks and those that it names, each with its own
@@ -212,7 +213,7 @@ fn route_after(hair: Hair, index: Size, take named: List<List<Route>>) -> Route 
   others = hanks(named)
   plan = moves.plan(locks, numbered(locks, section.steps, others, had), others)
   planned = plan.moves
-  bills = moves.bills(planned, had.size)
+  bills = billing.bills(planned, had.size)
   unblocked = planned.find_where(move => has_stop(named[move.step])) else planned.size
   account = ledger.spend(had, bills[..unblocked])
   paid = bills[..account.made]
@@ -280,7 +281,7 @@ pub fn numbered(locks: [Int], chain: [Step], named: [List<Hank>], had: [Size]) -
 // How many passes of a step the hair gets through, after the steps `before` it.
 fn passes_paid(locks: [Int], before: [Step], step: Step, named: [List<Hank>], had: [Size]) -> Size {
   spec every_move = moves.plan(locks, before + [step], named).moves
-  spec charges = moves.bills(every_move, had.size)
+  spec charges = billing.bills(every_move, had.size)
   spec made = ledger.spend(had, charges).made
 
   // Every lock can pay for those passes and all that's before them, and some lock can't pay for the
@@ -291,7 +292,7 @@ fn passes_paid(locks: [Int], before: [Step], step: Step, named: [List<Hank>], ha
     or any member, length in had { ledger.total(charges[..made + 1], member) > length }
 
   planned = moves.plan(locks, before + [step], named).moves
-  account = ledger.spend(had, moves.bills(planned, had.size))
+  account = ledger.spend(had, billing.bills(planned, had.size))
   counted(planned[..account.made], before.size)
 }
 
