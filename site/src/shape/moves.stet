@@ -20,9 +20,9 @@ import ./strands { Pass }
 // position among the section's own, which are followed by those that it joins, in the order taken.
 pub data Run { member: Size, line: List<Point> }
 
-// A piece of the spine that's fixed to the head. With slack, only its ends are, and its loop is
-// mirrored if its section is on her right.
-pub data Leg { line: List<Point>, slack: F64 = 0.0, is_mirrored: Bool = false }
+// A piece of the spine that's fixed to the head. With slack, only its ends are, and its loop bows
+// the other way if its section is on her right.
+pub data Leg { line: List<Point>, slack: F64 = 0.0, is_on_her_right: Bool = false }
 
 // In a woven stretch, `slots` has the slot that each member starts the pass in.
 pub type Texture = smooth | bubble | woven(pass: Pass, slots: List<Int>)
@@ -62,7 +62,7 @@ pub fn bundle_radius(lock_count: Size) -> F64 { 0.45 + 0.135 * F64(lock_count).s
 // anchor.
 pub type Hank {
   roots: List<Place> = [],
-  is_mirrored: Bool = false,
+  is_on_her_right: Bool = false,
   anchor: Place? = none,
   lift: F64 = 0.0,
   laid: F64 = 0.0,
@@ -71,18 +71,8 @@ pub type Hank {
 
 pub data Plan { moves: List<Move>, hank: Hank }
 
-type Planner {
-  roots: List<Place>,
-  is_mirrored: Bool,
-  home: Place,
-  radius: F64,
-  moves: List<Move> = [],
-  step: Size = 0,
-  anchor: Place? = none,
-  lift: F64 = 0.0,
-  laid: F64 = 0.0,
-  reach: F64 = 0.0,
-}
+// `hank` is the hair as the `moves` so far leave it. `home` is the middle of the section.
+type Planner { hank: Hank, home: Place, radius: F64, moves: List<Move> = [], step: Size = 0 }
   claim are_in_order(@moves) and @moves.all(move => move.step <= @step)
   claim every earlier in 0..@step { @moves.any(move => move.step == earlier) }
 
@@ -109,8 +99,7 @@ pub fn plan(locks: [Int], chain: [Step], named: [List<Hank>]) -> Plan {
 
   if locks.is_empty() { return Plan { moves: [], hank: Hank {} } }
   var planner = Planner {
-    roots: locks.map(scalp.root),
-    is_mirrored: scalp.is_on_her_right(locks),
+    hank: Hank { roots: locks.map(scalp.root), is_on_her_right: scalp.is_on_her_right(locks) },
     home: scalp.middle(locks),
     radius: bundle_radius(locks.size),
   }
@@ -129,32 +118,34 @@ pub fn plan(locks: [Int], chain: [Step], named: [List<Hank>]) -> Plan {
     }
   }
 
-  Plan { hank: planner.hank(), moves: planner.moves }
+  Plan { hank: planner.hank, moves: planner.moves }
 }
 
 // A step that needs a bundle gathers loose hair in the middle of its section.
 fn Planner.bundle(edit self) -> Place {
-  if @anchor is none { @gather(copy @home) }
-  @anchor else panic("gathered hair has an anchor")
+  if @hank.anchor is none { @gather(copy @home) }
+  @hank.anchor else panic("gathered hair has an anchor")
 }
 
 fn Planner.gather(edit self, place: Place) {
   claim @has_begun(old @step)
 
   var runs = List<Run>(), line = List<Point>()
-  if @anchor is some(anchor) {
-    line = scalp_line(anchor, @lift, place, @radius)
+  if @hank.anchor is some(anchor) {
+    line = scalp_line(anchor, @hank.lift, place, @radius)
   } else {
-    @lift = 0.5
-    line = [body.on_scalp(place, @lift)]
-    for member, root in @roots { runs.push(Run { member, line: comb(root, place, @lift) }) }
+    @hank.lift = 0.5
+    line = [body.on_scalp(place, @hank.lift)]
+    for member, root in @hank.roots {
+      runs.push(Run { member, line: comb(root, place, @hank.lift) })
+    }
   }
 
-  @lift = if runs.is_empty() { @radius + stem } else { @lift + stem }
-  @anchor = place
-  line.push(body.on_scalp(place, @lift))
+  @hank.lift = if runs.is_empty() { @radius + stem } else { @hank.lift + stem }
+  @hank.anchor = place
+  line.push(body.on_scalp(place, @hank.lift))
   move = @lay(Leg { line })
-  @moves.push(Move { ..move, runs, fastener: :band(@laid - 0.4 * stem) })
+  @moves.push(Move { ..move, runs, fastener: :band(@hank.laid - 0.4 * stem) })
 }
 
 fn Planner.braid(edit self, weave: Weave, passes: Passes) {
@@ -164,7 +155,7 @@ fn Planner.braid(edit self, weave: Weave, passes: Passes) {
   var slots = @first_slots(weave)
   for number in 0..passes {
     pass = Pass { weave, number, radius: @radius }
-    stretch = @extend(@reach + pass.pitch(), :woven(pass, copy slots))
+    stretch = @extend(@hank.reach + pass.pitch(), :woven(pass, copy slots))
     @moves.push(Move { step: @step, counts: true, stretch })
     slots = slots.map(slot => weave.track(number, slot).to)
   }
@@ -175,11 +166,11 @@ fn Planner.french_braid(edit self, weave: Weave, end: Place) {
   claim @has_begun(old @step)
 
   lift = 0.5 + 0.55 * @radius
-  is_loose = @anchor is none
-  start = @anchor else @far_end(end)
-  line = scalp_line(start, if is_loose { 0.5 } else { @lift }, end, lift)
+  is_loose = @hank.anchor is none
+  start = @hank.anchor else @far_end(end)
+  line = scalp_line(start, if is_loose { 0.5 } else { @hank.lift }, end, lift)
   total = path.length(line)
-  already_worked = min(@reach - @laid, total)
+  already_worked = min(@hank.reach - @hank.laid, total)
   pitch = Pass { weave, number: 0, radius: @radius }.pitch()
   passes = ((total - already_worked) / pitch).round().to_int_clamped(0, 1000)
   if passes == 0 { return @gather(end) }
@@ -200,15 +191,15 @@ fn Planner.french_braid(edit self, weave: Weave, end: Place) {
     for member, joining in joins {
       if joining != number { continue }
       place = start.mix(end, F64(number) / F64(passes))
-      runs.push(Run { member, line: comb(@roots[member], place, 0.5) + [piece[0]] })
+      runs.push(Run { member, line: comb(@hank.roots[member], place, 0.5) + [piece[0]] })
     }
 
     @moves.push(Move { ..move, counts: true, runs })
     slots = slots.map(slot => weave.track(number, slot).to)
   }
 
-  @anchor = end
-  @lift = lift
+  @hank.anchor = end
+  @hank.lift = lift
 }
 
 // The edge of the section that's opposite `end`, in line with its middle. If `end` is the middle,
@@ -216,13 +207,13 @@ fn Planner.french_braid(edit self, weave: Weave, end: Place) {
 fn Planner.far_end(self, end: Place) -> Place {
   is_in_middle = (end.across - @home.across).hypot(end.back - @home.back) < 0.1
   toward = if is_in_middle { Place { ..end, back: end.back - 1.0 } } else { @home }
-  share = @roots.map(root => share_along(end, toward, root)).max() else 1.0
+  share = @hank.roots.map(root => share_along(end, toward, root)).max() else 1.0
   end.mix(toward, share).nearest_spot().place()
 }
 
 // The pass in which each member joins a French braid. The locks at its start join the first.
 fn Planner.joining_passes(self, start: Place, end: Place, passes: Int) -> List<Int> {
-  shares = @roots.map(root => share_along(start, end, root))
+  shares = @hank.roots.map(root => share_along(start, end, root))
   first = shares.min() else 0.0
   shares.map(share => ((share - first) * 1.15 * F64(passes)).to_int_clamped(0, passes - 1))
 }
@@ -233,10 +224,10 @@ fn Planner.coil(edit self, quarters: Quarters) {
 
   place = @bundle()
   turns = F64(quarters) / 4.0
-  base = body.on_scalp(place, @lift)
+  base = body.on_scalp(place, @hank.lift)
   axis = body.skull.outward(base)
   side = path.across(axis, path.up)
-  is_reversed = if place.across == 0.0 { @is_mirrored } else { place.across < 0.0 }
+  is_reversed = if place.across == 0.0 { @hank.is_on_her_right } else { place.across < 0.0 }
   other_side = axis.cross(side) * (if is_reversed { -1.0 } else { 1.0 })
   for quarter in 0..quarters {
     line = path.trace(8, share => {
@@ -250,7 +241,7 @@ fn Planner.coil(edit self, quarters: Quarters) {
     @moves.push(Move { ..@lay(Leg { line }), counts: true })
   }
 
-  @lift += @coil_height(turns)
+  @hank.lift += @coil_height(turns)
 }
 
 fn Planner.coil_height(self, turns: F64) -> F64 { @radius * 0.8 * turns }
@@ -260,18 +251,19 @@ fn Planner.pin(edit self, place: Place, slack: F64) {
 
   lift = 0.5 + 0.8 * @radius
   from = @bundle()
-  move = @lay(Leg { line: scalp_line(from, @lift, place, lift), slack, is_mirrored: @is_mirrored })
-  @moves.push(Move { ..move, fastener: :pin(@laid) })
-  @anchor = place
-  @lift = lift
+  line = scalp_line(from, @hank.lift, place, lift)
+  move = @lay(Leg { line, slack, is_on_her_right: @hank.is_on_her_right })
+  @moves.push(Move { ..move, fastener: :pin(@hank.laid) })
+  @hank.anchor = place
+  @hank.lift = lift
 }
 
 fn Planner.tie(edit self, drop: F64) {
   claim @has_begun(old @step)
 
   _ = @bundle()
-  stretch = @extend(@reach + drop, :bubble)
-  @moves.push(Move { step: @step, stretch, fastener: :band(@reach) })
+  stretch = @extend(@hank.reach + drop, :bubble)
+  @moves.push(Move { step: @step, stretch, fastener: :band(@hank.reach) })
 }
 
 fn Planner.join(edit self, place: Place, others: [Hank]) {
@@ -280,7 +272,7 @@ fn Planner.join(edit self, place: Place, others: [Hank]) {
   // All the parts come down to the foot of the band, as loose hair does at a gather.
   lift = 0.5
   var roots = List<Place>(), parts = List<Part>(), runs = List<Run>()
-  for hank in [@hank()] + others {
+  for hank in [@hank] + others {
     parts.push(hank.carried(roots.size, place, lift))
     for root in hank.roots {
       if hank.anchor is none {
@@ -292,26 +284,11 @@ fn Planner.join(edit self, place: Place, others: [Hank]) {
   }
 
   // A bundle of several sections belongs to neither side.
-  if not others.is_empty() { @is_mirrored = false }
+  is_on_her_right = @hank.is_on_her_right and others.is_empty()
   @radius = bundle_radius(roots.size)
-  @roots = roots
-  @anchor = place
-  @lift = lift + stem
-  @laid = 0.0
-  @reach = 0.0
-  move = @lay(Leg { line: [body.on_scalp(place, lift), body.on_scalp(place, @lift)] })
-  @moves.push(Move { ..move, runs, parts, fastener: :band(@laid - 0.4 * stem) })
-}
-
-fn Planner.hank(self) -> Hank {
-  Hank {
-    roots: @roots,
-    is_mirrored: @is_mirrored,
-    anchor: @anchor,
-    lift: @lift,
-    laid: @laid,
-    reach: @reach,
-  }
+  @hank = Hank { roots, is_on_her_right, anchor: place, lift: lift + stem }
+  move = @lay(Leg { line: [body.on_scalp(place, lift), body.on_scalp(place, @hank.lift)] })
+  @moves.push(Move { ..move, runs, parts, fastener: :band(@hank.laid - 0.4 * stem) })
 }
 
 // Worked hair that's longer than the way becomes slack, so that all of it comes before the band.
@@ -321,7 +298,7 @@ fn Hank.carried(self, first: Size, place: Place, lift: F64) -> Part {
   to = @laid + path.length(line)
   Part {
     ..part,
-    leg: Leg { line, slack: max(@reach - to, 0.0), is_mirrored: @is_mirrored },
+    leg: Leg { line, slack: max(@reach - to, 0.0), is_on_her_right: @is_on_her_right },
     stretch: if to > @reach + 0.001 {
       Stretch { from: @reach, to, texture: :smooth }
     } else {
@@ -332,22 +309,22 @@ fn Hank.carried(self, first: Size, place: Place, lift: F64) -> Part {
 
 // Fixes the next piece of the spine to the head.
 fn Planner.lay(edit self, leg: Leg, texture: Texture = :smooth) -> Move {
-  @laid += path.length(leg.line) + leg.slack
-  Move { step: @step, leg, stretch: @extend(@laid, texture) }
+  @hank.laid += path.length(leg.line) + leg.slack
+  Move { step: @step, leg, stretch: @extend(@hank.laid, texture) }
 }
 
 // Works the hair as far as `to`, unless it has been worked that far already.
 fn Planner.extend(edit self, to: F64, texture: Texture) -> Stretch? {
-  if to <= @reach + 0.001 { return none }
-  Stretch { from: replace(edit @reach, to), to, texture }
+  if to <= @hank.reach + 0.001 { return none }
+  Stretch { from: replace(edit @hank.reach, to), to, texture }
 }
 
-// The locks are dealt into strands like cards, a row at a time. Mirrored, each row is dealt from
-// its other end.
+// The locks are dealt into strands like cards, a row at a time. On her right, each row is dealt
+// from its other end.
 fn Planner.first_slots(self, weave: Weave) -> List<Int> {
-  var turns = List.filled_by(@roots.size, member => Int(member))
-  if @is_mirrored {
-    turns.sort_by(member => (@roots[member].back, -@roots[member].across))
+  var turns = List.filled_by(@hank.roots.size, member => Int(member))
+  if @hank.is_on_her_right {
+    turns.sort_by(member => (@hank.roots[member].back, -@hank.roots[member].across))
   }
 
   turns.map(turn => turn % weave.strands())

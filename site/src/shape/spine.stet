@@ -123,7 +123,7 @@ fn bellied(leg: Leg, depth: F64, radius: F64, air: Air) -> List<Point> {
   sag = (out * (1.25 - air.gravity) + up * (drift - 1.3 * air.gravity.powi(2))).normalize() else out
 
   // The two sides bow apart, or a loop that came back to its start would lie on itself.
-  sideways = out.cross(up) * (if leg.is_mirrored { -2.0 } else { 2.0 })
+  sideways = out.cross(up) * (if leg.is_on_her_right { -2.0 } else { 2.0 })
   apart = path.across(sag, first - last + sideways) * min(0.25 * depth, 2.0 * radius)
   loop_line = List.filled_by(line.size, i => {
     share = F64(i) / F64(line.size - 1)
