@@ -37,6 +37,9 @@ pub fn bills(moves: [Move], member_count: Size) -> List<Bill> {
   found
 }
 
+// What some bills come to for one member.
+pub fn owed(among: [Bill], member: Size) -> Int { among.sum(bill => Int(bill.costs[member])) }
+
 fn stretch_costs(stretch: Stretch, member_count: Size) -> List<F64> {
   length = stretch.to - stretch.from
   :woven(pass, slots) = stretch.texture else return List.filled(member_count, length)

@@ -88,7 +88,8 @@ pub spec fn are_in_order(moves: [Move]) -> Bool {
 }
 
 // The moves go through the chain in order, and leave no step out. `named` has the other hair that
-// each step takes.
+// each step takes. The chain has no braid to the ends, since estimate.stet has made each a plain
+// one.
 pub fn plan(locks: [Int], chain: [Step], named: [List<Hank>]) -> Plan {
   claim are_in_order(result.moves) and result.moves.all(move => move.step < chain.size)
   claim if locks.is_empty() {
@@ -109,7 +110,7 @@ pub fn plan(locks: [Int], chain: [Step], named: [List<Hank>]) -> Plan {
     match step {
       :gather(spot) => planner.gather(spot.place())
       :braid(weave, passes) => planner.braid(weave, passes)
-      :braid_to_ends(weave, _) => planner.braid(weave, steps.most_passes)
+      :braid_to_ends(_, _) => panic("a braid to the ends is numbered before it's planned")
       :french_braid(weave, spot) => planner.french_braid(weave, spot.place())
       :coil(quarters) => planner.coil(quarters)
       :pin(spot, slack) => planner.pin(spot.place(), F64(slack))

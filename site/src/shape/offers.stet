@@ -5,7 +5,7 @@
 import ../rules/steps { Step }
 import ../rules/style { Centimeters, Hair, Lock }
 import ./billing
-import ./moves { Hank }
+import ./estimate { Estimate }
 import ./route { Route, Stop }
 
 // Hair is `braided_away` if growing wouldn't help, as it first goes through a braid to the ends.
@@ -114,7 +114,7 @@ fn Search.unweaves(self, lengths: [Centimeters]) -> Bool {
 }
 
 fn Search.wanted(self, lengths: [Centimeters]) -> Size {
-  trial(@hair, @found, @stop.step + 1, lengths).wanted
+  trial(@hair, @found, @stop.step + 1, lengths).planned.wanted(@stop.step)
 }
 
 fn Search.ungrown(self) -> List<Centimeters> { @routes.map(_ => style.shortest) }
@@ -157,27 +157,18 @@ fn has_french_after_ends(chain: [Step]) -> Bool {
 }
 
 // `left` is in millimeters, for each member that takes part. It's negative for one that's short.
-// `wanted` counts the last step's passes or quarter turns.
-data Trial { hank: Hank, left: List<Int>, wanted: Size }
+data Trial { planned: Estimate, left: List<Int> }
 
 // What a route's first `count` steps would leave, if each section were at least as long as this.
 fn trial(hair: Hair, found: Route, count: Size, lengths: [Centimeters]) -> Trial {
   named = found.named[..count].map(
     others => others.map(other => trial(hair, other, other.named.size, lengths))
   )
-  hanks = named.map(others => others.map(other => other.hank))
+  hanks = named.map(others => others.map(other => other.planned.hank))
   had = found.own_lengths().map(own => max(Int(own), lengths[found.section] * 10))
     + named.flat_map(others => others.flat_map(other => other.left))
   steps = hair.sections[found.section].steps[..count]
-  chain = route.numbered(found.locks, steps, hanks, had.map(length => Size(max(length, 0))))
-  plan = moves.plan(found.locks, chain, hanks)
-  bills = billing.bills(plan.moves, had.size)
-  Trial {
-    hank: plan.hank,
-    wanted: plan.moves.count(move => move.step + 1 == count and move.counts),
-    left: List.filled_by(
-      had.size,
-      member => had[member] - bills.sum(bill => Int(bill.costs[member])),
-    ),
-  }
+  planned = Estimate(found.locks, steps, hanks, had.map(length => Size(max(length, 0))))
+  left = List.filled_by(had.size, member => had[member] - billing.owed(planned.bills, member))
+  Trial { planned, left }
 }

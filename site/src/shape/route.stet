@@ -4,6 +4,7 @@ import ../rules/ledger { Bill }
 import ../rules/steps { Step }
 import ../rules/style { Centimeters, Hair }
 import ./billing
+import ./estimate { Estimate }
 import ./moves { Hank, Move }
 
 // The least and the most that any of some locks has, or spends, in millimeters.
@@ -28,8 +29,9 @@ pub data Stop {
 // whether or not its Join is done. `lengths` and `left` are in millimeters, for each of those.
 //
 // `moves` has only those that were made. `named`, `wanted` and `spent` are for each step, and
-// `wanted` counts the passes or quarter turns that it would make if the hair had no end. `unwoven`
-// has the French braids that the hair got through with no room for a single pass.
+// `wanted` counts the passes or quarter turns that it asks for, whether or not they're made. A
+// braid to the ends asks for as many as it has hair for, and one at least. `unwoven` has the French
+// braids that the hair got through with no room for a single pass.
 pub data Route {
   section: Size,
   locks: List<Int>,
@@ -134,7 +136,7 @@ fn has_locks(hair: Hair, index: Size) -> Bool { hair.locks.any(lock => lock.sect
 fn route_after(hair: Hair, index: Size, take named: List<List<Route>>) -> Route {
   spec chain = hair.sections[index].steps
   spec start = unspent(hair, result.locks, result.named)
-  spec by_hand = numbered(result.locks, chain, hanks(result.named), start)
+  spec by_hand = estimate.numbered(result.locks, chain, hanks(result.named), start)
   spec every_move = moves.plan(result.locks, by_hand, hanks(result.named)).moves
   spec charges = billing.bills(every_move, start.size)
   spec made = result.moves.size
@@ -210,90 +212,48 @@ fn route_after(hair: Hair, index: Size, take named: List<List<Route>>) -> Route 
   locks = hair.locks_of(index)
   members = locks + members_of(named)
   had = unspent(hair, locks, named)
-  others = hanks(named)
-  plan = moves.plan(locks, numbered(locks, section.steps, others, had), others)
-  planned = plan.moves
-  bills = billing.bills(planned, had.size)
-  unblocked = planned.find_where(move => has_stop(named[move.step])) else planned.size
-  account = ledger.spend(had, bills[..unblocked])
-  paid = bills[..account.made]
-  unfinished = planned.get(account.made)?.step
+  planned = Estimate(locks, section.steps, hanks(named), had)
+  unblocked = planned.moves.find_where(move => has_stop(named[move.step])) else planned.moves.size
+  account = ledger.spend(had, planned.bills[..unblocked])
+  paid = planned.bills[..account.made]
+  unfinished = planned.moves.get(account.made)?.step
   finished = if locks.is_empty() { 0 } else { unfinished else section.steps.size }
   stop = unfinished.map(step => Stop {
     step,
-    done: counted(planned[..account.made], step),
-    wanted: counted(planned, step),
-    short: shortfalls(hair, members, had, bills.filter(bill => bill.step <= step), named[step]),
+    done: planned.done(step, account.made),
+    wanted: planned.wanted(step),
+    short: shortfalls(
+      hair,
+      members,
+      had,
+      planned.bills.filter(bill => bill.step <= step),
+      named[step],
+    ),
     stopped_earlier: named[step].filter_map(other => other.stop.map(_ => other.section)),
   })
 
   // All of a finished step's moves were made.
-  prove every step in 0..finished {
-    counted(planned, step) == counted(planned[..account.made], step)
-  } by {
+  prove every step in 0..finished { planned.wanted(step) == planned.done(step, account.made) } by {
     has_none_later(planned, account.made, step)
   }
 
   Route {
     section: index,
     lengths: members.map(lock => millimeters(hair, lock)),
-    wanted: List.filled_by(section.steps.size, step => counted(planned, step)),
+    wanted: List.filled_by(section.steps.size, step => planned.wanted(step)),
     spent: List.filled_by(section.steps.size, step => {
       cost(paid.filter(bill => bill.step == step), locks.size + members_of(named[..step + 1]).size)
     }),
     unwoven: unwoven(section.steps[..finished], planned),
     is_tucked: section.is_tucked and stop is none,
-    moves: planned[..account.made],
-    hank: plan.hank,
+    moves: planned.moves[..account.made],
+    hank: planned.hank,
     left: account.left,
     stop,
     locks,
     named,
     members,
   }
-}
-
-// The chain with a plain Braid in place of each one to the ends, for members that start with `had`.
-// One that has no hair for a pass still asks for one, so that its section stops there.
-pub fn numbered(locks: [Int], chain: [Step], named: [List<Hank>], had: [Size]) -> List<Step> {
-  claim result.size == chain.size
-  claim every number, step in chain {
-    if step is :braid_to_ends(weave, _) {
-      result[number]
-        == :braid(weave, max(passes_paid(locks, result[..number], step, named, had), 1))
-    } else {
-      identical(result[number], step)
-    }
-  }
-
-  var found = List<Step>()
-  for step in chain {
-    if step is :braid_to_ends(weave, _) {
-      found.push(:braid(weave, max(passes_paid(locks, found, step, named, had), 1)))
-    } else {
-      found.push(step)
-    }
-  }
-
-  found
-}
-
-// How many passes of a step the hair gets through, after the steps `before` it.
-fn passes_paid(locks: [Int], before: [Step], step: Step, named: [List<Hank>], had: [Size]) -> Size {
-  spec every_move = moves.plan(locks, before + [step], named).moves
-  spec charges = billing.bills(every_move, had.size)
-  spec made = ledger.spend(had, charges).made
-
-  // Every lock can pay for those passes and all that's before them, and some lock can't pay for the
-  // next move, if there is one.
-  claim result == every_move[..made].count(move => move.step == before.size and move.counts)
-  claim every member, length in had { ledger.total(charges[..made], member) <= length }
-  claim made == charges.size
-    or any member, length in had { ledger.total(charges[..made + 1], member) > length }
-
-  planned = moves.plan(locks, before + [step], named).moves
-  account = ledger.spend(had, billing.bills(planned, had.size))
-  counted(planned[..account.made], before.size)
 }
 
 fn has_stop(among: [Route]) -> Bool { among.any(other => other.stop is not none) }
@@ -353,7 +313,7 @@ fn shortfalls(
     for member, lock in members {
       if hair.locks[lock].section != section { continue }
       if named.any(other => other.stop is not none and other.members.has(lock)) { continue }
-      missing = owed.sum(bill => Int(bill.costs[member])) - had[member]
+      missing = billing.owed(owed, member) - had[member]
       needed = max(needed, missing + millimeters(hair, lock))
       if missing > 0 { is_short = true }
     }
@@ -366,35 +326,31 @@ fn shortfalls(
   found
 }
 
-fn unwoven(finished: [Step], planned: [Move]) -> List<Size> {
+fn unwoven(finished: [Step], planned: Estimate) -> List<Size> {
   claim every index: Size {
     result.has(index)
       == (index < finished.size
         and finished[index] is :french_braid(_, _)
-        and counted(planned, index) == 0)
+        and planned.wanted(index) == 0)
   }
 
   var found = List<Size>()
   for index, step in finished {
-    if step is :french_braid(_, _) and counted(planned, index) == 0 { found.push(index) }
+    if step is :french_braid(_, _) and planned.wanted(index) == 0 { found.push(index) }
   }
 
   found
 }
 
-fn counted(among: [Move], step: Size) -> Size {
-  among.count(move => move.step == step and move.counts)
-}
-
-proof fn has_none_later(planned: [Move], made: Size, step: Size) {
-  require made <= planned.size and moves.are_in_order(planned)
-  require made == planned.size or step < planned[made].step
-  claim counted(planned, step) == counted(planned[..made], step)
+proof fn has_none_later(planned: Estimate, made: Size, step: Size) {
+  require made <= planned.moves.size and moves.are_in_order(planned.moves)
+  require made == planned.moves.size or step < planned.moves[made].step
+  claim planned.wanted(step) == planned.done(step, made)
 }
 
 // What the first `count` members pay.
 fn cost(bills: [Bill], count: Size) -> Span {
-  span(List.filled_by(count, member => bills.sum(bill => Int(bill.costs[member]))))
+  span(List.filled_by(count, member => billing.owed(bills, member)))
 }
 
 pub fn span(lengths: [Int]) -> Span {
