@@ -4,7 +4,8 @@ import ../rules/joins { Joint, Obstacle }
 import ../rules/scalp { Spot }
 import ../rules/steps { Step }
 import ../rules/style { Percent, Section, Style }
-import ../shape/route { Route, Span, Stop }
+import ../shape/route { Route, Stop }
+import ../shape/span { Span }
 
 table curl_name(curl: Percent) -> Str {
   0..=9   => "straight"
@@ -51,9 +52,7 @@ pub fn centimeters(span: Span) -> Text {
   if low == high { "{low} cm" } else { "{low}–{high} cm" }
 }
 
-pub fn length(found: Route) -> Text {
-  centimeters(route.span(found.own_lengths().map(it => Int(it))))
-}
+pub fn length(found: Route) -> Text { centimeters(Span.of(found.own_lengths().map(it => Int(it)))) }
 
 pub fn across(spot: Spot) -> Text {
   if spot.across == 0 { return "middle" }
@@ -183,7 +182,7 @@ pub fn ends(found: Route, joint: Joint?) -> Text {
     return "joined to {letter(taker.section)} at step {taker.step + 1}"
   }
 
-  left = centimeters(route.span(found.left[..found.held()]))
+  left = centimeters(Span.of(found.left[..found.held()]))
   if found.is_tucked and not found.moves.is_empty() {
     "{left} tucked in"
   } else {

@@ -1,7 +1,15 @@
 // Spends the length of a section's locks, one move at a time, until the hair runs out.
 //
 // A move is the smallest piece of a step that can be made alone, such as one pass of a braid.
-// Lengths here are whole millimeters.
+// Lengths here are whole millimeters, while the artist cuts and grows hair in whole centimeters.
+import ./style { Centimeters }
+
+const millimeters_a_centimeter = 10
+
+pub fn millimeters(length: Centimeters) -> Size { Size(length * millimeters_a_centimeter) }
+
+// The fewest whole centimeters that have this many millimeters.
+pub fn centimeters_to_cover(length: Int) -> Int { length.ceil_div(millimeters_a_centimeter) }
 
 // What one move of a step takes from each lock.
 pub data Bill { step: Size, costs: List<Size> }

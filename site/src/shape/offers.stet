@@ -28,7 +28,7 @@ pub fn offers(hair: Hair, routes: [Route], section: Size) -> List<Offer> {
   stop.short.map(short => {
     remedy: Remedy = if braided.has(short.section) {
       if tried is some(lengths) { :grow(lengths[short.section]) } else { :braided_away }
-    } else if routes[short.section].grown_length(short.needed) is some(length) {
+    } else if grown_length(hair, short.section, short.needed) is some(length) {
       :grow(length)
     } else {
       :too_long(short.needed)
@@ -36,6 +36,19 @@ pub fn offers(hair: Hair, routes: [Route], section: Size) -> List<Offer> {
 
     Offer { section: short.section, remedy }
   })
+}
+
+// Growing evens a section up to its longest lock at least, so that no lock is cut.
+fn grown_length(hair: Hair, section: Size, needed: Int) -> Centimeters? {
+  claim if result is some(grown) {
+    grown >= needed and hair.locks.all(lock => lock.section != section or lock.length <= grown)
+  }
+
+  Centimeters.of(max(needed, lengths_in(hair, section).max() else 0))
+}
+
+fn lengths_in(hair: Hair, section: Size) -> List<Int> {
+  hair.locks.filter(lock => lock.section == section).map(lock => Int(lock.length))
 }
 
 // The sections whose hair goes through a braid to the ends on its way to a step of this route.
@@ -94,7 +107,7 @@ fn Search.lengths(self) -> List<Centimeters>? {
     // Another section may be short only for now, since the braid is still growing.
     wanted.retain((section, _) => @stop.short.any(short => short.section == section))
     if wanted.is_empty() { return none }
-    for section, length in wanted { lengths[section] = try @routes[section].grown_length(length) }
+    for section, length in wanted { lengths[section] = try grown_length(@hair, section, length) }
   }
 
   least = @trimmed(lengths)

@@ -105,7 +105,7 @@ test "with no braid to the ends, each offer is just what the stop asks for" (see
   all = route.routes(hair)
   for section, found in all {
     expect remedies(hair, section) == (found.stop?.short else []).map(short => {
-      all[short.section].grown_length(short.needed).map(length => Remedy.grow(length))
+      grown_length(hair, short.section, short.needed).map(length => Remedy.grow(length))
         else Remedy.too_long(short.needed)
     })
   }

@@ -2,17 +2,14 @@
 import ../rules/joins { Joint }
 import ../rules/ledger { Bill }
 import ../rules/steps { Step }
-import ../rules/style { Centimeters, Hair }
+import ../rules/style { Hair }
 import ./billing
 import ./estimate { Estimate }
 import ./moves { Hank, Move }
+import ./shortfalls { Shortfall }
+import ./span { Span }
 
-// The least and the most that any of some locks has, or spends, in millimeters.
-pub data Span { least: Int, most: Int }
-
-// A section that's too short for a step. Locks of `needed` centimeters would have finished it, if
-// the braids before it kept their passes.
-pub data Shortfall { section: Size, needed: Int }
+part independence
 
 // The step that the hair ran out in. It made `done` of the passes or quarter turns that it
 // `wanted`. At fault are the sections that are `short`, and any that a Join names which had
@@ -213,23 +210,25 @@ fn route_after(hair: Hair, index: Size, take named: List<List<Route>>) -> Route 
   members = locks + members_of(named)
   had = unspent(hair, locks, named)
   planned = Estimate(locks, section.steps, hanks(named), had)
+
+  // The work stops where the hair runs out, or else at a Join that names a section that stopped.
   unblocked = planned.moves.find_where(move => has_stop(named[move.step])) else planned.moves.size
   account = ledger.spend(had, planned.bills[..unblocked])
   paid = planned.bills[..account.made]
-  unfinished = planned.moves.get(account.made)?.step
+  blocked = planned.moves.get(unblocked)?.step
+  unfinished = account.unfinished_step else blocked
   finished = if locks.is_empty() { 0 } else { unfinished else section.steps.size }
-  stop = unfinished.map(step => Stop {
-    step,
-    done: planned.done(step, account.made),
-    wanted: planned.wanted(step),
-    short: shortfalls(
-      hair,
-      members,
-      had,
-      planned.bills.filter(bill => bill.step <= step),
-      named[step],
-    ),
-    stopped_earlier: named[step].filter_map(other => other.stop.map(_ => other.section)),
+  stop = unfinished.map(step => {
+    // If a named section has stopped, its own stop speaks for all of its hair.
+    excused = named[step].flat_map(other => if other.stop is none { [] } else { other.members })
+    due = planned.bills.filter(bill => bill.step <= step)
+    Stop {
+      step,
+      done: planned.done(step, account.made),
+      wanted: planned.wanted(step),
+      short: shortfalls.find(hair, members, had, due, excused),
+      stopped_earlier: named[step].filter_map(other => other.stop.map(_ => other.section)),
+    }
   })
 
   // All of a finished step's moves were made.
@@ -239,7 +238,7 @@ fn route_after(hair: Hair, index: Size, take named: List<List<Route>>) -> Route 
 
   Route {
     section: index,
-    lengths: members.map(lock => millimeters(hair, lock)),
+    lengths: members.map(lock => ledger.millimeters(hair.locks[lock].length)),
     wanted: List.filled_by(section.steps.size, step => planned.wanted(step)),
     spent: List.filled_by(section.steps.size, step => {
       cost(paid.filter(bill => bill.step == step), locks.size + members_of(named[..step + 1]).size)
@@ -266,12 +265,10 @@ fn hanks(named: [List<Route>]) -> List<List<Hank>> {
   named.map(others => others.map(other => other.hank))
 }
 
-fn millimeters(hair: Hair, lock: Int) -> Size { Size(hair.locks[lock].length * 10) }
-
 // What each member has to spend. A named section has paid for its own steps already.
 fn unspent(hair: Hair, locks: [Int], named: [List<Route>]) -> List<Size> {
   left = named.flat_map(others => others.flat_map(other => other.left))
-  locks.map(lock => millimeters(hair, lock)) + left.map(length => Size(length))
+  locks.map(lock => ledger.millimeters(hair.locks[lock].length)) + left.map(length => Size(length))
 }
 
 proof fn has_one_for_each(named: [List<Route>]) {
@@ -298,34 +295,6 @@ proof fn has_one_each(others: [Route]) {
   if others.size > 0 { has_one_each(others[..others.size - 1]) }
 }
 
-// The sections that have a lock which can't pay these bills. If one of the `named` has stopped, its
-// own stop speaks for all of its hair.
-fn shortfalls(
-  hair: Hair,
-  members: [Int],
-  had: [Size],
-  owed: [Bill],
-  named: [Route],
-) -> List<Shortfall> {
-  var found = List<Shortfall>()
-  for section in 0..style.most_sections {
-    var needed = 0, is_short = false
-    for member, lock in members {
-      if hair.locks[lock].section != section { continue }
-      if named.any(other => other.stop is not none and other.members.has(lock)) { continue }
-      missing = billing.owed(owed, member) - had[member]
-      needed = max(needed, missing + millimeters(hair, lock))
-      if missing > 0 { is_short = true }
-    }
-
-    if is_short {
-      found.push(Shortfall { section, needed: needed.ceil_div(10) })
-    }
-  }
-
-  found
-}
-
 fn unwoven(finished: [Step], planned: Estimate) -> List<Size> {
   claim every index: Size {
     result.has(index)
@@ -350,11 +319,7 @@ proof fn has_none_later(planned: Estimate, made: Size, step: Size) {
 
 // What the first `count` members pay.
 fn cost(bills: [Bill], count: Size) -> Span {
-  span(List.filled_by(count, member => billing.owed(bills, member)))
-}
-
-pub fn span(lengths: [Int]) -> Span {
-  Span { least: lengths.min() else 0, most: lengths.max() else 0 }
+  Span.of(List.filled_by(count, member => billing.owed(bills, member)))
 }
 
 // The routes that each finished step has taken.
@@ -383,75 +348,4 @@ pub fn joined_at(all: [Route], section: Size) -> Joint? {
   }
 
   none
-}
-
-// Growing evens a section up to its longest lock at least, so that no lock is cut.
-pub fn Route.grown_length(self, needed: Int) -> Centimeters? {
-  claim if result is some(grown) {
-    grown >= needed and @own_lengths().all(length => length <= grown * 10)
-  }
-
-  Centimeters.of(max(needed, (@own_lengths().max() else 0).ceil_div(10)))
-}
-
-// So a change to one section's steps can't reach the route of another that doesn't take its hair.
-// `group` has the section, and every section that a Join in the group names.
-pub proof fn depends_on_its_own_group(a: Hair, b: Hair, index: Size, group: [Size]) {
-  require group.has(index) and agree_on(a, b, group)
-
-  claim if route(a, index) returns one {
-    if route(b, index) returns other { identical(one, other) }
-  }
-
-  if route(a, index) returns one {
-    if route(b, index) returns other { same_route(one, other, a, b, group) }
-  }
-}
-
-spec fn agree_on(a: Hair, b: Hair, group: [Size]) -> Bool {
-  a.locks == b.locks and every index in group {
-    index < a.sections.size
-      and index < b.sections.size
-      and a.sections[index] == b.sections[index]
-      and every step in a.sections[index].steps {
-        every name in step.named() { group.has(name) }
-      }
-  }
-}
-
-proof fn same_route(one: Route, other: Route, a: Hair, b: Hair, group: [Size]) {
-  require is_route(one, a) and is_route(other, b) and one.section == other.section
-  require group.has(one.section) and agree_on(a, b, group)
-  claim identical(one, other)
-
-  // Both name the same sections, whose routes are the same by induction.
-  name_the_same(one, other, a, b, group)
-  prove every step, others in one.named {
-    every i, found in others { identical(found, other.named[step][i]) }
-  } by {
-    same_route(found, other.named[step][i], a, b, group)
-  }
-
-  prove identical(one.named, other.named)
-}
-
-proof fn name_the_same(one: Route, other: Route, a: Hair, b: Hair, group: [Size]) {
-  require follows_its_named(one, a) and follows_its_named(other, b) and one.section == other.section
-  require group.has(one.section) and agree_on(a, b, group)
-  claim one.named.size == other.named.size and every step, others in one.named {
-    others.size == other.named[step].size and every i, found in others {
-      found.section == other.named[step][i].section and group.has(found.section)
-    }
-  }
-
-  prove every step in a.sections[one.section].steps {
-    taken(a, one.section, step) == taken(b, one.section, step)
-  }
-
-  prove every number, step in a.sections[one.section].steps {
-    every i, found in one.named[number] { group.has(found.section) }
-  } by {
-    prove found.section == taken(a, one.section, step)[i]
-    prove step.named().has(found.section)
-  }
 }
