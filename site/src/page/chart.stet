@@ -1,9 +1,8 @@
 // The scalp chart, where partings are drawn and locks are brushed from one section to another.
 import ../picture/camera { Dot, dot }
-import ../picture/roots
 import ../rules/colors { Tag }
 import ../rules/scalp { columns, rows }
-import ./chart_layout { flatten, size }
+import ./chart_layout { size }
 import ./salon
 import ./sections
 
@@ -27,9 +26,8 @@ var is_keyed = false
 // While the chart is in use, the head shows each section in its color.
 pub live is_in_use = @is_hovered or @is_keyed or @stroke is not none
 
-live partings = roots.partings(salon.hair)
-  .map(((from, to)) => "M{text(flatten(from))}L{text(flatten(to))}")
-  .join("")
+live partings =
+  chart_layout.partings(salon.hair).map(((from, to)) => "M{text(from)}L{text(to)}").join("")
 
 const cells: List<Text> = chart_layout.cells.map(corners => corners.map(text).join(" "))
 

@@ -1,8 +1,8 @@
 // Lays the scalp out flat, as if it were seen from above with her face toward the viewer.
 import ../picture/camera { Dot, dot }
-import ../picture/roots as scalp_picture
 import ../rules/scalp { Place, lock_count }
 import ../rules/style { Hair }
+import ../shape/parting_lines
 
 // The chart is a square of this size.
 pub const size = 260.0
@@ -11,7 +11,7 @@ pub const size = 260.0
 const brush_radius = 11.0
 
 // The corners of the grid are drawn in, to make it the shape of a head.
-pub fn flatten(place: Place) -> Dot {
+fn flatten(place: Place) -> Dot {
   (x, y) = (place.across / 50.0, 1.0 - place.back / 50.0)
   dot(
     size / 2.0 + 106.0 * x * (1.0 - 0.45 * y * y).sqrt(),
@@ -21,8 +21,12 @@ pub fn flatten(place: Place) -> Dot {
 
 pub const roots: List<Dot> = List.filled_by(lock_count, lock => flatten(scalp.root(lock)))
 
-pub const cells: List<List<Dot>> =
-  List.filled_by(lock_count, lock => scalp_picture.cell(lock).map(flatten))
+pub const cells: List<List<Dot>> = List.filled_by(lock_count, lock => scalp.cell(lock).map(flatten))
+
+// The two ends of each short line that the partings are made of.
+pub fn partings(hair: Hair) -> List<(Dot, Dot)> {
+  parting_lines.of(hair).map(((from, to)) => (flatten(from), flatten(to)))
+}
 
 // The locks that a stroke passes over, and the one that it ends on.
 pub fn brushed(from: Dot, to: Dot) -> List<Int> {

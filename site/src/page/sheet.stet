@@ -1,18 +1,17 @@
 // Inks a sheet: the style from the front, the side and the back, with its notes underneath.
 import browser
-import ../picture/camera { Camera, dot }
+import ../picture/camera { Camera, Dot, dot }
 import ../picture/framing { Bounds, Framing }
 import ../picture/mannequin
 import ../picture/marks { Mark }
 import ../picture/palette { Finish, Palette, paper, sheet_ink }
 import ../picture/pen { Pen }
 import ../picture/portrait { Side }
-import ../picture/roots
 import ../rules/style { Hair, Style }
 import ../shape/drape { Air }
 import ../shape/pose { Pose }
 import ../shape/route
-import ./chart_layout { flatten }
+import ./chart_layout
 import ./notes { Line }
 import ./sheet_key
 import ./words
@@ -135,8 +134,7 @@ fn draw_views(context: Pen, style: Style, poses: [Pose], finish: Finish, profile
 // A small chart of the scalp shows which section is which.
 fn draw_key(context: Pen, hair: Hair) {
   (corner, scale, ground) = (dot(margin - 34.0, notes_top - 76.0), 1.35, "#e6dcc6")
-  partings =
-    roots.partings(hair).map(((from, to)) => List.filled_by(2, end => flatten([from, to][end])))
+  partings: List<List<Dot>> = chart_layout.partings(hair).map(((from, to)) => [from, to])
   chart: List<Mark> = [:polygons(chart_layout.cells, ground), :lines(partings, pencil, 1.5)]
   pen.paint(context, chart, Framing { origin: corner, scale })
 

@@ -1,9 +1,8 @@
 // Where the letters go on the sheet's key, which is a small chart of the scalp.
 import ../picture/camera { Dot }
-import ../picture/roots
 import ../rules/scalp { lock_count }
 import ../rules/style { Hair }
-import ./chart_layout { flatten }
+import ./chart_layout
 
 // `at` is the letter's middle, and `size` is its font's. Both are in the chart's units.
 pub data Letter { section: Size, at: Dot, size: F64 }
@@ -12,7 +11,7 @@ const full_size = 16.0
 
 // Each patch has a letter. Those that would touch are made smaller, until they don't.
 pub fn letters(hair: Hair) -> List<Letter> {
-  partings = roots.partings(hair).map(((from, to)) => (flatten(from), flatten(to)))
+  partings = chart_layout.partings(hair)
   placed = patches(hair).map(patch => (hair.locks[patch[0]].section, position(patch, partings)))
   placed.map(((section, at)) => {
     var size = full_size

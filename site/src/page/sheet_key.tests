@@ -1,11 +1,9 @@
 import random
 import ../helpers/random_styles { random_joins }
 import ../helpers/styles { look }
-import ../picture/roots
 import ../rules/looks
 import ../rules/scalp { columns, lock_count }
 import ../rules/style { Section }
-import ./chart_layout { flatten }
 import ./words
 
 fn spelled(hair: Hair) -> Text {
@@ -75,9 +73,9 @@ test "in every look, the letters are of full size, and no parting runs through o
     expect_lettered(style.hair)
     for letter in letters(style.hair) {
       expect letter.size == full_size
-      for (from, to) in roots.partings(style.hair) {
+      for (from, to) in chart_layout.partings(style.hair) {
         for step in 0..=10 {
-          gap = flatten(from).mix(flatten(to), F64(step) / 10.0) - letter.at
+          gap = from.mix(to, F64(step) / 10.0) - letter.at
           expect (style.title, max(gap.x.abs(), gap.y.abs()) > 0.35 * letter.size)
             == (style.title, true)
         }

@@ -50,6 +50,12 @@ pub fn root(lock: Int) -> Place {
   grid_place(F64(lock % columns) + 0.5, F64(lock / columns) + 0.5)
 }
 
+// The corners of the grid's cell that a lock grows from.
+pub fn cell(lock: Int) -> List<Place> {
+  (column, row) = (F64(lock % columns), F64(lock / columns))
+  [(0.0, 0.0), (1.0, 0.0), (1.0, 1.0), (0.0, 1.0)].map(((x, y)) => grid_place(column + x, row + y))
+}
+
 // The lock in the same place on the other side of the head.
 pub fn opposite(lock: Int) -> Int {
   require 0 <= lock < lock_count
