@@ -29,16 +29,11 @@ live joint = joined_at(salon.routes, salon.section)
 fn open(index: Size) { salon.choose(salon.section, step: index) }
 
 fn add(kind: Kind) {
+  index = salon.steps.size
+  if index == style.most_steps { return }
   step = steps.suggested(kind, @found.locks, salon.steps)
-  longer = style.Chain.of(salon.steps + [step]) else return
-  salon.change_section(it => {
-    it.steps = copy longer
-
-    // Loose ends would spill over a new bun and hide it.
-    if kind == :coil { it.is_tucked = true }
-  })
-
-  open(longer.size - 1)
+  salon.change_section(it => it.add_step(step))
+  open(index)
 }
 
 fn remove(index: Size) {

@@ -167,6 +167,17 @@ pub fn Section.without(self, removed: Size) -> Section {
   Section { ..self, steps: @steps.map(step => step.without(removed)) }
 }
 
+pub fn Section.add_step(edit self, step: Step) {
+  require @steps.size < most_steps
+  claim @steps == old @steps + [step]
+
+  // A Coil ticks "Tuck in the ends", since loose ends would spill over a new bun and hide it.
+  claim @is_tucked == (old @is_tucked or step is :coil(_))
+
+  @steps.push(step)
+  if step is :coil(_) { @is_tucked = true }
+}
+
 pub fn Section.remove_step(edit self, index: Size) {
   require index < @steps.size
   spec was_only_coil = every number, step in old @steps { (step is :coil(_)) == (number == index) }
