@@ -9,13 +9,6 @@ import ./slider { Slider }
 import ./weave_editor { WeaveEditor }
 import ./words
 
-// A click is a whole change, which Undo takes back by itself.
-fn set(step: Step) {
-  salon.settle()
-  salon.adjust_open_step(step)
-  salon.settle()
-}
-
 pub view Editor(joint: Joint, step: Step) {
   number = joint.step + 1
 
@@ -23,7 +16,7 @@ pub view Editor(joint: Joint, step: Step) {
     <p><b>"{number}. {step.kind().label}."</b> " {step.kind().hint}."</p>
     match step {
       :gather(_) => {}
-      :join(_, _) => <JoinEditor joint={joint} step={step} on.pick={set(value)}/>
+      :join(_, _) => <JoinEditor joint={joint} step={step} on.pick={salon.change_open_step(value)}/>
       :braid(weave, passes) | :braid_to_ends(weave, passes) => <BraidEditor
         weave={weave}
         passes={passes}
@@ -31,7 +24,7 @@ pub view Editor(joint: Joint, step: Step) {
       />
       :french_braid(weave, to) => <WeaveEditor
         weave={weave}
-        on.pick={set(:french_braid(value, to))}
+        on.pick={salon.change_open_step(:french_braid(value, to))}
       />
       :coil(quarters) => <Slider
         label="Turns"
@@ -69,9 +62,13 @@ fn braid(weave: Weave, passes: Passes, is_to_ends: Bool) -> Step {
 }
 
 view BraidEditor(weave: Weave, passes: Passes, is_to_ends: Bool) {
-  <WeaveEditor weave={weave} on.pick={set(braid(value, passes, is_to_ends))}/>
+  <WeaveEditor weave={weave} on.pick={salon.change_open_step(braid(value, passes, is_to_ends))}/>
   <label>
-    <input type="checkbox" checked={is_to_ends} on.change={set(braid(weave, passes, checked))}/>
+    <input
+      type="checkbox"
+      checked={is_to_ends}
+      on.change={salon.change_open_step(braid(weave, passes, checked))}
+    />
     "To the ends"
   </label>
   if not is_to_ends {

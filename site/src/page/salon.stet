@@ -56,6 +56,11 @@ pub fn adjust_open_step(step: Step) {
   adjust_section(it => it.steps[index] = copy step)
 }
 
+pub fn change_open_step(step: Step) {
+  index = @open_step else return
+  change_section(it => it.steps[index] = copy step)
+}
+
 // Makes a change that Undo takes back by itself.
 pub fn change(make: fn(edit Style)) {
   settle()
