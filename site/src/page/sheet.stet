@@ -34,10 +34,7 @@ const pencil = "#8f8170"
 const guides: List<(Text, F64)> = [("crown", 9.0), ("eyes", -2.2), ("chin", -11.9)]
 
 // The side of her that the middle view shows.
-pub table Profile | caption: Str | turn: F64 {
-  right           | "Her right"  | 90.0
-  left            | "Her left"   | 270.0
-}
+pub type Profile = Side where it is :right | :left
 
 pub fn draw(canvas: HTMLCanvasElement, style: Style, air: Air, finish: Finish, profile: Profile) {
   claim before draw_notes(_, written) {
@@ -110,22 +107,16 @@ fn draw_views(context: Pen, style: Style, poses: [Pose], finish: Finish, profile
   }
 
   colors = Palette(style.dye, style.complexion, finish)
-  for i, side in Side.all {
-    (caption, turn) = if side == :side {
-      (profile.caption, profile.turn)
-    } else {
-      (side.label, side.turn)
-    }
-
+  for i, side in [Side.front, profile, Side.back] {
     middle = margin + view_width * (F64(i) + 0.5)
     context.save()
     context.begin_path()
     context.rect(0, 0, width, bottom)
     context.clip()
-    picture = portrait.marks(style.hair, poses, Camera(turn), colors, floor: floor)
+    picture = portrait.marks(style.hair, poses, Camera(side.turn), colors, floor: floor)
     pen.paint(context, picture, Framing { origin: dot(middle, level), scale: fitted.scale })
     context.restore()
-    write(context, caption, middle, bottom + 52.0, "italic 36px", align: :center)
+    write(context, side.caption, middle, bottom + 52.0, "italic 36px", align: :center)
   }
 
   rule(context, bottom, 3.0, sheet_ink)

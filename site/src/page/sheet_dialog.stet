@@ -11,8 +11,10 @@ import ./sheet { Profile }
 import ./steering
 import ./words
 
+const profiles: List<Profile> = [:right, :left]
+
 var has_wash = true
-var profile = Profile.right
+var profile: Profile = :right
 
 pub view SheetDialog(on.close) {
   // Floating hair is caught as it was when the sheet was asked for.
@@ -67,7 +69,7 @@ pub view SheetDialog(on.close) {
         on.change={salon.settle()}
       />
       <div class="segmented" role="group" aria-label="Side view">
-        for choice in Profile.all {
+        for choice in profiles {
           <button aria-pressed={choice == @profile} on.click={@profile = choice}>
             {choice.caption}
           </button>

@@ -15,6 +15,8 @@ import ./salon
 import ./steering
 import ./stops { Stops }
 
+const view_buttons: List<(Text, Side)> = [("Front", :front), ("Side", :right), ("Back", :back)]
+
 var is_close_up = false
 var shown = Framing { origin: dot(0.0, 0.0), scale: 1.0 }
 
@@ -114,8 +116,8 @@ pub view Stage() {
         on.keydown={steering.nudge(event)}
       ></canvas>
       <div class="views" role="group" aria-label="View">
-        for side in Side.all {
-          <button class="ghost small" on.click={steering.show(side)}>{side.label}</button>
+        for (label, side) in view_buttons key label {
+          <button class="ghost small" on.click={steering.show(side)}>{label}</button>
         }
         <button
           class="ghost small"

@@ -14,10 +14,12 @@ import ./ornaments
 import ./palette { HairColors, Palette }
 import ./roots
 
-pub table Side | label: Str | turn: F64 {
-  front        | "Front"    | 0.0
-  side         | "Side"     | 90.0
-  back         | "Back"     | 180.0
+// The sides that she's shown from, and how far she's turned for each.
+pub table Side | caption: Str | turn: F64 {
+  front        | "Front"      | 0.0
+  right        | "Her right"  | 90.0
+  back         | "Back"       | 180.0
+  left         | "Her left"   | 270.0
 }
 
 pub fn still_air(style: Style) -> Air {
