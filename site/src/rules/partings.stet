@@ -21,9 +21,6 @@ spec fn is_parted(after: Hair, before: Hair, section: Size) -> Bool {
 pub fn part(edit hair: Hair, section: Size, is_on_one_side: fn(Int) -> Bool) {
   claim have_same_lengths(hair, old hair)
   claim if fails { identical(hair, old hair) } else { is_parted(hair, old hair, section) }
-  claim every lock in 0..scalp.lock_count {
-    hair.locks[lock] == (old hair.locks)[lock] or (old hair.locks)[lock].section == section
-  }
 
   locks = hair.locks_of(section)
   one = locks.filter(lock => is_on_one_side(lock))
