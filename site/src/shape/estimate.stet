@@ -60,6 +60,8 @@ fn passes_paid(
   named: [List<Hank>],
   had: [Size],
 ) -> Size {
+  proved require before.all(step => step is not :braid_to_ends(_, _))
+
   spec every_move = moves.plan(locks, before + [Step.braid(weave, steps.most_passes)], named).moves
   spec charges = billing.bills(every_move, had.size)
   spec made = ledger.spend(had, charges).made

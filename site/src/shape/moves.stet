@@ -91,6 +91,7 @@ pub spec fn are_in_order(moves: [Move]) -> Bool {
 // each step takes. The chain has no braid to the ends, since estimate.stet has made each a plain
 // one.
 pub fn plan(locks: [Int], chain: [Step], named: [List<Hank>]) -> Plan {
+  proved require chain.all(step => step is not :braid_to_ends(_, _))
   claim are_in_order(result.moves) and result.moves.all(move => move.step < chain.size)
   claim if locks.is_empty() {
     result.moves.is_empty()
@@ -110,7 +111,7 @@ pub fn plan(locks: [Int], chain: [Step], named: [List<Hank>]) -> Plan {
     match step {
       :gather(spot) => planner.gather(spot.place())
       :braid(weave, passes) => planner.braid(weave, passes)
-      :braid_to_ends(_, _) => panic("a braid to the ends is numbered before it's planned")
+      :braid_to_ends(_, _) => never
       :french_braid(weave, spot) => planner.french_braid(weave, spot.place())
       :coil(quarters) => planner.coil(quarters)
       :pin(spot, slack) => planner.pin(spot.place(), F64(slack))
