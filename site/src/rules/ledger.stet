@@ -6,7 +6,7 @@ import ./style { Centimeters }
 
 const millimeters_a_centimeter = 10
 
-pub fn millimeters(length: Centimeters) -> Size { Size(length * millimeters_a_centimeter) }
+pub inline fn millimeters(length: Centimeters) -> Size { Size(length * millimeters_a_centimeter) }
 
 // The fewest whole centimeters that have this many millimeters.
 pub fn centimeters_to_cover(length: Int) -> Int { length.ceil_div(millimeters_a_centimeter) }

@@ -38,7 +38,9 @@ pub fn bills(moves: [Move], member_count: Size) -> List<Bill> {
 }
 
 // What some bills come to for one member.
-pub fn owed(among: [Bill], member: Size) -> Int { among.sum(bill => Int(bill.costs[member])) }
+pub inline fn owed(among: [Bill], member: Size) -> Int {
+  among.sum(bill => Int(bill.costs[member]))
+}
 
 fn stretch_costs(stretch: Stretch, member_count: Size) -> List<F64> {
   length = stretch.to - stretch.from
